@@ -1,0 +1,20 @@
+// The scoreboard, which holds the part of a quiz that isn't secret.
+import unicode
+import ./refusal { Refusal }
+
+const max_teams = 200
+
+// Teams are numbered from 0, in the order that they were registered.
+pub type TeamId = Size
+pub type Name = Text where 1 <= it.size <= 100
+
+pub type Board { pub readonly teams: List<Name> = [] }
+
+pub fn Board.new() -> Board { Board {} }
+
+pub fn Board.add_team(edit self, name: Name) {
+  if @teams.size >= max_teams { fail Refusal.too_many_teams }
+  key = unicode.name_key(name)
+  if @teams.any(other => unicode.name_key(other) == key) { fail Refusal.name_taken }
+  @teams.push(name)
+}
