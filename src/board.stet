@@ -8,7 +8,10 @@ const max_teams = 200
 pub type TeamId = Size
 pub type Name = Text where 1 <= it.size <= 100
 
-pub type Board { pub readonly teams: List<Name> = [] }
+pub type Board {
+  pub readonly teams: List<Name> = [],
+  pub readonly revision: Int = 0,  // Every change raises this, so it's quick to tell two apart.
+}
 
 pub fn Board.new() -> Board { Board {} }
 
@@ -17,4 +20,5 @@ pub fn Board.add_team(edit self, name: Name) {
   key = unicode.name_key(name)
   if @teams.any(other => unicode.name_key(other) == key) { fail Refusal.name_taken }
   @teams.push(name)
+  @revision += 1
 }

@@ -27,9 +27,17 @@ fn exchange(connection: Str, bytes: [u8]) -> List<Text> {
     .map(line => if line.words().list() is ["ERR", reason, ..] { "ERR {reason}" } else { "{line}" })
 }
 
+// Registers a team, and returns its code.
+fn register(team: Str) -> Text {
+  ["OK", line, ..] = send("host", "TEAM {team}") else panic("the team was refused")
+  code = line.words().get(1) else panic("the team has no code")
+  expect line == "TEAM {code} {team}"
+  code
+}
+
 test "the host registers teams under different names" {
   with_server(() => {
-    expect send("host", "TEAM Les Quizérables") == ["OK"]
+    expect register("Les Quizérables") != register("Owls")
     expect send("host", "team  LES QUIZÉRABLES ") == ["ERR name_taken"]
     expect send("host", "TEAM") == ["ERR bad_name"]
     expect send("host", "TEAM Owls\rOK") == ["ERR bad_text"]
@@ -42,6 +50,8 @@ test "a failed sign-in closes the connection, and the lines after it aren't run"
     for (line, reason) in [
       ("HOST guess", "denied"),
       ("HOST", "denied"),
+      ("JOIN guess Eve", "denied"),
+      ("JOIN {host_token} Eve", "denied"),
       ("TEAM Owls", "sign_in_first"),
     ] {
       reply = write_bytes(line, "{line}\nTEAM Owls\n", 1s)
@@ -58,6 +68,18 @@ test "when several of the host's devices register a name at once, one gets it" {
     replies = simulate(only: [], () => tasks.map_index(3, i => send("device-{i}", "TEAM Owls")))
     expect replies.count(lines => lines.has("OK")) == 1
     expect replies.count(lines => lines.has("ERR name_taken")) == 2
+  })
+}
+
+test "a code admits a player to one team, and the host can look it up again" {
+  with_server(() => {
+    (owls, foxes) = (register("Owls"), register("Foxes"))
+    expect send("ann", "JOIN {owls} Ann") == ["OK Owls"]
+    expect send("cy", "join {foxes.upper_ascii()} Cy Young") == ["OK Foxes"]
+    expect send("nameless", "JOIN {owls}") == ["ERR bad_name"]
+    expect send("eve", "HOST {owls}") == ["ERR denied"]
+    expect send("ann", "TEAM Sock Puppets") == ["ERR unknown_command"]
+    expect send("laptop", "HOST {host_token}") == ["OK", "TEAM {owls} Owls", "TEAM {foxes} Foxes"]
   })
 }
 

@@ -1,11 +1,14 @@
-// Handles one connection: signs it in, and then runs its commands.
+// Handles one connection: signs it in, and then runs its commands and mirrors its View.
 import net
 import server/auth_throttle
 import server/config
 import server/listener
+import ./board { Name, TeamId }
 import ./commands
+import ./quiz { View, Viewer }
 import ./refusal { Refusal }
 import ./room
+import ./updates
 
 const max_line_size = 4_096
 
@@ -15,26 +18,57 @@ pub const options: listener.Options = listener.Options {
   files_per_connection: 0,
 }
 
+type Caller = host | player(team: TeamId, name: Name)
+
+fn Caller.viewer(self) -> Viewer {
+  match self {
+    :host => :host
+    :player(team, _) => :team(team)
+  }
+}
+
 pub fn handle_connection(edit connection: listener.Connection, host_token: config.Tokens) {
   connection.mark_idle()  // A shutdown doesn't wait for a connection that is between requests.
   first_line = connection.read_line(max_line_size)
 
   // A stranger gets one try, since it may be guessing, or speaking some other protocol.
-  sign_in(connection.socket, first_line, host_token) catch refusal {
+  caller = sign_in(connection.socket, first_line, host_token) catch refusal {
     return connection.send(error_line(refusal))
   }
 
-  connection.send("OK\n")
+  connection.send(greeting(caller.viewer()))
+  connection.idle_timeout = forever  // A phone may only watch. TCP keepalive drops a dead one.
+  serve(edit connection, caller)
+}
+
+fn serve(edit connection: listener.Connection, caller: Caller) {
+  viewer = caller.viewer()
+  var shown = View.empty()
   loop {
+    latest = room.view(viewer)
+    connection.send(updates.between(shown, latest, viewer))
+    shown = latest
+
     connection.mark_idle()
-    line = connection.read_line(max_line_size)
-    connection.send(respond(line))
+    line = connection.read_line_or(
+      max_line_size,
+      room.view_changed(viewer),
+      () => room.view(viewer).differs_from(shown),
+    ) else continue
+    connection.send(respond(caller, line))
   }
 }
 
-fn sign_in(socket: net.Conn, line: [u8], host_token: config.Tokens) {
+fn sign_in(socket: net.Conn, line: [u8], host_token: config.Tokens) -> Caller {
   match commands.parse_sign_in(line) {
-    :host(token) => _ = admit(auth_throttle.verify_token_text(socket, token, host_token))
+    :host(token) => {
+      _ = admit(auth_throttle.verify_token_text(socket, token, host_token))
+      :host
+    }
+    :player(code, name) => {
+      source = auth_throttle.from_conn(socket)
+      :player(admit(auth_throttle.attempt(source, () => room.team_with_code(code))), name)
+    }
   }
 }
 
@@ -46,9 +80,23 @@ fn admit<T>(take outcome: auth_throttle.Outcome<T>) -> T {
   }
 }
 
-fn respond(line: [u8]) -> Text {
-  room.run_for_host(commands.parse_host_command(line)) catch refusal { return error_line(refusal) }
+fn greeting(viewer: Viewer) -> Text {
+  match viewer {
+    :host => "OK\n"
+    :team(team) => "OK {room.view(viewer).board.teams[team]}\n"
+  }
+}
+
+fn respond(caller: Caller, line: [u8]) -> Text {
+  run(caller, line) catch refusal { return error_line(refusal) }
   "OK\n"
+}
+
+fn run(caller: Caller, line: [u8]) {
+  match caller {
+    :host => room.run_for_host(commands.parse_host_command(line))
+    :player(_, _) => fail Refusal.unknown_command
+  }
 }
 
 fn error_line(refusal: Refusal) -> Text { "ERR {refusal.name} {refusal.explanation}\n" }
