@@ -1,6 +1,7 @@
 // The scoreboard, which holds the part of a quiz that isn't secret.
 import unicode
 import ./refusal { Refusal }
+import ./round { Round }
 
 const max_teams = 200
 
@@ -10,6 +11,7 @@ pub type Name = Text where 1 <= it.size <= 100
 
 pub type Board {
   pub readonly teams: List<Name> = [],
+  pub readonly rounds: List<Frozen<Round>> = [],
   pub readonly revision: Int = 0,  // Every change raises this, so it's quick to tell two apart.
 }
 
@@ -20,5 +22,10 @@ pub fn Board.add_team(edit self, name: Name) {
   key = unicode.name_key(name)
   if @teams.any(other => unicode.name_key(other) == key) { fail Refusal.name_taken }
   @teams.push(name)
+  @revision += 1
+}
+
+pub fn Board.add_round(edit self, take round: Round) {
+  @rounds.push(Frozen.of(round))
   @revision += 1
 }

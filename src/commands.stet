@@ -1,10 +1,14 @@
 // Parses the lines that clients send.
 import unicode
 import ./board { Name }
+import ./question { Kind, Points, Prompt, Question, Solution, Spelling }
+import ./quiz { Seconds }
 import ./refusal { Refusal }
 
+const max_spellings = 10
+
 pub type SignIn = host(token: Text) | player(code: Text, name: Name)
-pub type HostCommand = add_team(Name)
+pub type HostCommand = add_team(Name) | ask(Question, Seconds) | close(number: Int)
 
 pub fn parse_sign_in(line: [u8]) -> SignIn {
   (verb, rest) = split_verb(line)
@@ -22,9 +26,40 @@ pub fn parse_host_command(line: [u8]) -> HostCommand {
   (verb, rest) = split_verb(line)
   match verb {
     "TEAM" => :add_team(parse_name(rest))
+    "ASK" => parse_ask(rest)
+    "CLOSE" => :close(parse_question_number(rest))
     else => fail Refusal.unknown_command
   }
 }
+
+fn parse_ask(arguments: Str) -> HostCommand {
+  fields = arguments.split('|').list().map(field => unicode.trim(field))
+  if fields.size < 2 { fail Refusal.bad_question }
+  (kind_word, after_kind) = split_word(fields[0])
+  (seconds_word, after_seconds) = split_word(after_kind)
+  (points_word, text) = split_word(after_seconds)
+
+  kind = Kind.from_name(kind_word.lower_ascii()) else fail Refusal.bad_question
+  seconds =
+    Seconds.of(seconds_word.to_int() else fail Refusal.bad_seconds) else fail Refusal.bad_seconds
+  points = Points.of(points_word.to_int() else fail Refusal.bad_points) else fail Refusal.bad_points
+  if text.is_empty() { fail Refusal.bad_question }
+
+  solution = parse_solution(kind, fields[1..]) else fail Refusal.bad_solution
+  :ask(Question { prompt: Prompt { kind, points, text }, solution }, seconds)
+}
+
+fn parse_solution(kind: Kind, fields: [Str]) -> Solution? {
+  match kind {
+    :word => {
+      spellings = fields.filter_map(field => Spelling.of(field))
+      if spellings.size < fields.size or spellings.size > max_spellings { return none }
+      :word(spellings)
+    }
+  }
+}
+
+fn parse_question_number(word: Str) -> Int { word.to_int() else fail Refusal.no_such_question }
 
 // A bar separates the texts in a line, so a name can't have one.
 fn parse_name(text: Str) -> Name {

@@ -1,7 +1,7 @@
 // These tests run the real main on a simulated network and clock, so a wait takes no time and a
 // race can be repeated.
 import tasks
-import server/scenarios { checkpoint, send_sigterm, write_bytes }
+import server/scenarios { checkpoint, send_sigterm, wait, write_bytes }
 
 with scenarios
 
@@ -16,9 +16,15 @@ fn with_server(scene: fn()) {
 }
 
 // Sends a line on the named connection, which stays open, and returns the lines that have arrived.
-fn send(connection: Str, line: Str) -> List<Text> { exchange(connection, "{line}\n") }
+fn send(connection: Str, line: Str) -> List<Text> {
+  without_countdown(exchange(connection, "{line}\n"))
+}
 
-fn receive(connection: Str) -> List<Text> { exchange(connection, "") }
+fn receive(connection: Str) -> List<Text> { without_countdown(exchange(connection, "")) }
+
+fn without_countdown(lines: [Text]) -> List<Text> {
+  lines.filter(line => not line.starts_with("TIME "))
+}
 
 // An error's explanation is left out.
 fn exchange(connection: Str, bytes: [u8]) -> List<Text> {
@@ -33,6 +39,18 @@ fn register(team: Str) -> Text {
   code = line.words().get(1) else panic("the team has no code")
   expect line == "TEAM {code} {team}"
   code
+}
+
+// Connects a phone that's named after its player, and reads what it's sent at first.
+fn join(player: Str, code: Str) {
+  expect send(player, "JOIN {code} {player}")[0].starts_with("OK ")
+}
+
+fn run_as_host(command: Str) { expect send("host", command).has("OK") }
+
+// Reads whatever has been sent to these connections, so that a test sees only what comes next.
+fn catch_up(connections: [Str]) {
+  for connection in connections { _ = receive(connection) }
 }
 
 test "the host registers teams under different names" {
@@ -80,6 +98,48 @@ test "a code admits a player to one team, and the host can look it up again" {
     expect send("eve", "HOST {owls}") == ["ERR denied"]
     expect send("ann", "TEAM Sock Puppets") == ["ERR unknown_command"]
     expect send("laptop", "HOST {host_token}") == ["OK", "TEAM {owls} Owls", "TEAM {foxes} Foxes"]
+  })
+}
+
+test "one clock counts a question down and closes it for everyone, even a latecomer" {
+  with_server(() => {
+    (owls, foxes) = (register("Owls"), register("Foxes"))
+    join("Ann", owls)
+    question = "QUESTION 1 word 2 Capital of Peru?"
+    expect exchange("host", "ASK word 3 2 Capital of Peru? | Lima\n")
+      == ["OK", question, "TIME 1 3"]
+
+    wait(1s)
+    expect exchange("Cy", "JOIN {foxes} Cy\n").last_items(2) == [question, "TIME 1 2"]
+    wait(1.5s)
+    expect exchange("Ann", "") == [question, "TIME 1 3", "TIME 1 2", "TIME 1 1"]
+    wait(300ms)
+    for connection in ["Ann", "Cy", "host"] { expect receive(connection)[0] == "CLOSED 1 Lima" }
+  })
+}
+
+test "a question that's closed early doesn't leave its deadline to the next" {
+  with_server(() => {
+    run_as_host("ASK word 3 1 First? | one | uno")
+    expect send("host", "ASK word 9 1 Second? | two") == ["ERR still_open"]
+    expect send("host", "CLOSE 2") == ["ERR no_such_question"]
+    expect send("host", "CLOSE 1") == ["OK", "CLOSED 1 one | uno"]
+
+    run_as_host("ASK word 9 1 Second? | two")
+    expect send("host", "CLOSE 1") == ["ERR closed"]
+    wait(8s)
+    expect receive("host") == []
+    wait(1s)
+    expect receive("host") == ["CLOSED 2 two"]
+  })
+}
+
+test "a phone that only watches stays connected" {
+  with_server(() => {
+    join("Ann", register("Owls"))
+    wait(1h)
+    run_as_host("ASK word 30 1 Still there? | yes")
+    expect receive("Ann") == ["QUESTION 1 word 1 Still there?"]
   })
 }
 

@@ -2,11 +2,25 @@
 // viewer's View.
 import sha256
 import ./board { Board, Name, TeamId }
+import ./question { Prompt, Question }
+import ./refusal { Refusal }
+import ./round { Round }
+
+const max_questions = 200
+
+pub type Seconds = Int where 1 <= it <= 86_400
+
+type OpenQuestion {
+  question: Question,
+  deadline: MonotonicTime,
+  seconds_left: Int,  // as of the last tick, so that everyone is shown the same count
+}
 
 pub type Quiz {
   // Every change copies the Quiz, so the board is shared between the copies.
   pub readonly board: Frozen<Board>,
   codes: List<Text> = [],  // each team's secret, by TeamId
+  open: OpenQuestion? = none,
 }
 
 pub fn Quiz.new() -> Quiz { Quiz { board: Frozen.of(Board()) } }
@@ -24,21 +38,72 @@ pub fn Quiz.add_team(edit self, name: Name, code: Str) {
   @codes.push(code)
 }
 
+// ## Opening and closing
+
+pub fn Quiz.ask(edit self, question: Question, seconds: Seconds, now: MonotonicTime) {
+  if @open is not none { fail Refusal.still_open }
+  if @board.rounds.size >= max_questions { fail Refusal.too_many_questions }
+  @open = OpenQuestion { question, deadline: now + 1s * seconds, seconds_left: seconds }
+}
+
+// Questions are numbered from 1. A command names its question, so one that's delayed can't land on
+// the next.
+fn Quiz.check_is_open(self, number: Int) {
+  if 1 <= number <= @board.rounds.size { fail Refusal.closed }
+  if @open is none or number != @board.rounds.size + 1 { fail Refusal.no_such_question }
+}
+
+pub fn Quiz.close_early(edit self, number: Int) {
+  @check_is_open(number)
+  @close()
+}
+
+fn Quiz.close(edit self) {
+  open = @open.take() else panic("only an open question is closed")
+  @board.edit_value(board => board.add_round(Round(open.question)))
+}
+
+// When the countdown next changes, or none if no question is open.
+pub fn Quiz.next_tick(self) -> MonotonicTime? {
+  open = try @open
+  open.deadline - 1s * (open.seconds_left - 1)
+}
+
+// Brings the countdown up to date, and closes the question if its time is up.
+pub fn Quiz.tick(edit self, now: MonotonicTime) {
+  edit open = @open else return
+  if now >= open.deadline { return @close() }
+  open.seconds_left = (open.deadline - now).round_up(1s).seconds()
+}
+
 // ## Views
 
 pub type Viewer = host | team(TeamId)
+
+pub data OpenView { number: Int, prompt: Prompt, seconds_left: Int }
 
 // All that one viewer may know.
 pub data View {
   board: Frozen<Board>,
   codes: List<Text> = [],  // only for the host
+  open: OpenView? = none,
 }
 
 pub fn View.empty() -> View { View { board: Frozen.of(Board()) } }
 
 // Both have to be one viewer's Views of one Quiz.
-pub fn View.differs_from(self, earlier: View) -> Bool { @board.revision != earlier.board.revision }
+pub fn View.differs_from(self, earlier: View) -> Bool {
+  @board.revision != earlier.board.revision or @open != earlier.open
+}
 
 pub fn Quiz.view(self, viewer: Viewer) -> View {
-  View { board: @board, codes: if viewer is :host { @codes } else { [] } }
+  View {
+    board: @board,
+    codes: if viewer is :host { @codes } else { [] },
+    open: @open.map(open => open.view(@board.rounds.size + 1)),
+  }
+}
+
+fn OpenQuestion.view(self, number: Int) -> OpenView {
+  OpenView { number, prompt: @question.prompt, seconds_left: @seconds_left }
 }

@@ -1,11 +1,19 @@
 // Why a command is refused. A refused command changes nothing.
-pub table Refusal | explanation: Str {
-  sign_in_first   | "begin with JOIN code name, or HOST token"
-  denied          | "that token or code is wrong"
-  try_later       | "too many wrong tries have come from your address"
-  bad_text        | "a line has to be UTF-8, with no control characters"
-  unknown_command | "that isn't one of your commands"
-  bad_name        | "a name has 1 to 100 bytes, and no bar"
-  name_taken      | "another team has that name"
-  too_many_teams  | "the room is full"
+pub table Refusal    | explanation: Str {
+  sign_in_first      | "begin with JOIN code name, or HOST token"
+  denied             | "that token or code is wrong"
+  try_later          | "too many wrong tries have come from your address"
+  bad_text           | "a line has to be UTF-8, with no control characters"
+  unknown_command    | "that isn't one of your commands"
+  bad_name           | "a name has 1 to 100 bytes, and no bar"
+  name_taken         | "another team has that name"
+  too_many_teams     | "the room is full"
+  bad_question       | "write ASK kind seconds points question | solution"
+  bad_seconds        | "a question stays open for 1 to 86400 seconds"
+  bad_points         | "a question is worth 1 to 1000 points"
+  bad_solution       | "the solution doesn't suit that kind of question"
+  too_many_questions | "the quiz is full"
+  no_such_question   | "give the number of a question that has been asked"
+  still_open         | "the open question has to close first"
+  closed             | "that question has closed"
 }

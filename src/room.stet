@@ -11,6 +11,7 @@ import ./quiz { Quiz, View, Viewer }
 const code_alphabet = "abcdefghjkmnpqrstuvwxyz23456789"
 const code_size = 12
 
+const question_opened = tasks.Notify.new()
 const host_view_changed = tasks.Notify.new()
 const team_view_changed = tasks.Notify.new()
 
@@ -41,6 +42,11 @@ pub fn run_for_host(command: HostCommand) {
   shared_state.change(Room, (quiz, tx) => {
     match command {
       :add_team(name) => quiz.add_team(name, unused_code(quiz))
+      :ask(question, seconds) => {
+        quiz.ask(question, seconds, Clock.monotonic())
+        tx.wake_all(question_opened)
+      }
+      :close(number) => quiz.close_early(number)
     }
 
     wake_everyone(quiz, edit tx)
@@ -56,4 +62,28 @@ fn unused_code(quiz: Quiz) -> Text {
 
     if quiz.team_with_code(code) is none { return code }
   }
+}
+
+// The room's one clock. It counts each question down and closes it, until its task is canceled.
+pub fn run_clock() {
+  while not tasks.is_canceled() {
+    due = next_tick()
+    timeout = if due is some(time) { time - Clock.monotonic() } else { forever }
+    if question_opened.wait_until(timeout, () => next_tick() != due) { continue }
+
+    // A panic while marking mustn't end the server, which has the only copy of the scores.
+    tasks.isolated(() => tick()) catch why {
+      Log.line("the clock couldn't tick: {why}")
+      _ = tasks.sleep(1s)
+    }
+  }
+}
+
+fn next_tick() -> MonotonicTime? { shared_state.read(Room, quiz => quiz.next_tick()) }
+
+fn tick() {
+  shared_state.change(Room, (quiz, tx) => {
+    quiz.tick(Clock.monotonic())
+    wake_everyone(quiz, edit tx)
+  })
 }

@@ -1,15 +1,47 @@
 // Writes the lines that bring a client from one View to a later one. There's no queue of events, so
 // a client that falls behind skips ahead, and one that reconnects starts from the empty View.
+import ./question { Prompt, Solution }
 import ./quiz { View, Viewer }
 
 pub fn between(before: View, after: View, viewer: Viewer) -> Text {
   var out = ""
   if viewer is :host { add_teams(edit out, before, after) }
+  add_rounds(edit out, before, after)
+  add_open_question(edit out, before, after)
   out
 }
 
 fn add_teams(edit out: Text, before: View, after: View) {
   for team in before.codes.size..after.codes.size {
     out.add("TEAM {after.codes[team]} {after.board.teams[team]}\n")
+  }
+}
+
+fn add_rounds(edit out: Text, before: View, after: View) {
+  for index, round in after.board.rounds {
+    number = index + 1
+    if index >= before.board.rounds.size {
+      if before.open?.number != number { add_prompt(edit out, number, round.question.prompt) }
+      out.add("CLOSED {number} {solution_text(round.question.solution)}\n")
+    }
+  }
+}
+
+fn add_open_question(edit out: Text, before: View, after: View) {
+  open = after.open else return
+  shown = if before.open?.number == open.number { before.open } else { none }
+  if shown is none { add_prompt(edit out, open.number, open.prompt) }
+  if shown?.seconds_left != open.seconds_left {
+    out.add("TIME {open.number} {open.seconds_left}\n")
+  }
+}
+
+fn add_prompt(edit out: Text, number: Int, prompt: Prompt) {
+  out.add("QUESTION {number} {prompt.kind.name} {prompt.points} {prompt.text}\n")
+}
+
+fn solution_text(solution: Solution) -> Text {
+  match solution {
+    :word(spellings) => spellings.join(" | ")
   }
 }

@@ -1,0 +1,23 @@
+fn outcome(line: Str) -> Str {
+  _ = parse_host_command(line) catch refusal { return refusal.name }
+  "ok"
+}
+
+test outcome {
+  "ask WORD 86400 1000 Why? | because"      => "ok"
+  "ASK word 30 1 Why?"                      => "bad_question"
+  "ASK word 30 1 | because"                 => "bad_question"
+  "ASK essay 30 1 Why? | because"           => "bad_question"
+  "ASK word 0 1 Why? | because"             => "bad_seconds"
+  "ASK word 86401 1 Why? | because"         => "bad_seconds"
+  "ASK word 30 0 Why? | because"            => "bad_points"
+  "ASK word 30 Why not? | because"          => "bad_points"
+  "ASK word 30 1 Why? | because |"          => "bad_solution"
+  "ASK word 30 1 Why? |a|b|c|d|e|f|g|h|i|j" => "ok"
+  "ASK word 30 1 Why? |a|b|c|d|e|f|g|h|i|j|k" => "bad_solution"
+  "CLOSE"                                   => "no_such_question"
+  "TEAM Either | Or"                        => "bad_name"
+  ""                                        => "unknown_command"
+}
+
+expect parse_host_command([0xff]) fails :bad_text
