@@ -9,6 +9,7 @@ const max_spellings = 10
 
 pub type SignIn = host(token: Text) | player(code: Text, name: Name)
 pub type HostCommand = add_team(Name) | ask(Question, Seconds) | close(number: Int)
+pub type PlayerCommand = draft(number: Int, answer: Spelling?)
 
 pub fn parse_sign_in(line: [u8]) -> SignIn {
   (verb, rest) = split_verb(line)
@@ -30,6 +31,15 @@ pub fn parse_host_command(line: [u8]) -> HostCommand {
     "CLOSE" => :close(parse_question_number(rest))
     else => fail Refusal.unknown_command
   }
+}
+
+pub fn parse_player_command(line: [u8]) -> PlayerCommand {
+  (verb, rest) = split_verb(line)
+  if verb != "DRAFT" { fail Refusal.unknown_command }
+  (number_word, text) = split_word(rest)
+  number = parse_question_number(number_word)
+  if text.is_empty() { return :draft(number, none) }
+  :draft(number, Spelling.of(text) else fail Refusal.too_long)
 }
 
 fn parse_ask(arguments: Str) -> HostCommand {

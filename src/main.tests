@@ -107,7 +107,7 @@ test "one clock counts a question down and closes it for everyone, even a lateco
     join("Ann", owls)
     question = "QUESTION 1 word 2 Capital of Peru?"
     expect exchange("host", "ASK word 3 2 Capital of Peru? | Lima\n")
-      == ["OK", question, "TIME 1 3"]
+      == ["OK", question, "TIME 1 3", "ANSWERED 1 0"]
 
     wait(1s)
     expect exchange("Cy", "JOIN {foxes} Cy\n").last_items(2) == [question, "TIME 1 2"]
@@ -140,6 +140,86 @@ test "a phone that only watches stays connected" {
     wait(1h)
     run_as_host("ASK word 30 1 Still there? | yes")
     expect receive("Ann") == ["QUESTION 1 word 1 Still there?"]
+  })
+}
+
+// Ann and Bo play for the Owls, and Cy for the Foxes. Returns the Owls' code.
+fn seat_teams() -> Text {
+  (owls, foxes) = (register("Owls"), register("Foxes"))
+  join("Ann", owls)
+  join("Bo", owls)
+  join("Cy", foxes)
+  owls
+}
+
+fn ask(question: Str) {
+  run_as_host("ASK {question}")
+  catch_up(["Ann", "Bo", "Cy"])
+}
+
+test "a draft is mirrored to teammates, and a rival is sent nothing" {
+  with_server(() => {
+    owls = seat_teams()
+    ask("word 30 1 Capital of Peru? | Lima")
+    expect send("Ann", "DRAFT 1 Cusco") == ["OK", "DRAFT 1 Ann | Cusco"]
+    expect receive("Bo") == ["DRAFT 1 Ann | Cusco"]
+    expect receive("Cy") == []
+    expect receive("host") == ["ANSWERED 1 1"]
+    expect send("Di", "JOIN {owls} Di").last() == "DRAFT 1 Ann | Cusco"
+
+    expect send("Bo", "DRAFT 1") == ["OK", "DRAFT 1 Bo | "]
+    expect receive("Ann") == ["DRAFT 1 Bo | "]
+    expect receive("host") == ["ANSWERED 1 0"]
+  })
+}
+
+test "a draft is only for the open question, and only from a player" {
+  with_server(() => {
+    _ = seat_teams()
+    expect send("Ann", "DRAFT 1 early") == ["ERR no_such_question"]
+    expect send("Ann", "ASK word 30 1 Who wins? | Owls") == ["ERR unknown_command"]
+    ask("word 5 1 First? | one")
+    expect send("Ann", "DRAFT 1 {"x".repeat(201)}") == ["ERR too_long"]
+    expect send("Ann", "CLOSE 1") == ["ERR unknown_command"]
+    expect send("host", "DRAFT 1 one") == ["ERR unknown_command"]
+
+    wait(5s)
+    ask("word 30 1 Second? | two")
+    expect send("Ann", "DRAFT 1 one") == ["ERR closed"]
+    expect send("Ann", "DRAFT 2 {"x".repeat(5_000)}") == ["BYE line_too_long"]
+  })
+}
+
+test "teammates who write at once end up seeing the same draft" {
+  with_server(() => {
+    _ = seat_teams()
+    ask("word 30 1 Who? | nobody")
+    seen = simulate(only: [], () => {
+      tasks.map(["Ann", "Bo", "Cy"], player => send(player, "DRAFT 1 {player}") + receive(player))
+    })
+
+    expect seen.all(lines => lines.has("OK"))
+
+    drafts = seen.map(lines => copy lines.last_where(line => line.starts_with("DRAFT")))
+    expect drafts[0] == drafts[1]
+    expect drafts[0] == "DRAFT 1 Ann | Ann" or drafts[0] == "DRAFT 1 Bo | Bo"
+    expect seen[2] == ["OK", "DRAFT 1 Cy | Cy"]
+  })
+}
+
+test "a phone that stops reading holds nobody up, and skips to the latest draft" {
+  with_server(() => {
+    _ = seat_teams()
+    ask("word 300 1 Who? | nobody")
+    padding = "x".repeat(190)
+    for batch in 0..10 {
+      lines = List.filled_by(100, i => "DRAFT 1 {padding}{100 * batch + i}")
+      expect send("Ann", lines.join("\n")).count(line => line == "OK") == 100
+    }
+
+    seen = receive("Bo")
+    expect seen.size < 1_000
+    expect seen.last() == "DRAFT 1 Ann | {padding}999"
   })
 }
 

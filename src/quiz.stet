@@ -2,7 +2,7 @@
 // viewer's View.
 import sha256
 import ./board { Board, Name, TeamId }
-import ./question { Prompt, Question }
+import ./question { Prompt, Question, Spelling }
 import ./refusal { Refusal }
 import ./round { Round }
 
@@ -10,10 +10,14 @@ const max_questions = 200
 
 pub type Seconds = Int where 1 <= it <= 86_400
 
+// What's on a team's sheet, and who last wrote on it. There's no answer if they rubbed it out.
+pub data Draft { author: Name, answer: Spelling? }
+
 type OpenQuestion {
   question: Question,
   deadline: MonotonicTime,
   seconds_left: Int,  // as of the last tick, so that everyone is shown the same count
+  drafts: Map<TeamId, Draft> = Map(),
 }
 
 pub type Quiz {
@@ -76,11 +80,25 @@ pub fn Quiz.tick(edit self, now: MonotonicTime) {
   open.seconds_left = (open.deadline - now).round_up(1s).seconds()
 }
 
+// ## Drafts
+
+pub fn Quiz.set_draft(edit self, team: TeamId, number: Int, draft: Draft, now: MonotonicTime) {
+  @check_is_open(number)
+  edit open = @open else panic("the question is open")
+
+  // The deadline decides, even if the tick that closes the question is running late.
+  if now >= open.deadline { fail Refusal.closed }
+  open.drafts[team] = draft
+}
+
 // ## Views
 
 pub type Viewer = host | team(TeamId)
 
-pub data OpenView { number: Int, prompt: Prompt, seconds_left: Int }
+// A team sees its own sheet. The host only sees how many teams have an answer.
+pub type Sheets = own(Draft?) | answered(Int)
+
+pub data OpenView { number: Int, prompt: Prompt, seconds_left: Int, sheets: Sheets }
 
 // All that one viewer may know.
 pub data View {
@@ -100,10 +118,15 @@ pub fn Quiz.view(self, viewer: Viewer) -> View {
   View {
     board: @board,
     codes: if viewer is :host { @codes } else { [] },
-    open: @open.map(open => open.view(@board.rounds.size + 1)),
+    open: @open.map(open => open.view(viewer, @board.rounds.size + 1)),
   }
 }
 
-fn OpenQuestion.view(self, number: Int) -> OpenView {
-  OpenView { number, prompt: @question.prompt, seconds_left: @seconds_left }
+fn OpenQuestion.view(self, viewer: Viewer, number: Int) -> OpenView {
+  sheets: Sheets = match viewer {
+    :host => :answered(@drafts.count((_, draft) => draft.answer is not none))
+    :team(team) => :own(@drafts.get(team))
+  }
+
+  OpenView { number, prompt: @question.prompt, seconds_left: @seconds_left, sheets }
 }

@@ -16,4 +16,5 @@ pub table Refusal    | explanation: Str {
   no_such_question   | "give the number of a question that has been asked"
   still_open         | "the open question has to close first"
   closed             | "that question has closed"
+  too_long           | "an answer has at most 200 bytes"
 }

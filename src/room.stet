@@ -3,9 +3,9 @@
 import clock
 import shared_state { SharedState, Tx }
 import tasks
-import ./board { TeamId }
-import ./commands { HostCommand }
-import ./quiz { Quiz, View, Viewer }
+import ./board { Name, TeamId }
+import ./commands { HostCommand, PlayerCommand }
+import ./quiz { Draft, Quiz, View, Viewer }
 
 // A code is typed on a phone, so it has no characters that look alike. It has 59 random bits.
 const code_alphabet = "abcdefghjkmnpqrstuvwxyz23456789"
@@ -36,6 +36,18 @@ pub fn view_changed(viewer: Viewer) -> tasks.Notify {
 fn wake_everyone(quiz: Quiz, edit tx: Tx) {
   tx.wake_all(view_changed(:host))
   for team in 0..quiz.board.teams.size { tx.wake_all(view_changed(:team(team))) }
+}
+
+pub fn run_for_player(team: TeamId, author: Name, command: PlayerCommand) {
+  shared_state.change(Room, (quiz, tx) => {
+    match command {
+      :draft(number, answer) =>
+        quiz.set_draft(team, number, Draft { author, answer }, Clock.monotonic())
+    }
+
+    tx.wake_all(view_changed(:team(team)))
+    tx.wake_all(view_changed(:host))
+  })
 }
 
 pub fn run_for_host(command: HostCommand) {

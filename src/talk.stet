@@ -95,7 +95,7 @@ fn respond(caller: Caller, line: [u8]) -> Text {
 fn run(caller: Caller, line: [u8]) {
   match caller {
     :host => room.run_for_host(commands.parse_host_command(line))
-    :player(_, _) => fail Refusal.unknown_command
+    :player(team, name) => room.run_for_player(team, name, commands.parse_player_command(line))
   }
 }
 

@@ -1,7 +1,7 @@
 // Writes the lines that bring a client from one View to a later one. There's no queue of events, so
 // a client that falls behind skips ahead, and one that reconnects starts from the empty View.
 import ./question { Prompt, Solution }
-import ./quiz { View, Viewer }
+import ./quiz { Sheets, View, Viewer }
 
 pub fn between(before: View, after: View, viewer: Viewer) -> Text {
   var out = ""
@@ -33,6 +33,16 @@ fn add_open_question(edit out: Text, before: View, after: View) {
   if shown is none { add_prompt(edit out, open.number, open.prompt) }
   if shown?.seconds_left != open.seconds_left {
     out.add("TIME {open.number} {open.seconds_left}\n")
+  }
+
+  if shown?.sheets != open.sheets { add_sheets(edit out, open.number, open.sheets) }
+}
+
+fn add_sheets(edit out: Text, number: Int, sheets: Sheets) {
+  match sheets {
+    :answered(count) => out.add("ANSWERED {number} {count}\n")
+    :own(some(draft)) => out.add("DRAFT {number} {draft.author} | {draft.answer else ""}\n")
+    :own(none) => {}
   }
 }
 
