@@ -1,0 +1,88 @@
+// Compares words as a lenient quiz master would.
+import text_search
+import unicode
+
+pub type Likeness = same | typo | similar | different
+
+// Returns the text without its case, its accents, or the spaces and punctuation that don't change
+// its meaning.
+pub fn normalize(text: Str) -> Text {
+  folded = text_search.fold(unicode.nfc(unicode.fold_full(unicode.words(text).join(" "))))
+  chars = folded.char_list()
+  var kept = ""
+  for index, char in chars {
+    if not is_noise(chars.get(index - 1) else ' ', char, chars.get(index + 1) else ' ') {
+      kept.push_char(char)
+    }
+  }
+
+  if kept.is_empty() { folded } else { kept }  // "?" and "!" are different answers.
+}
+
+// A mark counts where it's part of a number, as in 3.14 and -40, or ends a word, as in A-.
+fn is_noise(before: Char, char: Char, after: Char) -> Bool {
+  match char {
+    '\'' | '"' | '‘' | '’' | '“' | '”' | '!' | '?' => true
+    ' ' => not (before.is_digit() and after.is_digit())
+    '.' | ',' | ':' | ';' => not after.is_digit()
+    '-' => unicode.is_letter(before) and after != ' '
+    else => unicode.is_default_ignorable(char)
+  }
+}
+
+// One slip often turns a short word into another, as with Iran and Iraq.
+table typos_forgiven(solution_size: Size) -> Int {
+  0..=4  => 0
+  5..=11 => 1
+  else   => 2
+}
+
+// Both texts have to be normalized.
+pub fn compare(answer: Str, solution: Str) -> Likeness {
+  if answer == solution { return :same }
+  size = solution.char_count()
+  slips = edit_distance(answer.char_list(), solution.char_list())
+  if slips <= typos_forgiven(size) and numerals(answer) == numerals(solution) { return :typo }
+  if slips <= size / 2 or is_part_of(answer, solution) or is_part_of(solution, answer) {
+    return :similar
+  }
+
+  :different
+}
+
+// The digits, each with the sign or point that comes before it. Apollo 13 isn't a typo for
+// Apollo 11.
+fn numerals(text: Str) -> List<Char> {
+  chars = text.char_list()
+  var found = List<Char>()
+  for index, char in chars {
+    leads_digit = not unicode.is_letter(char) and unicode.is_digit(chars.get(index + 1) else ' ')
+    if unicode.is_digit(char) or leads_digit { found.push(char) }
+  }
+
+  found
+}
+
+fn is_part_of(part: Str, whole: Str) -> Bool { part.char_count() >= 3 and whole.contains(part) }
+
+// The fewest slips that turn one text into the other. A slip adds, drops or replaces a character,
+// or swaps two neighbors, and no character slips twice.
+fn edit_distance(from: [Char], to: [Char]) -> Int {
+  // Item j of row i is the distance from from[..i] to to[..j]. Only the last three rows are kept.
+  var row = List.filled_by(to.size + 1, j => Int(j))
+  var above = List.filled(to.size + 1, 0), two_above = List.filled(to.size + 1, 0)
+  for i in 1..=from.size {
+    swap(edit two_above, edit above)
+    swap(edit above, edit row)
+    row[0] = i
+    for j in 1..=to.size {
+      replacing = above[j - 1] + if from[i - 1] == to[j - 1] { 0 } else { 1 }
+      row[j] = min(replacing, min(above[j], row[j - 1]) + 1)
+      if i > 1 and j > 1 and from[i - 1] == to[j - 2] and from[i - 2] == to[j - 1] {
+        row[j] = min(row[j], two_above[j - 2] + 1)
+      }
+    }
+  }
+
+  row[to.size]
+}
