@@ -2,12 +2,9 @@
 import unicode
 import ./refusal { Refusal }
 import ./round { Round }
+import ./teams { Name }
 
 const max_teams = 200
-
-// Teams are numbered from 0, in the order that they were registered.
-pub type TeamId = Size
-pub type Name = Text where 1 <= it.size <= 100
 
 pub type Board {
   pub readonly teams: List<Name> = [],

@@ -1,9 +1,9 @@
 // Parses the lines that clients send.
 import unicode
-import ./board { Name }
 import ./question { Kind, Points, Prompt, Question, Solution, Spelling }
 import ./quiz { Seconds }
 import ./refusal { Refusal }
+import ./teams { Name }
 
 const max_spellings = 10
 

@@ -26,6 +26,10 @@ fn without_countdown(lines: [Text]) -> List<Text> {
   lines.filter(line => not line.starts_with("TIME "))
 }
 
+fn starting_with(prefix: Str, lines: [Text]) -> List<Text> {
+  lines.filter(line => line.starts_with(prefix))
+}
+
 // An error's explanation is left out.
 fn exchange(connection: Str, bytes: [u8]) -> List<Text> {
   text = write_bytes(connection, bytes, 200ms).bytes().utf8_lossy()
@@ -220,6 +224,43 @@ test "a phone that stops reading holds nobody up, and skips to the latest draft"
     seen = receive("Bo")
     expect seen.size < 1_000
     expect seen.last() == "DRAFT 1 Ann | {padding}999"
+  })
+}
+
+test "closing marks each team's last draft, and groups the answers for the host" {
+  with_server(() => {
+    answers = ["Sydney", "canberra!", "Canbera", "Kanbera", "KAN-BERA", ""]
+    for i in 0..answers.size { join("player-{i}", register("Team {i}")) }
+    run_as_host("ASK word 30 1 Capital of Australia? | Canberra")
+    for i, answer in answers { _ = send("player-{i}", "DRAFT 1 Perth\nDRAFT 1 {answer}") }
+
+    wait(30s)
+    expect starting_with("GROUP", receive("host")) == [
+      "GROUP 1 doubtful 2 Kanbera",
+      "GROUP 1 wrong 1 Sydney",
+      "GROUP 1 right 1 canberra!",
+      "GROUP 1 typo 1 Canbera",
+    ]
+    for i, mark in ["wrong", "right", "typo", "doubtful", "doubtful"] {
+      expect starting_with("MARK", receive("player-{i}")) == ["MARK 1 {mark} {answers[i]}"]
+    }
+
+    expect starting_with("MARK", receive("player-5")) == []
+  })
+}
+
+test "a draft that races the closing is marked exactly if it was confirmed" {
+  with_server(() => {
+    _ = seat_teams()
+    ask("word 30 1 Capital of Peru? | Lima")
+    _ = send("Ann", "DRAFT 1 Cusco")
+    (reply, _) = simulate(
+      only: [],
+      () => tasks.all(() => send("Ann", "DRAFT 1 Lima"), () => run_as_host("CLOSE 1")),
+    )
+    expect reply.has("OK") != reply.has("ERR closed")
+    marked = if reply.has("OK") { "MARK 1 right Lima" } else { "MARK 1 wrong Cusco" }
+    expect starting_with("MARK", receive("Bo")) == [marked]
   })
 }
 

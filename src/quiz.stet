@@ -1,10 +1,11 @@
 // The whole state of a quiz. Its secrets are private to this module, which only gives out each
 // viewer's View.
 import sha256
-import ./board { Board, Name, TeamId }
+import ./board { Board }
 import ./question { Prompt, Question, Spelling }
 import ./refusal { Refusal }
 import ./round { Round }
+import ./teams { Name, TeamId }
 
 const max_questions = 200
 
@@ -64,7 +65,16 @@ pub fn Quiz.close_early(edit self, number: Int) {
 
 fn Quiz.close(edit self) {
   open = @open.take() else panic("only an open question is closed")
-  @board.edit_value(board => board.add_round(Round(open.question)))
+  @board.edit_value(board => board.add_round(open.marked()))
+}
+
+fn OpenQuestion.marked(self) -> Round {
+  var round = Round(@question)
+  for team, draft in @drafts {
+    if draft.answer is some(answer) { round.hand_in(team, answer) }
+  }
+
+  round
 }
 
 // When the countdown next changes, or none if no question is open.

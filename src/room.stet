@@ -3,9 +3,9 @@
 import clock
 import shared_state { SharedState, Tx }
 import tasks
-import ./board { Name, TeamId }
 import ./commands { HostCommand, PlayerCommand }
 import ./quiz { Draft, Quiz, View, Viewer }
+import ./teams { Name, TeamId }
 
 // A code is typed on a phone, so it has no characters that look alike. It has 59 random bits.
 const code_alphabet = "abcdefghjkmnpqrstuvwxyz23456789"

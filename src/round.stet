@@ -1,6 +1,45 @@
-// A round is a question that has closed.
-import ./question { Question }
+// A round is a question that has closed, with the teams' answers and their marks.
+import ./marking { Mark, Meaning }
+import ./question { Question, Spelling }
+import ./teams { TeamId }
 
-pub type Round { pub readonly question: Question }
+pub data Answer { spelling: Spelling, meaning: Meaning }
+
+pub type Round {
+  pub readonly question: Question,
+  pub readonly answers: Map<TeamId, Answer> = Map(),
+
+  // A mark belongs to a meaning and not to a team, so identical answers can't be marked apart.
+  pub readonly marks: Map<Meaning, Mark> = Map(),
+}
 
 pub fn Round.new(question: Question) -> Round { Round { question } }
+
+pub fn Round.hand_in(edit self, team: TeamId, spelling: Spelling) {
+  meaning = marking.meaning_of(@question.prompt.kind, spelling)
+  if not @marks.has(meaning) { @marks[meaning] = marking.mark(meaning, @question.solution) }
+  @answers[team] = Answer { spelling, meaning }
+}
+
+// Returns none if the team gave no answer.
+pub fn Round.mark_of(self, team: TeamId) -> Mark? {
+  answer = try @answers.get(team)
+  @marks[answer.meaning]
+}
+
+// The teams that gave identical answers, of which `answer` is one.
+pub data Group { answer: Answer, size: Int, mark: Mark }
+
+// The doubtful groups come first, since they're the ones that wait for the host.
+pub fn Round.groups(self) -> List<Group> {
+  var groups = Map<Meaning, Group>()
+  for _, answer in @answers {
+    groups.get_or_insert(answer.meaning, Group {
+      answer,
+      size: 0,
+      mark: @marks[answer.meaning],
+    }).size += 1
+  }
+
+  groups.values().sorted_by(group => group.mark is not :doubtful)
+}

@@ -3,12 +3,12 @@ import net
 import server/auth_throttle
 import server/config
 import server/listener
-import ./board { Name, TeamId }
 import ./commands
 import ./quiz { View, Viewer }
 import ./refusal { Refusal }
 import ./room
 import ./updates
+import ./teams { Name, TeamId }
 
 const max_line_size = 4_096
 

@@ -2,11 +2,16 @@
 // a client that falls behind skips ahead, and one that reconnects starts from the empty View.
 import ./question { Prompt, Solution }
 import ./quiz { Sheets, View, Viewer }
+import ./round { Round }
+import ./teams { TeamId }
 
 pub fn between(before: View, after: View, viewer: Viewer) -> Text {
   var out = ""
-  if viewer is :host { add_teams(edit out, before, after) }
-  add_rounds(edit out, before, after)
+  if after.board.revision != before.board.revision {
+    add_teams(edit out, before, after)
+    add_rounds(edit out, before, after, viewer)
+  }
+
   add_open_question(edit out, before, after)
   out
 }
@@ -17,14 +22,34 @@ fn add_teams(edit out: Text, before: View, after: View) {
   }
 }
 
-fn add_rounds(edit out: Text, before: View, after: View) {
+fn add_rounds(edit out: Text, before: View, after: View, viewer: Viewer) {
   for index, round in after.board.rounds {
     number = index + 1
-    if index >= before.board.rounds.size {
+    shown = before.board.rounds.get(index)
+    if shown is none {
       if before.open?.number != number { add_prompt(edit out, number, round.question.prompt) }
       out.add("CLOSED {number} {solution_text(round.question.solution)}\n")
     }
+
+    match viewer {
+      :host => add_groups(edit out, number, shown, round)
+      :team(team) => add_mark(edit out, number, shown, round, team)
+    }
   }
+}
+
+fn add_groups(edit out: Text, number: Int, shown: Frozen<Round>?, round: Round) {
+  if shown is some(earlier) and earlier.marks == round.marks { return }
+  for group in round.groups() {
+    if shown is some(earlier) and earlier.marks[group.answer.meaning] == group.mark { continue }
+    out.add("GROUP {number} {group.mark.name} {group.size} {group.answer.spelling}\n")
+  }
+}
+
+fn add_mark(edit out: Text, number: Int, shown: Frozen<Round>?, round: Round, team: TeamId) {
+  mark = round.mark_of(team) else return
+  if shown is some(earlier) and earlier.mark_of(team) == mark { return }
+  out.add("MARK {number} {mark.name} {round.answers[team].spelling}\n")
 }
 
 fn add_open_question(edit out: Text, before: View, after: View) {
