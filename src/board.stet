@@ -2,13 +2,15 @@
 import unicode
 import ./refusal { Refusal }
 import ./round { Round }
-import ./teams { Name }
+import ./scoring { Score, Standing }
+import ./teams { Name, TeamId }
 
 const max_teams = 200
 
 pub type Board {
   pub readonly teams: List<Name> = [],
   pub readonly rounds: List<Frozen<Round>> = [],
+  pub readonly standings: List<Standing> = [],  // by TeamId
   pub readonly revision: Int = 0,  // Every change raises this, so it's quick to tell two apart.
 }
 
@@ -19,10 +21,21 @@ pub fn Board.add_team(edit self, name: Name) {
   key = unicode.name_key(name)
   if @teams.any(other => unicode.name_key(other) == key) { fail Refusal.name_taken }
   @teams.push(name)
-  @revision += 1
+  @rescore()
 }
 
 pub fn Board.add_round(edit self, take round: Round) {
   @rounds.push(Frozen.of(round))
+  @rescore()
+}
+
+// Scores are never adjusted. They're worked out again from the marks after every change, so they
+// can't depend on the order in which those changes were made.
+fn Board.rescore(edit self) {
+  @standings = scoring.ranked(List.filled_by(@teams.size, team => score_of(@rounds, team)))
   @revision += 1
+}
+
+fn score_of(rounds: [Frozen<Round>], team: TeamId) -> Score {
+  scoring.score(rounds.map(round => round.win(team)))
 }

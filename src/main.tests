@@ -96,12 +96,14 @@ test "when several of the host's devices register a name at once, one gets it" {
 test "a code admits a player to one team, and the host can look it up again" {
   with_server(() => {
     (owls, foxes) = (register("Owls"), register("Foxes"))
-    expect send("ann", "JOIN {owls} Ann") == ["OK Owls"]
-    expect send("cy", "join {foxes.upper_ascii()} Cy Young") == ["OK Foxes"]
+    standings: List<Text> = ["STANDING 1 0 0 0 Owls", "STANDING 1 0 0 0 Foxes"]
+    expect send("ann", "JOIN {owls} Ann") == ["OK Owls"] + standings
+    expect send("cy", "join {foxes.upper_ascii()} Cy Young") == ["OK Foxes"] + standings
     expect send("nameless", "JOIN {owls}") == ["ERR bad_name"]
     expect send("eve", "HOST {owls}") == ["ERR denied"]
     expect send("ann", "TEAM Sock Puppets") == ["ERR unknown_command"]
-    expect send("laptop", "HOST {host_token}") == ["OK", "TEAM {owls} Owls", "TEAM {foxes} Foxes"]
+    expect send("laptop", "HOST {host_token}")
+      == ["OK", "TEAM {owls} Owls", "TEAM {foxes} Foxes"] + standings
   })
 }
 
@@ -261,6 +263,32 @@ test "a draft that races the closing is marked exactly if it was confirmed" {
     expect reply.has("OK") != reply.has("ERR closed")
     marked = if reply.has("OK") { "MARK 1 right Lima" } else { "MARK 1 wrong Cusco" }
     expect starting_with("MARK", receive("Bo")) == [marked]
+  })
+}
+
+// Asks a question, has the Owls and the Foxes answer, and lets 30 seconds pass.
+fn play(number: Int, question: Str, owls: Str, foxes: Str) {
+  ask(question)
+  expect send("Ann", "DRAFT {number} {owls}").has("OK")
+  expect send("Cy", "DRAFT {number} {foxes}").has("OK")
+  wait(30s)
+}
+
+fn expect_standings(lines: List<Text>) {
+  for connection in ["Ann", "Bo", "Cy", "host"] {
+    expect starting_with("STANDING", receive(connection)) == lines
+  }
+}
+
+test "closing sends everyone the standings that changed, with the leader first" {
+  with_server(() => {
+    _ = seat_teams()
+    play(1, "word 30 2 Capital of Peru? | Lima", owls: "Lima", foxes: "Lima")
+    expect_standings(["STANDING 1 2 0 1 Owls", "STANDING 1 2 0 1 Foxes"])
+    play(2, "word 30 2 Capital of Mali? | Bamako", owls: "", foxes: "Bamaco")
+    expect_standings(["STANDING 1 5 1 2 Foxes", "STANDING 2 2 0 0 Owls"])
+    play(3, "word 30 2 Capital of Fiji? | Suva", owls: "Apia", foxes: "Suva")
+    expect_standings(["STANDING 1 9 3 3 Foxes"])
   })
 }
 

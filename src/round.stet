@@ -1,6 +1,6 @@
 // A round is a question that has closed, with the teams' answers and their marks.
 import ./marking { Mark, Meaning }
-import ./question { Question, Spelling }
+import ./question { Points, Question, Spelling }
 import ./teams { TeamId }
 
 pub data Answer { spelling: Spelling, meaning: Meaning }
@@ -25,6 +25,12 @@ pub fn Round.hand_in(edit self, team: TeamId, spelling: Spelling) {
 pub fn Round.mark_of(self, team: TeamId) -> Mark? {
   answer = try @answers.get(team)
   @marks[answer.meaning]
+}
+
+// The question's points, if the team's answer counts as right.
+pub fn Round.win(self, team: TeamId) -> Points? {
+  mark = try @mark_of(team)
+  if mark.is_right { @question.prompt.points } else { none }
 }
 
 // The teams that gave identical answers, of which `answer` is one.

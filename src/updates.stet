@@ -1,8 +1,10 @@
 // Writes the lines that bring a client from one View to a later one. There's no queue of events, so
 // a client that falls behind skips ahead, and one that reconnects starts from the empty View.
+import ./board { Board }
 import ./question { Prompt, Solution }
 import ./quiz { Sheets, View, Viewer }
 import ./round { Round }
+import ./scoring { Standing }
 import ./teams { TeamId }
 
 pub fn between(before: View, after: View, viewer: Viewer) -> Text {
@@ -10,6 +12,7 @@ pub fn between(before: View, after: View, viewer: Viewer) -> Text {
   if after.board.revision != before.board.revision {
     add_teams(edit out, before, after)
     add_rounds(edit out, before, after, viewer)
+    add_standings(edit out, before.board, after.board)
   }
 
   add_open_question(edit out, before, after)
@@ -50,6 +53,19 @@ fn add_mark(edit out: Text, number: Int, shown: Frozen<Round>?, round: Round, te
   mark = round.mark_of(team) else return
   if shown is some(earlier) and earlier.mark_of(team) == mark { return }
   out.add("MARK {number} {mark.name} {round.answers[team].spelling}\n")
+}
+
+fn add_standings(edit out: Text, before: Board, after: Board) {
+  var changed = List<TeamId>()
+  for team, standing in after.standings {
+    if before.standings.get(team) != standing { changed.push(team) }
+  }
+
+  changed.sort_by(team => after.standings[team].rank)
+  for team in changed {
+    Standing { rank, score } = after.standings[team]
+    out.add("STANDING {rank} {score.total} {score.bonus} {score.streak} {after.teams[team]}\n")
+  }
 }
 
 fn add_open_question(edit out: Text, before: View, after: View) {
