@@ -1,7 +1,7 @@
 // The scoreboard, which holds the part of a quiz that isn't secret.
 import unicode
 import ./refusal { Refusal }
-import ./round { Round }
+import ./round { Round, Ruling }
 import ./scoring { Score, Standing }
 import ./teams { Name, TeamId }
 
@@ -26,6 +26,13 @@ pub fn Board.add_team(edit self, name: Name) {
 
 pub fn Board.add_round(edit self, take round: Round) {
   @rounds.push(Frozen.of(round))
+  @rescore()
+}
+
+pub fn Board.rule(edit self, index: Size, spelling: Str, ruling: Ruling) {
+  require index < @rounds.size
+
+  @rounds[index].edit_value(round => round.rule(spelling, ruling))
   @rescore()
 }
 

@@ -3,12 +3,19 @@ import unicode
 import ./question { Kind, Points, Prompt, Question, Solution, Spelling }
 import ./quiz { Seconds }
 import ./refusal { Refusal }
+import ./round { Ruling }
 import ./teams { Name }
 
 const max_spellings = 10
 
 pub type SignIn = host(token: Text) | player(code: Text, name: Name)
-pub type HostCommand = add_team(Name) | ask(Question, Seconds) | close(number: Int)
+
+pub type HostCommand =
+  | add_team(Name)
+  | ask(Question, Seconds)
+  | close(number: Int)
+  | rule(number: Int, spelling: Text, ruling: Ruling)
+
 pub type PlayerCommand = draft(number: Int, answer: Spelling?)
 
 pub fn parse_sign_in(line: [u8]) -> SignIn {
@@ -29,6 +36,8 @@ pub fn parse_host_command(line: [u8]) -> HostCommand {
     "TEAM" => :add_team(parse_name(rest))
     "ASK" => parse_ask(rest)
     "CLOSE" => :close(parse_question_number(rest))
+    "ACCEPT" => parse_ruling(rest, :accept)
+    "REJECT" => parse_ruling(rest, :reject)
     else => fail Refusal.unknown_command
   }
 }
@@ -67,6 +76,11 @@ fn parse_solution(kind: Kind, fields: [Str]) -> Solution? {
       :word(spellings)
     }
   }
+}
+
+fn parse_ruling(arguments: Str, ruling: Ruling) -> HostCommand {
+  (number_word, spelling) = split_word(arguments)
+  :rule(parse_question_number(number_word), spelling, ruling)
 }
 
 fn parse_question_number(word: Str) -> Int { word.to_int() else fail Refusal.no_such_question }

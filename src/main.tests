@@ -292,6 +292,43 @@ test "closing sends everyone the standings that changed, with the leader first" 
   })
 }
 
+test "a late ruling mends a broken streak on every phone, and can be reversed" {
+  with_server(() => {
+    _ = seat_teams()
+    play(1, "word 30 2 Capital of Peru? | Lima", owls: "Lima", foxes: "Lima")
+    play(2, "word 30 2 Capital of Ukraine? | Kyiv", owls: "Kiev", foxes: "Kyiv")
+    play(3, "word 30 2 Capital of Fiji? | Suva", owls: "Suva", foxes: "Apia")
+    ask("word 30 2 Capital of Mali? | Bamako")
+    _ = send("judge", "HOST {host_token}")
+
+    rescored: List<Text> = ["STANDING 1 9 3 3 Owls", "STANDING 2 5 1 0 Foxes"]
+    expect send("judge", "ACCEPT 2 KIEV") == ["OK", "GROUP 2 accepted 1 Kiev"] + rescored
+    expect receive("host") == ["GROUP 2 accepted 1 Kiev"] + rescored
+    for owl in ["Ann", "Bo"] { expect receive(owl) == ["MARK 2 accepted Kiev"] + rescored }
+    expect receive("Cy") == rescored
+
+    expect send("judge", "ACCEPT 2 Kiev") == ["OK"]
+    _ = send("judge", "REJECT 2 Kiev")
+    expect_standings(["STANDING 1 5 1 0 Foxes", "STANDING 2 4 0 1 Owls"])
+  })
+}
+
+test "a ruling has to name an answer that was given to a closed question" {
+  with_server(() => {
+    _ = seat_teams()
+    play(1, "word 30 2 Capital of Peru? | Lima", owls: "Cusco", foxes: "")
+    ask("word 30 2 Capital of Mali? | Bamako")
+    expect send("host", "ACCEPT 1 Quito") == ["ERR no_such_answer"]
+    expect send("host", "ACCEPT 1") == ["ERR no_such_answer"]
+    expect send("host", "ACCEPT 2 Timbuktu") == ["ERR still_open"]
+    for number in [0, 3, Int.min_value()] {
+      expect send("host", "ACCEPT {number} Cusco") == ["ERR no_such_question"]
+    }
+
+    expect send("Ann", "ACCEPT 1 Cusco") == ["ERR unknown_command"]
+  })
+}
+
 test "a shutdown says goodbye to an idle client, and doesn't wait for it" {
   with_server(() => {
     since = checkpoint()

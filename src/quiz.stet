@@ -4,7 +4,7 @@ import sha256
 import ./board { Board }
 import ./question { Prompt, Question, Spelling }
 import ./refusal { Refusal }
-import ./round { Round }
+import ./round { Round, Ruling }
 import ./teams { Name, TeamId }
 
 const max_questions = 200
@@ -99,6 +99,14 @@ pub fn Quiz.set_draft(edit self, team: TeamId, number: Int, draft: Draft, now: M
   // The deadline decides, even if the tick that closes the question is running late.
   if now >= open.deadline { fail Refusal.closed }
   open.drafts[team] = draft
+}
+
+// ## Rulings
+
+pub fn Quiz.rule(edit self, number: Int, spelling: Str, ruling: Ruling) {
+  if @open is not none and number == @board.rounds.size + 1 { fail Refusal.still_open }
+  if not (1 <= number <= @board.rounds.size) { fail Refusal.no_such_question }
+  @board.edit_value(board => board.rule(number - 1, spelling, ruling))
 }
 
 // ## Views

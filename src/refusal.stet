@@ -17,4 +17,5 @@ pub table Refusal    | explanation: Str {
   still_open         | "the open question has to close first"
   closed             | "that question has closed"
   too_long           | "an answer has at most 200 bytes"
+  no_such_answer     | "no team gave that answer"
 }

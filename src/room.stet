@@ -59,6 +59,7 @@ pub fn run_for_host(command: HostCommand) {
         tx.wake_all(question_opened)
       }
       :close(number) => quiz.close_early(number)
+      :rule(number, spelling, ruling) => quiz.rule(number, spelling, ruling)
     }
 
     wake_everyone(quiz, edit tx)

@@ -1,6 +1,7 @@
 // A round is a question that has closed, with the teams' answers and their marks.
 import ./marking { Mark, Meaning }
 import ./question { Points, Question, Spelling }
+import ./refusal { Refusal }
 import ./teams { TeamId }
 
 pub data Answer { spelling: Spelling, meaning: Meaning }
@@ -48,4 +49,18 @@ pub fn Round.groups(self) -> List<Group> {
   }
 
   groups.values().sorted_by(group => group.mark is not :doubtful)
+}
+
+// ## Rulings
+
+pub table Ruling | mark: Mark {
+  accept         | :accepted
+  reject         | :rejected
+}
+
+// Gives a new mark to every answer that's identical to this one.
+pub fn Round.rule(edit self, spelling: Str, ruling: Ruling) {
+  meaning = marking.meaning_of(@question.prompt.kind, spelling)
+  if not @marks.has(meaning) { fail Refusal.no_such_answer }
+  @marks[meaning] = ruling.mark
 }
