@@ -1,5 +1,6 @@
 // Parses the lines that clients send.
 import unicode
+import ./numbers
 import ./question { Kind, Points, Prompt, Question, Solution, Spelling }
 import ./quiz { Seconds }
 import ./refusal { Refusal }
@@ -74,6 +75,11 @@ fn parse_solution(kind: Kind, fields: [Str]) -> Solution? {
       spellings = fields.filter_map(field => Spelling.of(field))
       if spellings.size < fields.size or spellings.size > max_spellings { return none }
       :word(spellings)
+    }
+    :number => {
+      margin = try numbers.read(fields.get(1) else "0")
+      if margin < 0 or fields.size > 2 { return none }
+      :number(try numbers.read(fields[0]), margin)
     }
   }
 }

@@ -15,6 +15,10 @@ test outcome {
   "ASK word 30 1 Why? | because |"          => "bad_solution"
   "ASK word 30 1 Why? |a|b|c|d|e|f|g|h|i|j" => "ok"
   "ASK word 30 1 Why? |a|b|c|d|e|f|g|h|i|j|k" => "bad_solution"
+  "ASK number 30 1 How high? | 8,849 | 0.5" => "ok"
+  "ASK number 30 1 How high? | very"        => "bad_solution"
+  "ASK number 30 1 How high? | 8849 | -1"   => "bad_solution"
+  "ASK number 30 1 How high? | 1 | 2 | 3"   => "bad_solution"
   "CLOSE"                                   => "no_such_question"
   "TEAM Either | Or"                        => "bad_name"
   ""                                        => "unknown_command"

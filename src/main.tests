@@ -329,6 +329,17 @@ test "a ruling has to name an answer that was given to a closed question" {
   })
 }
 
+test "a ruling on a number covers every way of writing it" {
+  with_server(() => {
+    _ = seat_teams()
+    play(1, "number 30 1 Height of Everest? | 8849 | 10", owls: "29,032", foxes: "29032.0")
+    expect receive("host").last_items(2) == ["CLOSED 1 8849 | 10", "GROUP 1 wrong 2 29,032"]
+    run_as_host("ACCEPT 1 29032")
+    expect receive("Bo").has("MARK 1 accepted 29,032")
+    expect receive("Cy").has("MARK 1 accepted 29032.0")
+  })
+}
+
 test "a shutdown says goodbye to an idle client, and doesn't wait for it" {
   with_server(() => {
     since = checkpoint()

@@ -1,4 +1,5 @@
 // Reads what an answer means, and gives that its first mark.
+import ./numbers { Number }
 import ./question { Kind, Solution, Spelling }
 import ./spelling
 
@@ -12,22 +13,30 @@ pub table Mark | is_right: Bool {
 }
 
 // Answers with the same Meaning count as identical. Marking never sees how one was typed.
-pub type Meaning = words(Text)
+pub type Meaning = words(Text) | number(Number)
 
+// An answer that isn't of the kind that was asked for, such as "a dozen", is read as words.
 pub fn meaning_of(kind: Kind, answer: Str) -> Meaning {
   match kind {
-    :word => :words(spelling.normalize(answer))
+    :word => {}
+    :number => if numbers.read(answer) is some(value) { return :number(value) }
   }
+
+  :words(spelling.normalize(answer))
 }
 
 pub fn mark(meaning: Meaning, solution: Solution) -> Mark {
   match solution {
     :word(spellings) => mark_word(meaning, spellings)
+    :number(value, margin) => {
+      :number(guess) = meaning else return :doubtful
+      if numbers.is_within(guess, value, margin) { :right } else { :wrong }
+    }
   }
 }
 
 fn mark_word(meaning: Meaning, spellings: [Spelling]) -> Mark {
-  :words(answer) = meaning
+  :words(answer) = meaning else panic("an answer to a word question is read as words")
   likenesses = spellings.map(known => spelling.compare(answer, spelling.normalize(known)))
   if likenesses.has(:same) { return :right }
   if likenesses.has(:typo) { return :typo }

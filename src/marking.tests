@@ -9,3 +9,15 @@ test mark_for_mumbai {
   "Navi Mumbai" => :doubtful
   "Delhi"       => :wrong
 }
+
+fn mark_for_everest(answer: Str) -> Mark { mark(meaning_of(:number, answer), :number(8849, 50)) }
+
+test mark_for_everest {
+  "8,849"          => :right
+  "8799"           => :right
+  "8899.0"         => :right
+  "8899.000001"    => :wrong
+  "-8849"          => :wrong
+  "-9223372036854" => :wrong
+  "8849 m"         => :doubtful
+}

@@ -1,6 +1,7 @@
 // Writes the lines that bring a client from one View to a later one. There's no queue of events, so
 // a client that falls behind skips ahead, and one that reconnects starts from the empty View.
 import ./board { Board }
+import ./numbers
 import ./question { Prompt, Solution }
 import ./quiz { Sheets, View, Viewer }
 import ./round { Round }
@@ -94,5 +95,6 @@ fn add_prompt(edit out: Text, number: Int, prompt: Prompt) {
 fn solution_text(solution: Solution) -> Text {
   match solution {
     :word(spellings) => spellings.join(" | ")
+    :number(value, margin) => "{numbers.text(value)} | {numbers.text(margin)}"
   }
 }
