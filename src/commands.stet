@@ -1,6 +1,7 @@
 // Parses the lines that clients send.
 import unicode
 import ./numbers
+import ./ordering
 import ./question { Kind, Points, Prompt, Question, Solution, Spelling }
 import ./quiz { Seconds }
 import ./refusal { Refusal }
@@ -59,29 +60,43 @@ fn parse_ask(arguments: Str) -> HostCommand {
   (seconds_word, after_seconds) = split_word(after_kind)
   (points_word, text) = split_word(after_seconds)
 
-  kind = Kind.from_name(kind_word.lower_ascii()) else fail Refusal.bad_question
   seconds =
     Seconds.of(seconds_word.to_int() else fail Refusal.bad_seconds) else fail Refusal.bad_seconds
   points = Points.of(points_word.to_int() else fail Refusal.bad_points) else fail Refusal.bad_points
   if text.is_empty() { fail Refusal.bad_question }
 
-  solution = parse_solution(kind, fields[1..]) else fail Refusal.bad_solution
+  parsed = match kind_word.lower_ascii() {
+    "word" => parse_word(fields[1..])
+    "number" => parse_number(fields[1..])
+    "order" => parse_order(fields[1..])
+    else => fail Refusal.bad_question
+  }
+
+  (kind, solution) = parsed else fail Refusal.bad_solution
   :ask(Question { prompt: Prompt { kind, points, text }, solution }, seconds)
 }
 
-fn parse_solution(kind: Kind, fields: [Str]) -> Solution? {
-  match kind {
-    :word => {
-      spellings = fields.filter_map(field => Spelling.of(field))
-      if spellings.size < fields.size or spellings.size > max_spellings { return none }
-      :word(spellings)
-    }
-    :number => {
-      margin = try numbers.read(fields.get(1) else "0")
-      if margin < 0 or fields.size > 2 { return none }
-      :number(try numbers.read(fields[0]), margin)
-    }
-  }
+// The fields are the spellings that are right.
+fn parse_word(fields: [Str]) -> (Kind, Solution)? {
+  spellings = fields.filter_map(field => Spelling.of(field))
+  if spellings.size < fields.size or spellings.size > max_spellings { return none }
+  (:word, :word(spellings))
+}
+
+// The fields are the value, and perhaps how far off an answer may be.
+fn parse_number(fields: [Str]) -> (Kind, Solution)? {
+  margin = try numbers.read(fields.get(1) else "0")
+  if margin < 0 or fields.size > 2 { return none }
+  (:number, :number(try numbers.read(try fields.first()), margin))
+}
+
+// The fields are the items as they're to be shown, and then their letters in the right order.
+fn parse_order(fields: [Str]) -> (Kind, Solution)? {
+  solution = try fields.last()
+  items: List<Text> = fields[..fields.size - 1].map(field => "{field}")
+  if not (2 <= items.size <= ordering.letters.size) or items.has("") { return none }
+  letters = try ordering.read(solution, items.size)
+  (:order(items), :order(letters))
 }
 
 fn parse_ruling(arguments: Str, ruling: Ruling) -> HostCommand {

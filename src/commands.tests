@@ -19,9 +19,14 @@ test outcome {
   "ASK number 30 1 How high? | very"        => "bad_solution"
   "ASK number 30 1 How high? | 8849 | -1"   => "bad_solution"
   "ASK number 30 1 How high? | 1 | 2 | 3"   => "bad_solution"
+  "ASK order 30 1 Sort | two | one | BA"    => "ok"
+  "ASK order 30 1 Sort | two | one"         => "bad_solution"
+  "ASK order 30 1 Sort | two | one | BB"    => "bad_solution"
+  "ASK order 30 1 Sort | two | | BA"        => "bad_solution"
   "CLOSE"                                   => "no_such_question"
   "TEAM Either | Or"                        => "bad_name"
   ""                                        => "unknown_command"
 }
 
 expect parse_host_command([0xff]) fails :bad_text
+expect outcome("ASK order 30 1 Sort {"| item ".repeat(27)}| {ordering.letters}") == "bad_solution"

@@ -340,6 +340,22 @@ test "a ruling on a number covers every way of writing it" {
   })
 }
 
+test "an ordering's items are shown as the host listed them, and answered by letter" {
+  with_server(() => {
+    join("Ann", register("Owls"))
+    run_as_host("ASK order 30 1 Nearest the sun first | Mars | Venus | Earth | BCA")
+    expect receive("Ann") == [
+      "QUESTION 1 order 1 Nearest the sun first",
+      "ITEM 1 A Mars",
+      "ITEM 1 B Venus",
+      "ITEM 1 C Earth",
+    ]
+    _ = send("Ann", "DRAFT 1 b, c, a")
+    wait(30s)
+    expect receive("Ann") == ["CLOSED 1 BCA", "MARK 1 right b, c, a", "STANDING 1 1 0 1 Owls"]
+  })
+}
+
 test "a shutdown says goodbye to an idle client, and doesn't wait for it" {
   with_server(() => {
     since = checkpoint()

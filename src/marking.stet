@@ -1,5 +1,6 @@
 // Reads what an answer means, and gives that its first mark.
 import ./numbers { Number }
+import ./ordering
 import ./question { Kind, Solution, Spelling }
 import ./spelling
 
@@ -13,13 +14,16 @@ pub table Mark | is_right: Bool {
 }
 
 // Answers with the same Meaning count as identical. Marking never sees how one was typed.
-pub type Meaning = words(Text) | number(Number)
+pub type Meaning = words(Text) | number(Number) | order(letters: Text)
 
 // An answer that isn't of the kind that was asked for, such as "a dozen", is read as words.
 pub fn meaning_of(kind: Kind, answer: Str) -> Meaning {
   match kind {
     :word => {}
     :number => if numbers.read(answer) is some(value) { return :number(value) }
+    :order(items) => if ordering.read(answer, items.size) is some(letters) {
+      return :order(letters)
+    }
   }
 
   :words(spelling.normalize(answer))
@@ -31,6 +35,10 @@ pub fn mark(meaning: Meaning, solution: Solution) -> Mark {
     :number(value, margin) => {
       :number(guess) = meaning else return :doubtful
       if numbers.is_within(guess, value, margin) { :right } else { :wrong }
+    }
+    :order(letters) => {
+      :order(guess) = meaning else return :doubtful
+      if guess == letters { :right } else { :wrong }
     }
   }
 }

@@ -21,3 +21,14 @@ test mark_for_everest {
   "-9223372036854" => :wrong
   "8849 m"         => :doubtful
 }
+
+fn mark_for_planets(answer: Str) -> Mark {
+  mark(meaning_of(:order(["Mars", "Venus", "Earth"]), answer), :order("BCA"))
+}
+
+test mark_for_planets {
+  "b c a"              => :right
+  "CBA"                => :wrong
+  "BC"                 => :doubtful
+  "Venus, Earth, Mars" => :doubtful
+}

@@ -2,7 +2,8 @@
 // a client that falls behind skips ahead, and one that reconnects starts from the empty View.
 import ./board { Board }
 import ./numbers
-import ./question { Prompt, Solution }
+import ./ordering
+import ./question { Kind, Prompt, Solution }
 import ./quiz { Sheets, View, Viewer }
 import ./round { Round }
 import ./scoring { Standing }
@@ -89,12 +90,24 @@ fn add_sheets(edit out: Text, number: Int, sheets: Sheets) {
 }
 
 fn add_prompt(edit out: Text, number: Int, prompt: Prompt) {
-  out.add("QUESTION {number} {prompt.kind.name} {prompt.points} {prompt.text}\n")
+  out.add("QUESTION {number} {kind_name(prompt.kind)} {prompt.points} {prompt.text}\n")
+  if prompt.kind is :order(items) {
+    for index, item in items {
+      out.add("ITEM {number} {Char(ordering.letters[index])} {item}\n")
+    }
+  }
+}
+
+table kind_name(kind: Kind) -> Str {
+  :word     => "word"
+  :number   => "number"
+  :order(_) => "order"
 }
 
 fn solution_text(solution: Solution) -> Text {
   match solution {
     :word(spellings) => spellings.join(" | ")
     :number(value, margin) => "{numbers.text(value)} | {numbers.text(margin)}"
+    :order(letters) => letters
   }
 }
