@@ -3,10 +3,14 @@
 import os
 import socket
 import subprocess
+import time
 
 PORT = int(os.environ["PORT"])
 TOKEN = "a-token-for-this-script"
 TEAMS = 200
+QUESTIONS = 200
+ANSWER_SIZE = 200
+LINE_SIZE = 4096
 
 
 class Client:
@@ -35,11 +39,68 @@ def team_name(team):
     return f"Team {team:03}".ljust(100, "!")
 
 
-def play():
-    host = Client(f"HOST {TOKEN}")
+def long_answer(team):
+    return f"guess{team:03}".ljust(ANSWER_SIZE, "x")
+
+
+def timed(label, work):
+    start = time.monotonic()
+    result = work()
+    print(f"{label}: {time.monotonic() - start:.3f} s")
+    return result
+
+
+def register_teams(host):
+    codes = []
     for team in range(TEAMS):
         host.run(f"TEAM {team_name(team)}")
+        codes.append(host.read_until("TEAM ")[-1].split()[1])
     host.run("TEAM One too many", "ERR too_many_teams")
+    return codes
+
+
+def ask_and_answer(host, phones, number, spellings):
+    """Asks the longest question that fits, to which every team gives a different wrong answer."""
+    solution = "".join(f"|{spelling}" for spelling in spellings)
+    host.run("ASK word 600 1000 Why".ljust(LINE_SIZE - len(solution), "?") + solution)
+    for team, phone in enumerate(phones):
+        phone.run(f"DRAFT {number} {long_answer(team)}")
+
+
+def play():
+    host = Client(f"HOST {TOKEN}")
+    codes = register_teams(host)
+    phones = [Client(f"JOIN {code} Captain") for code in codes]
+
+    # The first question is the slowest there is to mark.
+    ask_and_answer(host, phones, 1, [letter * ANSWER_SIZE for letter in "abcdefghij"])
+    timed("the slowest closing", lambda: host.run("CLOSE 1"))
+    for number in range(2, QUESTIONS):
+        ask_and_answer(host, phones, number, ["because"])
+        host.run(f"CLOSE {number}")
+
+    # The real clock closes the last one.
+    host.run("ASK number 1 1 How many? | 3")
+    for phone in phones:
+        phone.read_until(f"CLOSED {QUESTIONS} ")
+    host.run("ASK word 1 1 One too many? | yes", "ERR too_many_questions")
+
+    def rule_late():
+        host.run(f"ACCEPT 1 {long_answer(7)}")
+        for phone in phones:
+            lines = phone.read_until(f"STANDING 2 0 0 0 {team_name(TEAMS - 1)}")
+            assert f"STANDING 1 1000 0 0 {team_name(7)}" in lines
+
+    timed("a late ruling reaching every phone", rule_late)
+
+    history = timed("the host catching up", lambda: Client(f"HOST {TOKEN}").read_until("STANDING "))
+    assert sum(line.startswith("GROUP ") for line in history) == TEAMS * (QUESTIONS - 1)
+
+    # Every team's second phone connects before any of them reads the whole night's history.
+    latecomers = timed("200 phones joining", lambda: [Client(f"JOIN {code} Late") for code in codes])
+    for phone in latecomers:
+        marks = [line for line in phone.read_until("STANDING ") if line.startswith("MARK ")]
+        assert len(marks) == QUESTIONS - 1
 
 
 server = subprocess.Popen(
