@@ -18,17 +18,17 @@ type OpenQuestion {
   question: Question,
   deadline: MonotonicTime,
   seconds_left: Int,  // as of the last tick, so that everyone is shown the same count
-  drafts: Map<TeamId, Draft> = Map(),
+  drafts: Map<TeamId, Frozen<Draft>> = Map(),
 }
 
+// Every change copies the Quiz, so its large parts are Frozen, which the copies share.
 pub type Quiz {
-  // Every change copies the Quiz, so the board is shared between the copies.
   pub readonly board: Frozen<Board>,
-  codes: List<Text> = [],  // each team's secret, by TeamId
+  codes: Frozen<List<Text>>,  // each team's secret, by TeamId
   open: OpenQuestion? = none,
 }
 
-pub fn Quiz.new() -> Quiz { Quiz { board: Frozen.of(Board()) } }
+pub fn Quiz.new() -> Quiz { Quiz { board: Frozen.of(Board()), codes: Frozen.of([]) } }
 
 // ## Teams
 
@@ -40,7 +40,7 @@ pub fn Quiz.add_team(edit self, name: Name, code: Str) {
   require @team_with_code(code) is none
 
   @board.edit_value(board => board.add_team(name))
-  @codes.push(code)
+  @codes.edit_value(codes => codes.push(code))
 }
 
 // ## Opening and closing
@@ -98,7 +98,7 @@ pub fn Quiz.set_draft(edit self, team: TeamId, number: Int, draft: Draft, now: M
 
   // The deadline decides, even if the tick that closes the question is running late.
   if now >= open.deadline { fail Refusal.closed }
-  open.drafts[team] = draft
+  open.drafts[team] = Frozen.of(draft)
 }
 
 // ## Rulings
@@ -135,7 +135,7 @@ pub fn View.differs_from(self, earlier: View) -> Bool {
 pub fn Quiz.view(self, viewer: Viewer) -> View {
   View {
     board: @board,
-    codes: if viewer is :host { @codes } else { [] },
+    codes: if viewer is :host { @codes.value } else { [] },
     open: @open.map(open => open.view(viewer, @board.rounds.size + 1)),
   }
 }
@@ -143,7 +143,7 @@ pub fn Quiz.view(self, viewer: Viewer) -> View {
 fn OpenQuestion.view(self, viewer: Viewer, number: Int) -> OpenView {
   sheets: Sheets = match viewer {
     :host => :answered(@drafts.count((_, draft) => draft.answer is not none))
-    :team(team) => :own(@drafts.get(team))
+    :team(team) => :own(@drafts.get(team)?.value)
   }
 
   OpenView { number, prompt: @question.prompt, seconds_left: @seconds_left, sheets }

@@ -16,6 +16,7 @@ pub const options: listener.Options = listener.Options {
   request_read_timeout: 60s,
   shutdown_timeout: 4s,
   files_per_connection: 0,
+  memory_per_connection: 128 << 10,
 }
 
 type Caller = host | player(team: TeamId, name: Name)
@@ -46,7 +47,7 @@ fn serve(edit connection: listener.Connection, caller: Caller) {
   var shown = View.empty()
   loop {
     latest = room.view(viewer)
-    connection.send(updates.between(shown, latest, viewer))
+    updates.write(shown, latest, viewer, lines => connection.send(lines))
     shown = latest
 
     connection.mark_idle()

@@ -9,16 +9,23 @@ import ./round { Round }
 import ./scoring { Standing }
 import ./teams { TeamId }
 
-pub fn between(before: View, after: View, viewer: Viewer) -> Text {
+const piece_size = 16 << 10
+
+// A whole night's history can take megabytes, so the lines are passed to `send` in pieces.
+pub fn write<E>(before: View, after: View, viewer: Viewer, send: fn(Str) fails E) fails E {
   var out = ""
   if after.board.revision != before.board.revision {
     add_teams(edit out, before, after)
-    add_rounds(edit out, before, after, viewer)
+    for index, round in after.board.rounds {
+      add_round(edit out, before, index + 1, round, viewer)
+      if out.size >= piece_size { send(replace(edit out, "")) }
+    }
+
     add_standings(edit out, before.board, after.board)
   }
 
   add_open_question(edit out, before, after)
-  out
+  if not out.is_empty() { send(out) }
 }
 
 fn add_teams(edit out: Text, before: View, after: View) {
@@ -27,19 +34,16 @@ fn add_teams(edit out: Text, before: View, after: View) {
   }
 }
 
-fn add_rounds(edit out: Text, before: View, after: View, viewer: Viewer) {
-  for index, round in after.board.rounds {
-    number = index + 1
-    shown = before.board.rounds.get(index)
-    if shown is none {
-      if before.open?.number != number { add_prompt(edit out, number, round.question.prompt) }
-      out.add("CLOSED {number} {solution_text(round.question.solution)}\n")
-    }
+fn add_round(edit out: Text, before: View, number: Int, round: Round, viewer: Viewer) {
+  shown = before.board.rounds.get(number - 1)
+  if shown is none {
+    if before.open?.number != number { add_prompt(edit out, number, round.question.prompt) }
+    out.add("CLOSED {number} {solution_text(round.question.solution)}\n")
+  }
 
-    match viewer {
-      :host => add_groups(edit out, number, shown, round)
-      :team(team) => add_mark(edit out, number, shown, round, team)
-    }
+  match viewer {
+    :host => add_groups(edit out, number, shown, round)
+    :team(team) => add_mark(edit out, number, shown, round, team)
   }
 }
 
