@@ -37,7 +37,7 @@ pub fn Quiz.team_with_code(self, code: Str) -> TeamId? {
 }
 
 pub fn Quiz.add_team(edit self, name: Name, code: Str) {
-  require @team_with_code(code) is none
+  proved require @team_with_code(code) is none
 
   @board.edit_value(board => board.add_team(name))
   @codes.edit_value(codes => codes.push(code))
@@ -46,6 +46,15 @@ pub fn Quiz.add_team(edit self, name: Name, code: Str) {
 // ## Opening and closing
 
 pub fn Quiz.ask(edit self, question: Question, seconds: Seconds, now: MonotonicTime) {
+  claim identical(@board, old @board)
+  claim succeeds == (old @open is none and @board.rounds.size < max_questions)
+  claim if succeeds {
+    @open is some(open)
+      and open.question == question
+      and open.deadline == now + 1s * seconds
+      and open.drafts.is_empty()
+  }
+
   if @open is not none { fail Refusal.still_open }
   if @board.rounds.size >= max_questions { fail Refusal.too_many_questions }
   @open = OpenQuestion { question, deadline: now + 1s * seconds, seconds_left: seconds }
@@ -85,6 +94,14 @@ pub fn Quiz.next_tick(self) -> MonotonicTime? {
 
 // Brings the countdown up to date, and closes the question if its time is up.
 pub fn Quiz.tick(edit self, now: MonotonicTime) {
+  claim if old @open is some(before) and now < before.deadline {
+    identical(@board, old @board)
+      and @open is some(after)
+      and identical(after, OpenQuestion { ..before, seconds_left: after.seconds_left })
+  } else {
+    @open is none
+  }
+
   edit open = @open else return
   if now >= open.deadline { return @close() }
   open.seconds_left = (open.deadline - now).round_up(1s).seconds()
@@ -93,6 +110,20 @@ pub fn Quiz.tick(edit self, now: MonotonicTime) {
 // ## Drafts
 
 pub fn Quiz.set_draft(edit self, team: TeamId, number: Int, draft: Draft, now: MonotonicTime) {
+  // One deadline decides for every team.
+  claim succeeds
+    == (old @open is some(before) and number == @board.rounds.size + 1 and now < before.deadline)
+  claim if succeeds {
+    @open is some(after) and after.drafts.get(team)?.value == draft
+  }
+
+  claim if fails { identical(self, old self) }
+
+  // No rival can tell that this team wrote anything.
+  claim every rival: TeamId {
+    rival == team or identical(@view(:team(rival)), (old self).view(:team(rival)))
+  }
+
   @check_is_open(number)
   edit open = @open else panic("the question is open")
 
@@ -147,4 +178,16 @@ fn OpenQuestion.view(self, viewer: Viewer, number: Int) -> OpenView {
   }
 
   OpenView { number, prompt: @question.prompt, seconds_left: @seconds_left, sheets }
+}
+
+// The two quizzes may have different codes, solutions and rivals' drafts, and the team can't tell.
+pub proof fn a_team_sees_no_secrets(first: Quiz, second: Quiz, team: TeamId) {
+  require identical(first.board, second.board)
+  require first.open is some(one)
+    and second.open is some(other)
+    and one.question.prompt == other.question.prompt
+    and one.seconds_left == other.seconds_left
+    and one.drafts.get(team) == other.drafts.get(team)
+
+  claim identical(first.view(:team(team)), second.view(:team(team)))
 }

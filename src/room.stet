@@ -67,6 +67,8 @@ pub fn run_for_host(command: HostCommand) {
 }
 
 fn unused_code(quiz: Quiz) -> Text {
+  claim quiz.team_with_code(result) is none
+
   loop {
     var code = ""
     for _ in 0..code_size {
