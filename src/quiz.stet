@@ -67,7 +67,22 @@ fn Quiz.check_is_open(self, number: Int) {
   if @open is none or number != @board.rounds.size + 1 { fail Refusal.no_such_question }
 }
 
+// A closing adds one round, whose answers are just what was on each team's sheet.
+spec fn is_closing(before: Quiz, after: Quiz) -> Bool {
+  open = before.open else return false
+  round = after.board.rounds.last() else return false
+  after.open is none
+    and identical(after.board.rounds[..after.board.rounds.size - 1], before.board.rounds[..])
+    and round.question == open.question
+    and every team: TeamId {
+      round.answers.get(team)?.spelling == open.drafts.get(team)?.answer
+    }
+}
+
 pub fn Quiz.close_early(edit self, number: Int) {
+  claim succeeds == (old @open is not none and number == old @board.rounds.size + 1)
+  claim if succeeds { is_closing(old self, self) }
+
   @check_is_open(number)
   @close()
 }
@@ -78,8 +93,18 @@ fn Quiz.close(edit self) {
 }
 
 fn OpenQuestion.marked(self) -> Round {
+  claim result.question == @question
+  claim every team: TeamId {
+    result.answers.get(team)?.spelling == @drafts.get(team)?.answer
+  }
+
   var round = Round(@question)
   for team, draft in @drafts {
+    invariant round.question == @question
+    invariant every id: TeamId {
+      round.answers.get(id)?.spelling == if _rest.has(id) { none } else { @drafts.get(id)?.answer }
+    }
+
     if draft.answer is some(answer) { round.hand_in(team, answer) }
   }
 
@@ -101,6 +126,8 @@ pub fn Quiz.tick(edit self, now: MonotonicTime) {
   } else {
     @open is none
   }
+
+  claim if old @open is not none and @open is none { is_closing(old self, self) }
 
   edit open = @open else return
   if now >= open.deadline { return @close() }

@@ -13,6 +13,21 @@ pub type Round {
   // A mark belongs to a meaning and not to a team, so identical answers can't be marked apart.
   pub readonly marks: Map<Meaning, Mark> = Map(),
 }
+  claim every _, answer in @answers {
+    answer.meaning == marking.meaning_of(@question.prompt.kind, answer.spelling)
+  }
+  claim every _, answer in @answers { @marks.has(answer.meaning) }
+
+// This is about any Round at all, so it holds after every ruling too.
+pub proof fn identical_answers_get_identical_marks(round: Round, one: TeamId, other: TeamId) {
+  require round.answers.get(one) is some(first)
+    and round.answers.get(other) is some(second)
+    and (first.spelling == second.spelling or first.meaning == second.meaning)
+
+  claim round.mark_of(one) is not none
+  claim round.mark_of(one) == round.mark_of(other)
+  claim round.win(one) == round.win(other)
+}
 
 pub fn Round.new(question: Question) -> Round { Round { question } }
 
@@ -60,6 +75,18 @@ pub table Ruling | mark: Mark {
 
 // Gives a new mark to every answer that's identical to this one.
 pub fn Round.rule(edit self, spelling: Str, ruling: Ruling) {
+  spec ruled = marking.meaning_of(old @question.prompt.kind, spelling)
+
+  claim succeeds == (old @marks).has(ruled)
+  claim identical(self, Round { ..old self, marks: @marks })
+  claim every team: TeamId {
+    if @answers.get(team) is some(answer) and answer.meaning == ruled {
+      @mark_of(team) == ruling.mark
+    } else {
+      @mark_of(team) == (old self).mark_of(team)
+    }
+  }
+
   meaning = marking.meaning_of(@question.prompt.kind, spelling)
   if not @marks.has(meaning) { fail Refusal.no_such_answer }
   @marks[meaning] = ruling.mark
