@@ -13,6 +13,8 @@ pub type Board {
   pub readonly standings: List<Standing> = [],  // by TeamId
   pub readonly revision: Int = 0,  // Every change raises this, so it's quick to tell two apart.
 }
+  // The standings are never out of date.
+  claim @standings == standings_of(@teams.size, @rounds)
 
 pub fn Board.new() -> Board { Board {} }
 
@@ -20,27 +22,33 @@ pub fn Board.add_team(edit self, name: Name) {
   if @teams.size >= max_teams { fail Refusal.too_many_teams }
   key = unicode.name_key(name)
   if @teams.any(other => unicode.name_key(other) == key) { fail Refusal.name_taken }
-  @teams.push(name)
-  @rescore()
+  @revise(@teams + [name], @rounds)
 }
 
 pub fn Board.add_round(edit self, take round: Round) {
-  @rounds.push(Frozen.of(round))
-  @rescore()
+  @revise(@teams, @rounds + [Frozen.of(round)])
 }
 
 pub fn Board.rule(edit self, index: Size, spelling: Str, ruling: Ruling) {
   require index < @rounds.size
 
-  @rounds[index].edit_value(round => round.rule(spelling, ruling))
-  @rescore()
+  var rounds = @rounds
+  rounds[index].edit_value(round => round.rule(spelling, ruling))
+  @revise(@teams, rounds)
 }
 
 // Scores are never adjusted. They're worked out again from the marks after every change, so they
 // can't depend on the order in which those changes were made.
-fn Board.rescore(edit self) {
-  @standings = scoring.ranked(List.filled_by(@teams.size, team => score_of(@rounds, team)))
-  @revision += 1
+fn Board.revise(edit self, take teams: List<Name>, take rounds: List<Frozen<Round>>) {
+  standings = standings_of(teams.size, rounds)
+  self = Board { teams, rounds, standings, revision: @revision + 1 }
+}
+
+fn standings_of(team_count: Size, rounds: [Frozen<Round>]) -> List<Standing> {
+  claim result.size == team_count
+  claim every team in 0..team_count { result[team].score == score_of(rounds, team) }
+
+  scoring.ranked(List.filled_by(team_count, team => score_of(rounds, team)))
 }
 
 fn score_of(rounds: [Frozen<Round>], team: TeamId) -> Score {

@@ -6,10 +6,45 @@ const max_streak_bonus = 3
 // `total` includes `bonus`. `streak` is how many questions in a row were right, up to the latest.
 pub data Score { total: Int = 0, bonus: Int = 0, streak: Int = 0 }
 
+// How many questions in a row were right, ending with the last.
+spec fn streak_of(wins: [Points?]) -> Int {
+  claim result >= 0
+
+  if wins.last() is some(some(_)) { streak_of(wins[..wins.size - 1]) + 1 } else { 0 }
+}
+
+// Each right answer earns a point for every right answer that came straight before it, up to three.
+spec fn bonus_of(wins: [Points?]) -> Int {
+  last = wins.last() else return 0
+  earlier = wins[..wins.size - 1]
+  bonus_of(earlier) + if last is none { 0 } else { min(streak_of(earlier), 3) }
+}
+
+spec fn total_of(wins: [Points?]) -> Int { wins.sum(win => win else 0) + bonus_of(wins) }
+
+// Having more answers accepted can never cost a team points.
+pub proof fn more_wins_never_cost_points(fewer: [Points?], more: [Points?]) {
+  require fewer.size == more.size
+  require every i in 0..fewer.size { fewer[i] is none or fewer[i] == more[i] }
+
+  claim total_of(fewer) <= total_of(more)
+  claim streak_of(fewer) <= streak_of(more)
+
+  if fewer.size > 0 {
+    more_wins_never_cost_points(fewer[..fewer.size - 1], more[..more.size - 1])
+  }
+}
+
 // `wins` has an item for each question in order: its points if the team was right, or else none.
 pub fn score(wins: [Points?]) -> Score {
+  claim result.total == total_of(wins)
+  claim result.bonus == bonus_of(wins) and result.streak == streak_of(wins)
+
   var total = 0, bonus = 0, streak = 0
-  for win in wins {
+  for index, win in wins {
+    invariant total == total_of(wins[..index])
+    invariant bonus == bonus_of(wins[..index]) and streak == streak_of(wins[..index])
+
     if win is some(points) {
       extra = min(streak, max_streak_bonus)
       total += points + extra
