@@ -1,5 +1,8 @@
 // The scoreboard, which holds the part of a quiz that isn't secret.
+part late_rulings
+
 import unicode
+import ./marking { Meaning }
 import ./refusal { Refusal }
 import ./round { Round, Ruling }
 import ./scoring { Score, Standing }
@@ -15,6 +18,8 @@ pub type Board {
 }
   // The standings are never out of date.
   claim @standings == standings_of(@teams.size, @rounds)
+  claim @standings.size == @teams.size
+  claim every team, standing in @standings { standing.score == score_of(@rounds, team) }
 
 pub fn Board.new() -> Board { Board {} }
 
@@ -31,6 +36,12 @@ pub fn Board.add_round(edit self, take round: Round) {
 
 pub fn Board.rule(edit self, index: Size, spelling: Str, ruling: Ruling) {
   require index < @rounds.size
+
+  // However old the round is, the host can rule on any answer that was given.
+  spec ruled = marking.meaning_of(old @rounds[index].question.prompt.kind, spelling)
+
+  claim succeeds == old @rounds[index].marks.has(ruled)
+  claim if succeeds { @rounds[index].marks.get(ruled) == ruling.mark }
 
   var rounds = @rounds
   rounds[index].edit_value(round => round.rule(spelling, ruling))
