@@ -1,61 +1,13 @@
 // These tests run the real main on a simulated network and clock, so a wait takes no time and a
 // race can be repeated.
 import tasks
-import server/scenarios { checkpoint, send_sigterm, wait, write_bytes }
+import server/scenarios { checkpoint, close, kill, send_sigterm, start, wait, write_bytes }
+import ./clients {
+  catch_up, exchange, host_token, join, receive, register, run_as_host, send, starting_with,
+  with_server,
+}
 
 with scenarios
-
-const host_token = "a-token-for-these-tests"
-
-// Starts the server, and signs in the connection that's named "host".
-fn with_server(scene: fn()) {
-  scenarios.run(main, settings: ["--listen", "127.0.0.1:8090", "HOST_TOKEN={host_token}"], () => {
-    expect send("host", "HOST {host_token}") == ["OK"]
-    scene()
-  })
-}
-
-// Sends a line on the named connection, which stays open, and returns the lines that have arrived.
-fn send(connection: Str, line: Str) -> List<Text> {
-  without_countdown(exchange(connection, "{line}\n"))
-}
-
-fn receive(connection: Str) -> List<Text> { without_countdown(exchange(connection, "")) }
-
-fn without_countdown(lines: [Text]) -> List<Text> {
-  lines.filter(line => not line.starts_with("TIME "))
-}
-
-fn starting_with(prefix: Str, lines: [Text]) -> List<Text> {
-  lines.filter(line => line.starts_with(prefix))
-}
-
-// An error's explanation is left out.
-fn exchange(connection: Str, bytes: [u8]) -> List<Text> {
-  text = write_bytes(connection, bytes, 200ms).bytes().utf8_lossy()
-  text.lines()
-    .map(line => if line.words().list() is ["ERR", reason, ..] { "ERR {reason}" } else { "{line}" })
-}
-
-// Registers a team, and returns its code.
-fn register(team: Str) -> Text {
-  ["OK", line, ..] = send("host", "TEAM {team}") else panic("the team was refused")
-  code = line.words().get(1) else panic("the team has no code")
-  expect line == "TEAM {code} {team}"
-  code
-}
-
-// Connects a phone that's named after its player, and reads what it's sent at first.
-fn join(player: Str, code: Str) {
-  expect send(player, "JOIN {code} {player}")[0].starts_with("OK ")
-}
-
-fn run_as_host(command: Str) { expect send("host", command).has("OK") }
-
-// Reads whatever has been sent to these connections, so that a test sees only what comes next.
-fn catch_up(connections: [Str]) {
-  for connection in connections { _ = receive(connection) }
-}
 
 test "the host registers teams under different names" {
   with_server(() => {
@@ -363,5 +315,35 @@ test "a shutdown says goodbye to an idle client, and doesn't wait for it" {
     expect since.exit_codes() == [0]
     expect checkpoint().at - since.at < 1000
     expect receive("host") == ["BYE stopping"]
+  })
+}
+
+// Returns every line that the Foxes are sent while a question is open, as they probe it.
+fn sent_to_foxes(question: Str, owls_answer: Str) -> List<Text> {
+  (owls, foxes) = (register("Owls"), register("Foxes"))
+  join("Ann", owls)
+  join("Cy", foxes)
+  run_as_host("ASK {question}")
+  expect send("Ann", "DRAFT 1 {owls_answer}").has("OK")
+
+  probes = ["DRAFT 1 Lima", "DRAFT 1 12", "DRAFT 1 BA", "DRAFT 1", "ACCEPT 1 Lima", "JOIN x Cy"]
+  probes.flat_map(probe => send("Cy", probe)) + send("Di", "JOIN {foxes} Di")
+}
+
+test "a team is sent the same lines whatever the solution is, and whatever its rival writes" {
+  (prompt, one, other) = each(
+    ("word 30 1 Where?", "Lima", "Quito"),
+    ("number 30 1 How many?", "12", "13"),
+    ("order 30 1 Which came first? | hen | egg", "BA", "AB"),
+  )
+  with_server(() => {
+    lines = sent_to_foxes("{prompt} | {one}", owls_answer: one)
+    expect lines.has("DRAFT 1 Cy | Lima")
+
+    for connection in ["host", "Ann", "Cy", "Di"] { close(connection) }
+    kill()
+    start([])
+    run_as_host("HOST {host_token}")
+    expect lines == sent_to_foxes("{prompt} | {other}", owls_answer: "")
   })
 }

@@ -1,0 +1,59 @@
+// Helpers that play the host and the phones against the real main.
+import server/scenarios { write_bytes }
+import ./main
+
+pub const host_token = "a-token-for-these-tests"
+
+// Starts the server, and signs in the connection that's named "host".
+pub fn with_server(scene: fn()) {
+  scenarios.run(
+    main.main,
+    settings: ["--listen", "127.0.0.1:8090", "HOST_TOKEN={host_token}"],
+    () => {
+      expect send("host", "HOST {host_token}") == ["OK"]
+      scene()
+    },
+  )
+}
+
+// Sends a line on the named connection, which stays open, and returns the lines that have arrived.
+pub fn send(connection: Str, line: Str) -> List<Text> {
+  without_countdown(exchange(connection, "{line}\n"))
+}
+
+pub fn receive(connection: Str) -> List<Text> { without_countdown(exchange(connection, "")) }
+
+fn without_countdown(lines: [Text]) -> List<Text> {
+  lines.filter(line => not line.starts_with("TIME "))
+}
+
+pub fn starting_with(prefix: Str, lines: [Text]) -> List<Text> {
+  lines.filter(line => line.starts_with(prefix))
+}
+
+// An error's explanation is left out.
+pub fn exchange(connection: Str, bytes: [u8]) -> List<Text> {
+  text = write_bytes(connection, bytes, 200ms).bytes().utf8_lossy()
+  text.lines()
+    .map(line => if line.words().list() is ["ERR", reason, ..] { "ERR {reason}" } else { "{line}" })
+}
+
+// Registers a team, and returns its code.
+pub fn register(team: Str) -> Text {
+  ["OK", line, ..] = send("host", "TEAM {team}") else panic("the team was refused")
+  code = line.words().get(1) else panic("the team has no code")
+  expect line == "TEAM {code} {team}"
+  code
+}
+
+// Connects a phone that's named after its player, and reads what it's sent at first.
+pub fn join(player: Str, code: Str) {
+  expect send(player, "JOIN {code} {player}")[0].starts_with("OK ")
+}
+
+pub fn run_as_host(command: Str) { expect send("host", command).has("OK") }
+
+// Reads whatever has been sent to these connections, so that a test sees only what comes next.
+pub fn catch_up(connections: [Str]) {
+  for connection in connections { _ = receive(connection) }
+}
