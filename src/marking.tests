@@ -5,7 +5,8 @@ fn mark_for_mumbai(answer: Str) -> Mark {
 test mark_for_mumbai {
   "MUMBAI"      => :right
   "bombay."     => :right
-  "Bombai"      => :typo
+  "Bomby"       => :typo
+  "Bombai"      => :doubtful
   "Navi Mumbai" => :doubtful
   "Delhi"       => :wrong
 }

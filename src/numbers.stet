@@ -14,7 +14,7 @@ fn is_in_thousands(whole: Str) -> Bool {
   groups = whole.trim_prefix("-").trim_prefix("+").split(',').list()
   1 <= groups[0].size <= 3
     and not groups[0].starts_with("0")
-    and groups[1..].all(group => group.size == 3)
+    and groups[1..].all(group => group.size == 3 and group.bytes.all(byte => byte.is_digit()))
 }
 
 pub fn is_within(guess: Number, value: Number, margin: Number) -> Bool {

@@ -10,6 +10,7 @@ test read_back {
   "0,125"        => none
   "1234,567"     => none
   "1.000,5"      => none
+  "1,2e3"        => none
   "twelve"       => none
   "1e999"        => none
 }

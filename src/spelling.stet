@@ -9,11 +9,13 @@ pub type Likeness = same | typo | similar | different
 pub fn normalize(text: Str) -> Text {
   folded = text_search.fold(unicode.nfc(unicode.fold_full(unicode.words(text).join(" "))))
   chars = folded.char_list()
-  var kept = ""
+  var kept = "", last_kept: Char = ' '
   for index, char in chars {
-    if not is_noise(chars.get(index - 1) else ' ', char, chars.get(index + 1) else ' ') {
-      kept.push_char(char)
-    }
+    // The space in "1, 2" still parts two numbers once its comma is gone.
+    before = if char == ' ' { last_kept } else { chars.get(index - 1) else ' ' }
+    if is_noise(before, char, chars.get(index + 1) else ' ') { continue }
+    kept.push_char(char)
+    last_kept = char
   }
 
   if kept.is_empty() { folded } else { kept }  // "?" and "!" are different answers.
@@ -42,7 +44,7 @@ pub fn compare(answer: Str, solution: Str) -> Likeness {
   if answer == solution { return :same }
   size = solution.char_count()
   slips = edit_distance(answer.char_list(), solution.char_list())
-  if slips <= typos_forgiven(size) and numerals(answer) == numerals(solution) { return :typo }
+  if slips <= typos_forgiven(size) and has_same_numbers(answer, solution) { return :typo }
   if slips <= size / 2 or is_part_of(answer, solution) or is_part_of(solution, answer) {
     return :similar
   }
@@ -50,8 +52,17 @@ pub fn compare(answer: Str, solution: Str) -> Likeness {
   :different
 }
 
-// The digits, each with the sign or point that comes before it. Apollo 13 isn't a typo for
-// Apollo 11.
+// Apollo 13 isn't a typo for Apollo 11, and nor is Henry VII for Henry VIII.
+fn has_same_numbers(answer: Str, solution: Str) -> Bool {
+  numerals(answer) == numerals(solution) and roman_ending(answer) == roman_ending(solution)
+}
+
+fn roman_ending(text: Str) -> [u8] {
+  last_other = text.bytes.find_last_where(byte => byte is not 'i' | 'v' | 'x') else return text
+  text.bytes[last_other + 1..]
+}
+
+// The digits, each with the sign or point that comes before it.
 fn numerals(text: Str) -> List<Char> {
   chars = text.char_list()
   var found = List<Char>()

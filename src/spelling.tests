@@ -10,6 +10,7 @@ test normalize {
   "-40"               => "-40"
   "3.14."             => "3.14"
   "1  1/2"            => "1 1/2"
+  "1, 2"              => "1 2"
   "?"                 => "?"
   "東京"              => "東京"
 }
@@ -28,6 +29,9 @@ test likeness {
   "Iran", "Iraq"                   => :similar
   "Austria", "Australia"           => :similar
   "Apollo 13", "Apollo 11"         => :similar
+  "Henry VII", "Henry VIII"        => :similar
+  "Louis XVI", "Louis XIV"         => :similar
+  "Hnery VIII", "Henry VIII"       => :typo
   "Apolo 11", "Apollo 11"          => :typo
   "273 degrees", "-273 degrees"    => :similar
   "2.62 miles", "26.2 miles"       => :similar
