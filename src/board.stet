@@ -17,9 +17,9 @@ pub type Board {
   pub readonly revision: Int = 0,  // Every change raises this, so it's quick to tell two apart.
 }
   // The standings are never out of date.
-  claim @standings == standings_of(@teams.size, @rounds)
   claim @standings.size == @teams.size
   claim every team, standing in @standings { standing.score == score_of(@rounds, team) }
+  claim scoring.is_ranked(@standings)
 
 pub fn Board.new() -> Board { Board {} }
 
@@ -58,6 +58,7 @@ fn Board.revise(edit self, take teams: List<Name>, take rounds: List<Frozen<Roun
 fn standings_of(team_count: Size, rounds: [Frozen<Round>]) -> List<Standing> {
   claim result.size == team_count
   claim every team in 0..team_count { result[team].score == score_of(rounds, team) }
+  claim scoring.is_ranked(result)
 
   scoring.ranked(List.filled_by(team_count, team => score_of(rounds, team)))
 }

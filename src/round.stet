@@ -45,6 +45,12 @@ pub fn Round.mark_of(self, team: TeamId) -> Mark? {
 
 // The question's points, if the team's answer counts as right.
 pub fn Round.win(self, team: TeamId) -> Points? {
+  claim if @mark_of(team) is some(:right | :typo | :accepted) {
+    result == @question.prompt.points
+  } else {
+    result is none
+  }
+
   mark = try @mark_of(team)
   if mark.is_right { @question.prompt.points } else { none }
 }

@@ -61,7 +61,17 @@ pub fn score(wins: [Points?]) -> Score {
 pub data Standing { rank: Int, score: Score }
 
 // Teams that are level share a rank, as in 1, 1, 3.
+pub spec fn is_ranked(standings: [Standing]) -> Bool {
+  scores = standings.map(standing => standing.score)
+  every own in standings {
+    own.rank == 1 + scores.count(other => other.total > own.score.total)
+  }
+}
+
 pub fn ranked(scores: [Score]) -> List<Standing> {
+  claim result.map(standing => standing.score) == scores
+  claim is_ranked(result)
+
   scores.map(own => Standing {
     rank: 1 + scores.count(other => other.total > own.total),
     score: own,
