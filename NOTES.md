@@ -12,3 +12,15 @@
 4. A question closes at the same moment for everyone. The last draft that my team got in before then is the one that's marked, and nobody can change theirs afterward.
 5. All of my team's phones end up showing the same sheet and standings, even one that fell behind or reconnected.
 6. Only the host asks, closes and rules, and only my teammates write on my sheet.
+
+## Other rules
+- Only one question is open at a time, and a question can't be reopened or withdrawn.
+- When teammates write at once, the draft that reaches the server last wins. There's no separate step to submit it.
+- The host can't read drafts, or rule on a question, until it has closed.
+- Accepting a spelling doesn't forgive typos of it. Those are groups of their own.
+- A doubtful or missing answer breaks a streak. Accepting the doubtful one mends it.
+- A team may be registered at any time, and starts on no points. It can't be renamed or removed, or get a new code.
+- Team names have to differ in more than case. A player's name is only a label, which nothing checks.
+- A name, a question, an item or a solution can't contain a bar. No line can contain a control character, even a tab.
+- Commands and team codes can be typed in either case.
+- A client has a minute to sign in, and may then stay silent for as long as it likes. A line that's too long ends its connection.
