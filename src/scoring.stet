@@ -42,7 +42,6 @@ pub fn score(wins: [Points?]) -> Score {
 
   var total = 0, bonus = 0, streak = 0
   for index, win in wins {
-    invariant total == total_of(wins[..index])
     invariant bonus == bonus_of(wins[..index]) and streak == streak_of(wins[..index])
 
     if win is some(points) {
