@@ -292,6 +292,23 @@ test "a ruling on a number covers every way of writing it" {
   })
 }
 
+test "answers that differ in a hyphen or a space are one group, and one ruling covers them" {
+  with_server(() => {
+    answers = ["R2-D2", "R2D2", "r2 d2"]
+    for i in 0..answers.size { join("player-{i}", register("Team {i}")) }
+    run_as_host("ASK word 30 2 Which droid? | Artoo")
+    for i, answer in answers { _ = send("player-{i}", "DRAFT 1 {answer}") }
+    expect starting_with("GROUP", send("host", "CLOSE 1")) == ["GROUP 1 wrong 3 R2-D2"]
+
+    run_as_host("ACCEPT 1 R2-D2")
+    for i, answer in answers {
+      lines = receive("player-{i}")
+      expect starting_with("MARK", lines) == ["MARK 1 wrong {answer}", "MARK 1 accepted {answer}"]
+      expect lines.has("STANDING 1 2 0 1 Team {i}")
+    }
+  })
+}
+
 test "an ordering's items are shown as the host listed them, and answered by letter" {
   with_server(() => {
     join("Ann", register("Owls"))

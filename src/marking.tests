@@ -11,6 +11,21 @@ test mark_for_mumbai {
   "Delhi"       => :wrong
 }
 
+fn mark_for(answer: Str, solution: Spelling) -> Mark {
+  mark(meaning_of(:word, answer), :word([solution]))
+}
+
+test mark_for {
+  "Chanel No.5", "Chanel No. 5" => :right
+  "7 Eleven", "7-Eleven"        => :right
+  "ACDC", "AC/DC"               => :right
+  "40", "-40"                   => :doubtful
+  "314", "3.14"                 => :doubtful
+  "12", "1/2"                   => :doubtful
+  "21", "2-1"                   => :doubtful
+  "A", "A-"                     => :doubtful
+}
+
 fn mark_for_everest(answer: Str) -> Mark { mark(meaning_of(:number, answer), :number(8849, 50)) }
 
 test mark_for_everest {
