@@ -9,6 +9,7 @@ with scenarios
 table Guess | text: Str   | group: Int | first_mark: Str {
   exact     | "Canberra"  | 0          | "right"
   shouted   | "CANBERRA!" | 0          | "right"
+  slashed   | "Can/berra" | 0          | "right"
   slipped   | "Canbera"   | 1          | "typo"
   garbled   | "Kanbera"   | 2          | "doubtful"
   spaced    | "kan bera"  | 2          | "doubtful"

@@ -15,6 +15,44 @@ test normalize {
   "東京"              => "東京"
 }
 
+table Piece       | text: Str | is_digit: Bool {
+  latin           | "R"       | false
+  accented        | "é"       | false
+  cyrillic        | "ж"       | false
+  with_vowel_sign | "दी"      | false
+  digit           | "2"       | true
+  arabic_digit    | "٣"       | true
+}
+
+table Joint | text: Str {
+  nothing   | ""
+  space     | " "
+  hyphen    | "-"
+  full_stop | "."
+  slash     | "/"
+}
+
+// Each piece after the first comes with two ways of joining it on.
+test "how letters and digits are joined only makes a difference between two digits" (
+  first: Piece,
+  rest: List<(Joint, Joint, Piece)>,
+) {
+  var one = "{first.text}", other = "{first.text}", last = first, is_same_answer = true
+  for (joint, other_joint, piece) in rest {
+    one.add("{joint.text}{piece.text}")
+    other.add("{other_joint.text}{piece.text}")
+    if last.is_digit and piece.is_digit and joint != other_joint { is_same_answer = false }
+    expect (normalize(one) == normalize(other)) == is_same_answer
+    last = piece
+  }
+}
+
+test "a hyphen or a slash counts at either end of a word" {
+  (mark, piece) = (each("-", "/"), each(Piece.all).text)
+  (left, right) = each(("", piece), (piece, ""), ("a ", piece), (piece, " a"))
+  expect normalize("{left}{mark}{right}") != normalize("{left}{right}")
+}
+
 fn likeness(answer: Str, solution: Str) -> Likeness {
   compare(normalize(answer), normalize(solution))
 }
