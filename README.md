@@ -71,7 +71,7 @@ The limits are 200 teams, 200 questions, 10 spellings, 26 items, 1,000 points an
 
 An answer scores if its mark is `right`, `typo` or `accepted`, and not if it's `doubtful`, `wrong` or `rejected`. The host can overrule any mark.
 
-- **Words** are identical if they differ only in case, accents, spaces or everyday punctuation. One slip is forgiven if the solution has 5 characters, and two if it has 12, but never in a number or a final Roman numeral. An answer is doubtful if it's wrong in up to half as many characters as the solution has, or if either contains the other and the shorter has three. The server has no dictionary, so Ireland is a `typo` for Iceland until the host rejects it.
+- **Words** are identical if they differ only in case, accents, spaces or everyday punctuation. A hyphen, a full stop or a slash makes no difference directly between two letters, or between a letter and a digit, as in `AC/DC`, `No.5` and `R2-D2`. It does count in `-40`, `3.14`, `1/2`, `2-1`, `A-` and `AC / DC`. One slip is forgiven if the solution has 5 characters, and two if it has 12, but never in a number or a final Roman numeral. An answer is doubtful if it's wrong in up to half as many characters as the solution has, or if either contains the other and the shorter has three. The server has no dictionary, so Ireland is a `typo` for Iceland until the host rejects it.
 - **Numbers** are identical if they're equal, as `1,900` and `1900.0` are. They have up to six decimal places, and go up to about 9 trillion. Anything else, such as `a dozen` or `3,5`, is doubtful.
 - **Orderings** are letters, as in `BCA` or `b, c, a`, and are right only as a whole. One that doesn't have each letter once is doubtful.
 - **A streak** earns 1 extra point for the second right answer in a row, 2 for the third, and 3 for each one after. The total includes that bonus. Teams that are level share a rank.

@@ -26,10 +26,23 @@ fn is_noise(before: Char, char: Char, after: Char) -> Bool {
   match char {
     '\'' | '"' | '‘' | '’' | '“' | '”' | '!' | '?' => true
     ' ' => not (before.is_digit() and after.is_digit())
+    '-' | '.' | '/' if is_inside_name(before, after) => true
     '.' | ',' | ':' | ';' => not after.is_digit()
     '-' => unicode.is_letter(before) and after != ' '
     else => unicode.is_default_ignorable(char)
   }
+}
+
+// As in AC/DC, No.5 and R2-D2, but not 1/2.
+fn is_inside_name(before: Char, after: Char) -> Bool {
+  if unicode.is_digit(before) { return unicode.is_letter(after) }
+  ends_letter(before) and (unicode.is_letter(after) or unicode.is_digit(after))
+}
+
+// In scripts such as Hindi and Thai, a letter may end in a vowel sign that's a Char of its own.
+fn ends_letter(char: Char) -> Bool {
+  is_mark = unicode.category(char) is :nonspacing_mark | :spacing_mark
+  unicode.is_letter(char) or (is_mark and not unicode.is_default_ignorable(char))
 }
 
 // One slip often turns a short word into another, as with Iran and Iraq.

@@ -11,6 +11,9 @@ test normalize {
   "3.14."             => "3.14"
   "1  1/2"            => "1 1/2"
   "1, 2"              => "1 2"
+  "AC / DC"           => "ac/dc"
+  "𝟑/a"               => "𝟑a"
+  "❤\u{fe0f}/a"       => "❤/a"
   "?"                 => "?"
   "東京"              => "東京"
 }
