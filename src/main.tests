@@ -292,6 +292,29 @@ test "a ruling on a number covers every way of writing it" {
   })
 }
 
+test "a slip in a short word scores nothing until the host accepts it" {
+  with_server(() => {
+    _ = seat_teams()
+    play(1, "word 30 2 Which vitamin? | Vitamin C", owls: "Vitamin D", foxes: "Vitamn C")
+    standings: List<Text> = ["STANDING 1 2 0 1 Foxes", "STANDING 2 0 0 0 Owls"]
+    expect receive("Ann") == ["CLOSED 1 Vitamin C", "MARK 1 doubtful Vitamin D"] + standings
+    expect starting_with("GROUP", receive("host"))
+      == ["GROUP 1 doubtful 1 Vitamin D", "GROUP 1 typo 1 Vitamn C"]
+
+    run_as_host("ACCEPT 1 Vitamin D")
+    expect receive("Ann") == ["MARK 1 accepted Vitamin D", "STANDING 1 2 0 1 Owls"]
+  })
+}
+
+test "a typo is the same typo however a team spaces it" {
+  with_server(() => {
+    _ = seat_teams()
+    question = "word 30 2 Who? | Arnold Schwarzenegger"
+    play(1, question, owls: "Arnold Shwarzeneger", foxes: "arnoldshwarzeneger")
+    expect starting_with("GROUP", receive("host")) == ["GROUP 1 typo 2 Arnold Shwarzeneger"]
+  })
+}
+
 test "answers that differ in a hyphen or a space are one group, and one ruling covers them" {
   with_server(() => {
     answers = ["R2-D2", "R2D2", "r2 d2"]

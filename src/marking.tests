@@ -16,14 +16,34 @@ fn mark_for(answer: Str, solution: Spelling) -> Mark {
 }
 
 test mark_for {
-  "Chanel No.5", "Chanel No. 5" => :right
-  "7 Eleven", "7-Eleven"        => :right
-  "ACDC", "AC/DC"               => :right
-  "40", "-40"                   => :doubtful
-  "314", "3.14"                 => :doubtful
-  "12", "1/2"                   => :doubtful
-  "21", "2-1"                   => :doubtful
-  "A", "A-"                     => :doubtful
+  "Chanel No.5", "Chanel No. 5"                   => :right
+  "7 Eleven", "7-Eleven"                          => :right
+  "ACDC", "AC/DC"                                 => :right
+  "40", "-40"                                     => :doubtful
+  "314", "3.14"                                   => :doubtful
+  "12", "1/2"                                     => :doubtful
+  "21", "2-1"                                     => :doubtful
+  "A", "A-"                                       => :doubtful
+  "Vitamin D", "Vitamin C"                        => :doubtful
+  "Vitamn C", "Vitamin C"                         => :typo
+  "vitamin-c", "Vitamin C"                        => :right
+  "North America", "South America"                => :doubtful
+  "Suoth America", "South America"                => :typo
+  "Suoth Amerika", "South America"                => :typo
+  "Henry VII of England", "Henry VIII of England" => :doubtful
+  "Henry VIII of England", "Henry III of England" => :doubtful
+  "Henry II of England", "Henry III of England"   => :doubtful
+  "Henry III of Englend", "Henry III of England"  => :typo
+  "Louis XVII of France", "Louis XVIII of France" => :doubtful
+  "Super Bowl L", "Super Bowl XL"                 => :doubtful
+  "Ireland", "Iceland"                            => :typo
+  "Mississippy", "Mississippi"                    => :doubtful
+}
+
+test "each spelling has its own words, and the best mark wins" {
+  answer = meaning_of(:word, "New Yrok")
+  expect mark(answer, :word(["New York"])) == :doubtful
+  expect mark(answer, :word(["New York", "NewYork"])) == :typo
 }
 
 fn mark_for_everest(answer: Str) -> Mark { mark(meaning_of(:number, answer), :number(8849, 50)) }
