@@ -61,26 +61,133 @@ fn likeness(answer: Str, solution: Str) -> Likeness {
 }
 
 test likeness {
-  "new-york", "New York"           => :same
-  "Canbera", "Canberra"            => :typo
-  "Pairs", "Paris"                 => :typo
-  "Shwarzeneger", "Schwarzenegger" => :typo
-  "Shwarzenager", "Schwarzenegger" => :similar
-  "Масква", "Москва"               => :typo
-  "Iran", "Iraq"                   => :similar
-  "Austria", "Australia"           => :similar
-  "Apollo 13", "Apollo 11"         => :similar
-  "Henry VII", "Henry VIII"        => :similar
-  "Louis XVI", "Louis XIV"         => :similar
-  "Hnery VIII", "Henry VIII"       => :typo
-  "Apolo 11", "Apollo 11"          => :typo
-  "273 degrees", "-273 degrees"    => :similar
-  "2.62 miles", "26.2 miles"       => :similar
-  "Bach", "Johann Sebastian Bach"  => :similar
-  "Lima or Quito", "Lima"          => :similar
-  "a", "Canberra"                  => :different
-  "Sydney", "Canberra"             => :different
-  "B", "A"                         => :different
+  "new-york", "New York"             => :same
+  "Canbera", "Canberra"              => :typo
+  "Pairs", "Paris"                   => :typo
+  "Shwarzeneger", "Schwarzenegger"   => :typo
+  "Shwarzenager", "Schwarzenegger"   => :similar
+  "Масква", "Москва"                 => :typo
+  "Iran", "Iraq"                     => :similar
+  "Austria", "Australia"             => :similar
+  "Apollo 13", "Apollo 11"           => :similar
+  "Henry VII", "Henry VIII"          => :similar
+  "Louis XVI", "Louis XIV"           => :similar
+  "Hnery VIII", "Henry VIII"         => :typo
+  "Apolo 11", "Apollo 11"            => :typo
+  "Spider-Men", "Spider-Man"         => :similar
+  "Alpha/Zeta", "Alpha/Beta"         => :similar
+  "St.Pawl", "St.Paul"               => :typo
+  "St.Pawl", "St. Paul"              => :similar
+  "Liam O'Dee", "Liam O'Dea"         => :similar
+  "Liam O'Shee", "Liam O'Shea"       => :typo
+  "Mamma e Figli", "Mamma ! Figli"   => :typo
+  "Vitaminn C", "Vitamin C"          => :typo
+  "Vitamins C", "Vitamin C"          => :similar
+  "Cival War", "Civil War"           => :typo
+  "Apolo 11 1969", "Apollo 11 1969"  => :typo
+  "Bay1 2nd floor", "Day1 2nd floor" => :similar
+  "Day1 2nd flor", "Day1 2nd floor"  => :typo
+  "????", "?????"                    => :typo
+  "273 degrees", "-273 degrees"      => :similar
+  "2.62 miles", "26.2 miles"         => :similar
+  "Bach", "Johann Sebastian Bach"    => :similar
+  "Lima or Quito", "Lima"            => :similar
+  "a", "Canberra"                    => :different
+  "Sydney", "Canberra"               => :different
+  "B", "A"                           => :different
+}
+
+test "changing a short word or a Roman numeral is never a typo, whatever is around it" {
+  words = [
+    "C", "D", "II", "III", "L", "XL", "XVII", "XVIII", "XXVIII", "York", "Yrok", "O'Dea", "Ode",
+  ]
+  joint = each(" ", "-", "/")
+  before = each("", "Vitamin{joint}", "Nebuchadnezzar{joint}")
+  after = each("", "{joint}South", "{joint}Massachusetts")
+  for word in words {
+    for other in words {
+      expect likeness("{before}{other}{after}", "{before}{word}{after}") != :typo
+    }
+  }
+}
+
+// One way of misspelling a solution. `slipped` has a word's index for each slip in that word.
+data Misspelling { text: Text = "", slips: Int = 0, slipped: List<Int> = [] }
+
+// Lists every way of making up to `budget` slips in letters[at..]. Each letter comes with the index
+// of its word, and a slip types an a or a b.
+fn misspellings(
+  letters: [(Char, Int)],
+  at: Size,
+  budget: Int,
+  start: Misspelling,
+) -> List<Misspelling> {
+  // What's typed next, how many letters it stands for, and the words that it's a slip in.
+  var moves = List<(Text, Int, List<Int>)>()
+  neighbors = letters[max(at - 1, 0)..min(at + 1, letters.size)].map(letter => letter.1)
+  for typed in ["a", "b"] { moves.push((typed, 0, neighbors)) }
+  if letters[at..] is [(char, word), ..] {
+    moves.push(("{char}", 1, []))
+    for typed in ["", "a", "b"] { moves.push((typed, 1, [word])) }
+  }
+
+  if letters[at..] is [(char, word), (next, next_word), ..] {
+    moves.push(("{next}{char}", 2, [word, next_word]))
+  }
+
+  var found: List<Misspelling> = if at == letters.size { [start] } else { [] }
+  for (typed, size, words) in moves {
+    slips = start.slips + if words.is_empty() { 0 } else { 1 }
+    if slips > budget { continue }
+    longer = Misspelling {
+      text: start.text + typed,
+      slips,
+      slipped: start.slipped + Set.of(words).keys(),
+    }
+
+    found.append(misspellings(letters, at + size, budget, longer))
+  }
+
+  found
+}
+
+// With so few letters, a slip can often be placed in several ways.
+table Word | text: Str      | forgiven: Int {
+  one      | "a"            | 0
+  four     | "baab"         | 0
+  five     | "abbab"        | 1
+  numeral  | "xlvil"        | 0
+  eleven   | "babaabbabab"  | 1
+  twelve   | "aababbababba" | 2
+}
+
+fn expect_every_misspelling_marked(words: [Word]) {
+  solution = words.map(word => word.text).join(" ")
+  var letters = List<(Char, Int)>()
+  for index, word in words {
+    for char in word.text.chars { letters.push((char, index)) }
+  }
+
+  budget = [5, 12].count(size => letters.size >= size)
+  for answer, ways in misspellings(letters, 0, budget, Misspelling {}).group_by(way => way.text) {
+    fewest = ways.map(way => way.slips).min()
+    fits = ways.any(way => {
+      way.slips == fewest
+        and way.slipped.all(
+          word => way.slipped.count(other => other == word) <= words[word].forgiven
+        )
+    })
+
+    expected: Likeness = if fewest == 0 { :same } else if fits { :typo } else { :similar }
+    expect (answer, likeness(answer, solution)) == (answer, expected)
+  }
+}
+
+test "a misspelling is a typo exactly if its fewest slips can be shared out among the words" {
+  set_time_limit(120s)
+  (first, last) = (each(Word.all), each(Word.all))
+  expect_every_misspelling_marked([first, last])
+  expect_every_misspelling_marked([first, :one, :five])
 }
 
 // Tries every slip at the start of the text.
