@@ -2,9 +2,10 @@
 
 ## Open questions
 - **Should a slash or a hyphen with spaces around it be ignored too?** The owner's rule ignores one that stands *directly* between letters, and has any other still count. So `AC / DC` isn't identical to `AC/DC`, nor `7 - Eleven` to `7-Eleven`, although they differ only in spaces.
+- **Should a numeral with an ending, or with C, D or M, be protected too?** The owner's rule protects a word of under 5 characters, or one made only of I, V, X and L. `VIII's` and `MCMXC` are neither, so `Henry VII's wives` is a typo for `Henry VIII's wives` until the host rejects it.
 - **Should a quiz outlive the server?** The spec doesn't ask for saving, so one run of the server is one quiz, held in memory. A restart loses the teams and the scores.
 - **Who may form a team?** The spec doesn't say. The host registers each team and hands it a secret code, so a stranger can't fill the room or read a team's sheet by knowing its name.
-- **How large is a streak bonus, and how small is a typo?** The spec gives no numbers. README.md has the ones that were chosen.
+- **How large is a streak bonus?** The spec gives no numbers. README.md has the ones that were chosen.
 
 ## What must always hold
 1. Until a question closes, nothing that my team is sent gives away a rival's answer or the solution.
@@ -13,6 +14,7 @@
 4. A question closes at the same moment for everyone. The last draft that my team got in before then is the one that's marked, and nobody can change theirs afterward.
 5. All of my team's phones end up showing the same sheet and standings, even one that fell behind or reconnected.
 6. Only the host asks, closes and rules, and only my teammates write on my sheet.
+7. No answer scores as a typo by changing a short word or a Roman numeral of the solution. README.md says which words those are.
 
 ## Other rules
 - Only one question is open at a time, and a question can't be reopened or withdrawn.

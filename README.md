@@ -71,7 +71,13 @@ The limits are 200 teams, 200 questions, 10 spellings, 26 items, 1,000 points an
 
 An answer scores if its mark is `right`, `typo` or `accepted`, and not if it's `doubtful`, `wrong` or `rejected`. The host can overrule any mark.
 
-- **Words** are identical if they differ only in case, accents, spaces or everyday punctuation. A hyphen, a full stop or a slash makes no difference directly between two letters, or between a letter and a digit, as in `AC/DC`, `No.5` and `R2-D2`. It does count in `-40`, `3.14`, `1/2`, `2-1`, `A-` and `AC / DC`. One slip is forgiven if the solution has 5 characters, and two if it has 12, but never in a number or a final Roman numeral. An answer is doubtful if it's wrong in up to half as many characters as the solution has, or if either contains the other and the shorter has three. The server has no dictionary, so Ireland is a `typo` for Iceland until the host rejects it.
+- **Words** are identical if they differ only in case, accents, spaces or everyday punctuation. A hyphen, a full stop or a slash makes no difference directly between two letters, or between a letter and a digit, as in `AC/DC`, `No.5` and `R2-D2`. It does count in `-40`, `3.14`, `1/2`, `2-1`, `A-` and `AC / DC`. An answer that isn't right or a typo is doubtful if it's wrong in up to half as many characters as the solution has, or if either contains the other and the shorter has three. With several spellings, the best mark wins.
+- **A typo** is a slip or two, each of which adds, drops or replaces a character, or swaps two neighbors. It has to be within the limits for both the whole solution and each of its words:
+  - In all, one slip is forgiven if the solution has 5 characters, and two if it has 12, but never in a number or in a final run of I, V and X. So Mississippy is `doubtful` for Mississippi.
+  - The solution is parted into words by its spaces, and by the hyphens and slashes that are ignored. A word's size leaves out any punctuation that's ignored. How the answer is parted into words doesn't matter.
+  - No slip is forgiven in a word of under 5 characters, or in one made only of I, V, X and L. One is forgiven in any other word, and two if it has 12 characters or more. So Vitamin D is `doubtful` for Vitamin C, and North America for South America.
+  - A character added between two words, or a swap across them, is a slip in both. An answer has the fewest slips that would explain it, and where those can be placed in several ways, it's enough that one way fits.
+  - The server has no dictionary, so Ireland is a `typo` for Iceland until the host rejects it.
 - **Numbers** are identical if they're equal, as `1,900` and `1900.0` are. They have up to six decimal places, and go up to about 9 trillion. Anything else, such as `a dozen` or `3,5`, is doubtful.
 - **Orderings** are letters, as in `BCA` or `b, c, a`, and are right only as a whole. One that doesn't have each letter once is doubtful.
 - **A streak** earns 1 extra point for the second right answer in a row, 2 for the third, and 3 for each one after. The total includes that bonus. Teams that are level share a rank.
@@ -89,6 +95,6 @@ These are about the quiz's state, and the view of it from which a client's lines
 ## What's only tested
 
 - Parsing, sign-in, and that each command is run for the right person.
-- Which answers count as identical, their first marks, the host's groups, and the ranks.
+- Which answers count as identical, their first marks, the host's groups, and the ranks. The limits on typos in each word are compared with a plain model, on every misspelling of some small solutions.
 - That the clock ticks on time, and that the lines which are sent match each view and give away nothing else. Generated quiz nights, with rulings and reconnections, are compared with a plain model.
 - Races between teammates and with the closing, slow phones, and the largest quiz over real sockets.

@@ -45,7 +45,7 @@ pub fn mark(meaning: Meaning, solution: Solution) -> Mark {
 
 fn mark_word(meaning: Meaning, spellings: [Spelling]) -> Mark {
   :words(answer) = meaning else panic("an answer to a word question is read as words")
-  likenesses = spellings.map(known => spelling.compare(answer, spelling.normalize(known)))
+  likenesses = spellings.map(known => spelling.compare(answer, known))
   if likenesses.has(:same) { return :right }
   if likenesses.has(:typo) { return :typo }
   if likenesses.has(:similar) { :doubtful } else { :wrong }

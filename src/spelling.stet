@@ -1,24 +1,34 @@
 // Compares words as a lenient quiz master would.
 import text_search
 import unicode
+import ./placing
 
 pub type Likeness = same | typo | similar | different
 
 // Returns the text without its case, its accents, or the spaces and punctuation that don't change
 // its meaning.
-pub fn normalize(text: Str) -> Text {
+pub fn normalize(text: Str) -> Text { normalized_parts(text).join("") }
+
+// The normalized text, cut wherever a space, a hyphen or a slash was left out of it.
+fn normalized_parts(text: Str) -> List<Text> {
   folded = text_search.fold(unicode.nfc(unicode.fold_full(unicode.words(text).join(" "))))
   chars = folded.char_list()
-  var kept = "", last_kept: Char = ' '
+  var parts = List<Text>(), part = "", last_kept: Char = ' '
   for index, char in chars {
     // The space in "1, 2" still parts two numbers once its comma is gone.
     before = if char == ' ' { last_kept } else { chars.get(index - 1) else ' ' }
-    if is_noise(before, char, chars.get(index + 1) else ' ') { continue }
-    kept.push_char(char)
-    last_kept = char
+    if not is_noise(before, char, chars.get(index + 1) else ' ') {
+      part.push_char(char)
+      last_kept = char
+    } else if char is ' ' | '-' | '/' {
+      parts.push(replace(edit part, ""))
+    }
   }
 
-  if kept.is_empty() { folded } else { kept }  // "?" and "!" are different answers.
+  parts.push(part)
+
+  // "?" and "!" are different answers.
+  if parts.all(kept => kept.is_empty()) { [folded] } else { parts }
 }
 
 // A mark counts where it's part of a number, as in 3.14 and -40, or ends a word, as in A-.
@@ -45,19 +55,44 @@ fn ends_letter(char: Char) -> Bool {
   unicode.is_letter(char) or (is_mark and not unicode.is_default_ignorable(char))
 }
 
-// One slip often turns a short word into another, as with Iran and Iraq.
-table typos_forgiven(solution_size: Size) -> Int {
+// One slip often turns a short word into another, as with Iran and Iraq. This limits the slips in
+// the whole solution, and in each of its words.
+table typos_forgiven(size: Size) -> Int {
   0..=4  => 0
   5..=11 => 1
   else   => 2
 }
 
-// Both texts have to be normalized.
-pub fn compare(answer: Str, solution: Str) -> Likeness {
+// A space that's kept between two numbers is a word of its own, so it adds to the size of neither.
+fn words_of(parts: [Text]) -> List<placing.Word> {
+  var words = List<placing.Word>()
+  for part in parts {
+    for chars in part.char_list().chunks_by(char => char == ' ') {
+      is_numeral = chars.all(char => char is 'i' | 'v' | 'x' | 'l')
+      words.push(placing.Word {
+        chars,
+        forgiven: if is_numeral { 0 } else { typos_forgiven(chars.size) },
+      })
+    }
+  }
+
+  words
+}
+
+// The answer has to be normalized. The solution is as the host typed it, which shows its words.
+pub fn compare(answer: Str, typed_solution: Str) -> Likeness {
+  parts = normalized_parts(typed_solution)
+  solution = parts.join("")
   if answer == solution { return :same }
   size = solution.char_count()
   slips = edit_distance(answer.char_list(), solution.char_list())
-  if slips <= typos_forgiven(size) and has_same_numbers(answer, solution) { return :typo }
+
+  // Only the fewest slips are placed. With one to spare, an I that's added to Nebuchadnezzar II
+  // could pass for two slips at the end of his name.
+  is_typo = slips <= typos_forgiven(size)
+    and has_same_numbers(answer, solution)
+    and placing.fits(answer.char_list(), words_of(parts), slips)
+  if is_typo { return :typo }
   if slips <= size / 2 or is_part_of(answer, solution) or is_part_of(solution, answer) {
     return :similar
   }

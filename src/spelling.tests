@@ -56,9 +56,7 @@ test "a hyphen or a slash counts at either end of a word" {
   expect normalize("{left}{mark}{right}") != normalize("{left}{right}")
 }
 
-fn likeness(answer: Str, solution: Str) -> Likeness {
-  compare(normalize(answer), normalize(solution))
-}
+fn likeness(answer: Str, solution: Str) -> Likeness { compare(normalize(answer), solution) }
 
 test likeness {
   "new-york", "New York"             => :same
