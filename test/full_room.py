@@ -11,6 +11,7 @@ TEAMS = 200
 QUESTIONS = 200
 ANSWER_SIZE = 200
 LINE_SIZE = 4096
+LONG_WORD = "a" * (ANSWER_SIZE - 3)
 
 
 class Client:
@@ -43,6 +44,12 @@ def long_answer(team):
     return f"guess{team:03}".ljust(ANSWER_SIZE, "x")
 
 
+def near_miss(team):
+    """Is two slips from each spelling of the second question, and both are in its short word."""
+    letters = "bcdefghjkmnopqr"
+    return f"{LONG_WORD} {letters[team // 15]}{letters[team % 15]}"
+
+
 def timed(label, work):
     start = time.monotonic()
     result = work()
@@ -59,12 +66,12 @@ def register_teams(host):
     return codes
 
 
-def ask_and_answer(host, phones, number, spellings):
+def ask_and_answer(host, phones, number, spellings, answer=long_answer):
     """Asks the longest question that fits, to which every team gives a different wrong answer."""
     solution = "".join(f"|{spelling}" for spelling in spellings)
     host.run("ASK word 600 1000 Why".ljust(LINE_SIZE - len(solution), "?") + solution)
     for team, phone in enumerate(phones):
-        phone.run(f"DRAFT {number} {long_answer(team)}")
+        phone.run(f"DRAFT {number} {answer(team)}")
 
 
 def play():
@@ -72,10 +79,12 @@ def play():
     codes = register_teams(host)
     phones = [Client(f"JOIN {code} Captain") for code in codes]
 
-    # The first question is the slowest there is to mark.
+    # The first two questions are the slowest there are to mark.
     ask_and_answer(host, phones, 1, [letter * ANSWER_SIZE for letter in "abcdefghij"])
-    timed("the slowest closing", lambda: host.run("CLOSE 1"))
-    for number in range(2, QUESTIONS):
+    timed("closing on wrong answers", lambda: host.run("CLOSE 1"))
+    ask_and_answer(host, phones, 2, [f"{LONG_WORD} z{end}" for end in "bcdefghjkm"], near_miss)
+    timed("closing on near misses", lambda: host.run("CLOSE 2"))
+    for number in range(3, QUESTIONS):
         ask_and_answer(host, phones, number, ["because"])
         host.run(f"CLOSE {number}")
 
@@ -95,6 +104,7 @@ def play():
 
     history = timed("the host catching up", lambda: Client(f"HOST {TOKEN}").read_until("STANDING "))
     assert sum(line.startswith("GROUP ") for line in history) == TEAMS * (QUESTIONS - 1)
+    assert sum(line.startswith("GROUP 2 doubtful 1 ") for line in history) == TEAMS
 
     # Every team's second phone connects before any of them reads the whole night's history.
     latecomers = timed("200 phones joining", lambda: [Client(f"JOIN {code} Late") for code in codes])
