@@ -21,6 +21,23 @@ pub type Board {
   claim every team, standing in @standings { standing.score == score_of(@rounds, team) }
   claim scoring.is_ranked(@standings)
 
+  claim every pub method { @follows(old self) }
+  claim every pub method {
+    if fails { identical(self, old self) }
+  }
+
+// How a Board may differ from an earlier one. Any change raises the revision, and none removes or
+// renames a team, or touches the question or the answers of a round that has closed.
+pub spec fn Board.follows(self, earlier: Board) -> Bool {
+  (@revision > earlier.revision or identical(self, earlier))
+    and earlier.teams.is_prefix_of(@teams)
+    and earlier.rounds.size <= @rounds.size
+    and every i in 0..earlier.rounds.size {
+      @rounds[i].question == earlier.rounds[i].question
+        and identical(@rounds[i].answers, earlier.rounds[i].answers)
+    }
+}
+
 pub fn Board.new() -> Board { Board {} }
 
 pub fn Board.add_team(edit self, name: Name) {

@@ -27,6 +27,18 @@ pub type Quiz {
   codes: Frozen<List<Text>>,  // each team's secret, by TeamId
   open: OpenQuestion? = none,
 }
+  claim @codes.size == @board.teams.size
+  claim every method { @follows(old self) }
+
+pub spec fn Quiz.follows(self, earlier: Quiz) -> Bool {
+  @board.follows(earlier.board) and earlier.codes.is_prefix_of(@codes)
+}
+
+// So `follows` holds across any number of changes.
+pub proof fn following_is_transitive(first: Quiz, second: Quiz, third: Quiz) {
+  require second.follows(first) and third.follows(second)
+  claim third.follows(first)
+}
 
 pub fn Quiz.new() -> Quiz { Quiz { board: Frozen.of(Board()), codes: Frozen.of([]) } }
 
@@ -188,6 +200,14 @@ pub fn View.empty() -> View { View { board: Frozen.of(Board()) } }
 // Both have to be one viewer's Views of one Quiz.
 pub fn View.differs_from(self, earlier: View) -> Bool {
   @board.revision != earlier.board.revision or @open != earlier.open
+}
+
+// However far behind a viewer is, `differs_from` notices any change to its View.
+pub proof fn no_change_is_missed(earlier: Quiz, later: Quiz, viewer: Viewer) {
+  require later.follows(earlier)
+
+  claim later.view(viewer).differs_from(earlier.view(viewer))
+    == not identical(later.view(viewer), earlier.view(viewer))
 }
 
 pub fn Quiz.view(self, viewer: Viewer) -> View {
