@@ -40,7 +40,16 @@ pub spec fn Board.follows(self, earlier: Board) -> Bool {
 
 pub fn Board.new() -> Board { Board {} }
 
+pub spec fn Board.has_room_for(self, name: Name) -> Bool {
+  @teams.size < 200 and every other in @teams { unicode.name_key(other) != unicode.name_key(name) }
+}
+
 pub fn Board.add_team(edit self, name: Name) {
+  claim succeeds == (old self).has_room_for(name)
+  claim if succeeds {
+    @teams == old @teams + [name] and identical(@rounds, old @rounds)
+  }
+
   if @teams.size >= max_teams { fail Refusal.too_many_teams }
   key = unicode.name_key(name)
   if @teams.any(other => unicode.name_key(other) == key) { fail Refusal.name_taken }

@@ -2,6 +2,7 @@
 // viewer's View.
 import sha256
 import ./board { Board }
+import ./marking { Meaning }
 import ./question { Prompt, Question, Spelling }
 import ./refusal { Refusal }
 import ./round { Round, Ruling }
@@ -27,8 +28,14 @@ pub type Quiz {
   codes: Frozen<List<Text>>,  // each team's secret, by TeamId
   open: OpenQuestion? = none,
 }
+  // Each team has one code, which no other team has.
   claim @codes.size == @board.teams.size
+  claim every team, code in @codes { not @codes[..team].has(code) }
+
   claim every method { @follows(old self) }
+  claim every method {
+    if fails { identical(self, old self) }
+  }
 
 pub spec fn Quiz.follows(self, earlier: Quiz) -> Bool {
   @board.follows(earlier.board) and earlier.codes.is_prefix_of(@codes)
@@ -45,11 +52,27 @@ pub fn Quiz.new() -> Quiz { Quiz { board: Frozen.of(Board()), codes: Frozen.of([
 // ## Teams
 
 pub fn Quiz.team_with_code(self, code: Str) -> TeamId? {
+  claim every team, known in @codes { (result == team) == (known == code) }
+  claim if result is some(team) { team < @board.teams.size }
+
   @codes.find_where(known => sha256.constant_time_eq(known, code))
 }
 
 pub fn Quiz.add_team(edit self, name: Name, code: Str) {
   proved require @team_with_code(code) is none
+
+  claim succeeds == (old @board).has_room_for(name)
+
+  // The new code admits its holder to the new team, and every other code works as it did.
+  claim if succeeds {
+    @board.teams == old @board.teams + [name] and @team_with_code(code) == old @board.teams.size
+  }
+
+  claim every other: Text {
+    other == code or @team_with_code(other) == (old self).team_with_code(other)
+  }
+
+  claim identical(@board.rounds, old @board.rounds) and identical(@open, old @open)
 
   @board.edit_value(board => board.add_team(name))
   @codes.edit_value(codes => codes.push(code))
@@ -156,8 +179,6 @@ pub fn Quiz.set_draft(edit self, team: TeamId, number: Int, draft: Draft, now: M
     @open is some(after) and after.drafts.get(team)?.value == draft
   }
 
-  claim if fails { identical(self, old self) }
-
   // No rival can tell that this team wrote anything.
   claim every rival: TeamId {
     rival == team or identical(@view(:team(rival)), (old self).view(:team(rival)))
@@ -174,6 +195,32 @@ pub fn Quiz.set_draft(edit self, team: TeamId, number: Int, draft: Draft, now: M
 // ## Rulings
 
 pub fn Quiz.rule(edit self, number: Int, spelling: Str, ruling: Ruling) {
+  spec rounds = old @board.rounds
+  spec is_closed = 1 <= number <= rounds.size
+
+  // However old the question is, the host can rule on any answer that was given, and on no other.
+  claim succeeds
+    == (is_closed and any _, answer in rounds[number - 1].answers {
+      answer.meaning == rounds[number - 1].meaning_of(spelling)
+    })
+
+  // It marks that answer to that question, and leaves all else alone.
+  claim if succeeds {
+    every i, round in @board.rounds {
+      every meaning: Meaning {
+        round.marks.get(meaning)
+          == if i == number - 1 and meaning == round.meaning_of(spelling) {
+            some(ruling.mark)
+          } else {
+            rounds[i].marks.get(meaning)
+          }
+      }
+    }
+  }
+
+  claim @board.rounds.size == rounds.size and @board.teams == old @board.teams
+  claim identical(@open, old @open)
+
   if @open is not none and number == @board.rounds.size + 1 { fail Refusal.still_open }
   if not (1 <= number <= @board.rounds.size) { fail Refusal.no_such_question }
   @board.edit_value(board => board.rule(number - 1, spelling, ruling))

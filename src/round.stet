@@ -17,6 +17,13 @@ pub type Round {
     answer.meaning == marking.meaning_of(@question.prompt.kind, answer.spelling)
   }
   claim every _, answer in @answers { @marks.has(answer.meaning) }
+  claim every meaning, _ in @marks {
+    any _, answer in @answers { answer.meaning == meaning }
+  }
+
+pub spec fn Round.meaning_of(self, spelling: Str) -> Meaning {
+  marking.meaning_of(@question.prompt.kind, spelling)
+}
 
 // This is about any Round at all, so it holds after every ruling too.
 pub proof fn identical_answers_get_identical_marks(round: Round, one: TeamId, other: TeamId) {
@@ -32,6 +39,8 @@ pub proof fn identical_answers_get_identical_marks(round: Round, one: TeamId, ot
 pub fn Round.new(question: Question) -> Round { Round { question } }
 
 pub fn Round.hand_in(edit self, team: TeamId, spelling: Spelling) {
+  proved require not @answers.has(team)
+
   meaning = marking.meaning_of(@question.prompt.kind, spelling)
   if not @marks.has(meaning) { @marks[meaning] = marking.mark(meaning, @question.solution) }
   @answers[team] = Answer { spelling, meaning }
