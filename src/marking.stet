@@ -30,6 +30,31 @@ pub fn meaning_of(kind: Kind, answer: Str) -> Meaning {
 }
 
 pub fn mark(meaning: Meaning, solution: Solution) -> Mark {
+  // Only the host accepts or rejects.
+  claim result is not :accepted | :rejected
+
+  claim if solution is :number(value, margin) {
+    result
+      == if meaning is not :number(guess) {
+        Mark.doubtful
+      } else if value.units - margin.units <= guess.units <= value.units + margin.units {
+        :right
+      } else {
+        :wrong
+      }
+  }
+
+  claim if solution is :order(letters) {
+    result
+      == if meaning is not :order(guess) {
+        Mark.doubtful
+      } else if guess == letters {
+        :right
+      } else {
+        :wrong
+      }
+  }
+
   match solution {
     :word(spellings) => mark_word(meaning, spellings)
     :number(value, margin) => {

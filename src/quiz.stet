@@ -102,13 +102,16 @@ fn Quiz.check_is_open(self, number: Int) {
   if @open is none or number != @board.rounds.size + 1 { fail Refusal.no_such_question }
 }
 
-// A closing adds one round, whose answers are just what was on each team's sheet.
+// A closing adds one round, whose answers are just what was on each team's sheet. Each is marked
+// against that question's solution.
 spec fn is_closing(before: Quiz, after: Quiz) -> Bool {
   open = before.open else return false
   round = after.board.rounds.last() else return false
   after.open is none
     and identical(after.board.rounds[..after.board.rounds.size - 1], before.board.rounds[..])
+    and after.board.teams == before.board.teams
     and round.question == open.question
+    and round.has_first_marks()
     and every team: TeamId {
       round.answers.get(team)?.spelling == open.drafts.get(team)?.answer
     }
@@ -128,14 +131,14 @@ fn Quiz.close(edit self) {
 }
 
 fn OpenQuestion.marked(self) -> Round {
-  claim result.question == @question
+  claim result.question == @question and result.has_first_marks()
   claim every team: TeamId {
     result.answers.get(team)?.spelling == @drafts.get(team)?.answer
   }
 
   var round = Round(@question)
   for team, draft in @drafts {
-    invariant round.question == @question
+    invariant round.question == @question and round.has_first_marks()
     invariant every id: TeamId {
       round.answers.get(id)?.spelling == if _rest.has(id) { none } else { @drafts.get(id)?.answer }
     }

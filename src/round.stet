@@ -25,6 +25,11 @@ pub spec fn Round.meaning_of(self, spelling: Str) -> Meaning {
   marking.meaning_of(@question.prompt.kind, spelling)
 }
 
+// True until the host rules.
+pub spec fn Round.has_first_marks(self) -> Bool {
+  every meaning, mark in @marks { mark == marking.mark(meaning, @question.solution) }
+}
+
 // This is about any Round at all, so it holds after every ruling too.
 pub proof fn identical_answers_get_identical_marks(round: Round, one: TeamId, other: TeamId) {
   require round.answers.get(one) is some(first)
