@@ -1,6 +1,4 @@
 // The scoreboard, which holds the part of a quiz that isn't secret.
-part late_rulings
-
 import unicode
 import ./marking { Meaning }
 import ./refusal { Refusal }
@@ -91,4 +89,33 @@ fn standings_of(team_count: Size, rounds: [Frozen<Round>]) -> List<Standing> {
 
 fn score_of(rounds: [Frozen<Round>], team: TeamId) -> Score {
   scoring.score(rounds.map(round => round.win(team)))
+}
+
+pub spec fn Board.has_same_answers(self, other: Board) -> Bool {
+  @teams == other.teams and @rounds.size == other.rounds.size and every i in 0..@rounds.size {
+    @rounds[i].question == other.rounds[i].question and every team: TeamId {
+      @rounds[i].answers.get(team) == other.rounds[i].answers.get(team)
+    }
+  }
+}
+
+pub proof fn same_marks_give_same_standings(one: Board, other: Board) {
+  require one.has_same_answers(other)
+  require every i in 0..one.rounds.size {
+    every meaning: Meaning {
+      one.rounds[i].marks.get(meaning) == other.rounds[i].marks.get(meaning)
+    }
+  }
+
+  claim one.standings == other.standings
+
+  prove every team in 0..one.teams.size {
+    score_of(one.rounds, team) == score_of(other.rounds, team)
+  } by {
+    prove every i in 0..one.rounds.size { one.rounds[i].win(team) == other.rounds[i].win(team) }
+    prove one.rounds.map(round => round.win(team)) == other.rounds.map(round => round.win(team))
+  }
+
+  prove one.standings.map(standing => standing.score)
+    == other.standings.map(standing => standing.score)
 }

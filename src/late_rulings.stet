@@ -1,91 +1,96 @@
 // The proof that it makes no difference how late a ruling comes. The server never runs this.
-part of board
+part of quiz
 
-// All that can happen to a Board.
-pub type Change =
-  | add_team(Name)
-  | add_round(Round)
-  | rule(index: Size, spelling: Text, ruling: Ruling)
-
-fn Board.apply(edit self, change: Change) {
-  match change {
-    :add_team(name) => @add_team(name)
-    :add_round(round) => @add_round(round)
-    :rule(index, spelling, ruling) => if index < @rounds.size { @rule(index, spelling, ruling) }
-  }
-}
-
-// Plays the rest of the night twice, with one ruling made first and with it made last. A refused
-// command changes nothing, so it's enough to cover the nights on which none is refused.
+// Plays the rest of the night twice, with one ruling made first and with it made last. Returns true
+// if the same events were refused, and the standings are the same.
 pub fn late_ruling_scores_the_same(
-  start: Board,
-  index: Size,
+  start: Quiz,
+  number: Int,
   spelling: Str,
   ruling: Ruling,
-  meanwhile: [Change],
-) -> Bool {
-  proved require index < start.rounds.size
+  meanwhile: [Event],
+) -> Bool fails nothing {
+  proved require 1 <= number <= start.board.rounds.size
 
   // If the host rules twice on the same answer, it does matter which ruling comes last.
-  spec kind = start.rounds[index].question.prompt.kind
-  spec ruled = marking.meaning_of(kind, spelling)
-  proved require every change in meanwhile {
-    not (change is :rule(other_index, other, _)
-      and other_index == index
-      and marking.meaning_of(kind, other) == ruled)
+  spec judged = start.board.rounds[number - 1]
+  spec ruled = judged.meaning_of(spelling)
+  proved require every event in meanwhile {
+    not (event is :rule(other_number, other, _)
+      and other_number == number
+      and judged.meaning_of(other) == ruled)
   }
 
-  claim if succeeds { result }
+  claim result
 
   var at_once = copy start, late = copy start
-  at_once.rule(index, spelling, ruling)
-  for change in meanwhile {
-    invariant at_once.teams == late.teams
-    invariant index < late.rounds.size and at_once.rounds.size == late.rounds.size
-    invariant late.rounds[index].question.prompt.kind == kind
-    invariant every i in 0..late.rounds.size {
-      at_once.rounds[i].question == late.rounds[i].question
-        and identical(at_once.rounds[i].answers, late.rounds[i].answers)
-    }
+  at_once.rule(number, spelling, ruling) catch _ { return true }
+  for event in meanwhile {
+    invariant late.follows(start)
+    invariant differ_by_a_ruling(at_once, late, number - 1, ruled, ruling)
 
-    invariant every i in 0..late.rounds.size {
+    if not apply_to_both(edit at_once, edit late, event, number - 1, proof_only(ruled), ruling) {
+      return false
+    }
+  }
+
+  late.rule(number, spelling, ruling) catch _ { return false }
+  proof board.same_marks_give_same_standings(at_once.board, late.board)
+  at_once.board.standings == late.board.standings
+}
+
+// The two are the same, except that in the first, one answer to one question has been ruled on.
+spec fn differ_by_a_ruling(
+  ruled: Quiz,
+  unruled: Quiz,
+  index: Int,
+  answer: Meaning,
+  ruling: Ruling,
+) -> Bool {
+  identical(ruled.open, unruled.open)
+    and ruled.codes == unruled.codes
+    and ruled.board.has_same_answers(unruled.board)
+    and 0 <= index < unruled.board.rounds.size
+    and unruled.board.rounds[index].marks.has(answer)
+    and every i in 0..unruled.board.rounds.size {
       every meaning: Meaning {
-        at_once.rounds[i].marks.get(meaning)
-          == if i == index and meaning == ruled {
+        ruled.board.rounds[i].marks.get(meaning)
+          == if i == index and meaning == answer {
             some(ruling.mark)
           } else {
-            late.rounds[i].marks.get(meaning)
+            unruled.board.rounds[i].marks.get(meaning)
           }
       }
     }
-
-    at_once.apply(change)
-    late.apply(change)
-  }
-
-  late.rule(index, spelling, ruling)
-  proof same_marks_give_same_scores(at_once, late)
-  at_once.standings.map(standing => standing.score)
-    == late.standings.map(standing => standing.score)
 }
 
-proof fn same_marks_give_same_scores(one: Board, other: Board) {
-  require one.teams.size == other.teams.size and one.rounds.size == other.rounds.size
-  require every i in 0..one.rounds.size {
-    one.rounds[i].question == other.rounds[i].question
-      and identical(one.rounds[i].answers, other.rounds[i].answers)
-      and every meaning: Meaning {
-        one.rounds[i].marks.get(meaning) == other.rounds[i].marks.get(meaning)
-      }
-  }
+// Returns true if both take the event, or both refuse it.
+fn apply_to_both(
+  edit ruled: Quiz,
+  edit unruled: Quiz,
+  event: Event,
+  index: Int,
+  answer: ProofOnly<Meaning>,
+  ruling: Ruling,
+) -> Bool {
+  proved require differ_by_a_ruling(ruled, unruled, index, answer, ruling)
+  proved require not (event is :rule(number, other, _)
+    and number == index + 1
+    and unruled.board.rounds[index].meaning_of(other) == answer)
 
-  claim one.standings.map(standing => standing.score)
-    == other.standings.map(standing => standing.score)
+  claim result
+  claim unruled.follows(old unruled)
+  claim differ_by_a_ruling(ruled, unruled, index, answer, ruling)
 
-  prove every team in 0..one.teams.size {
-    score_of(one.rounds, team) == score_of(other.rounds, team)
+  is_alike = (ruled.apply(event) is none) == (unruled.apply(event) is none)
+  prove ruled.board.has_same_answers(unruled.board) by { cases event }
+  prove every i in old unruled.board.rounds.size..unruled.board.rounds.size {
+    every meaning: Meaning {
+      ruled.board.rounds[i].marks.get(meaning) == unruled.board.rounds[i].marks.get(meaning)
+    }
   } by {
-    prove every i in 0..one.rounds.size { one.rounds[i].win(team) == other.rounds[i].win(team) }
-    prove one.rounds.map(round => round.win(team)) == other.rounds.map(round => round.win(team))
+    round.first_marks_follow_from_answers(ruled.board.rounds[i], unruled.board.rounds[i])
   }
+
+  is_alike
 }

@@ -1,5 +1,7 @@
 // The whole state of a quiz. Its secrets are private to this module, which only gives out each
 // viewer's View.
+part events, late_rulings
+
 import sha256
 import ./board { Board }
 import ./marking { Meaning }
@@ -72,6 +74,7 @@ pub fn Quiz.add_team(edit self, name: Name, code: Str) {
     other == code or @team_with_code(other) == (old self).team_with_code(other)
   }
 
+  claim if succeeds { @codes == old @codes + [code] }
   claim identical(@board.rounds, old @board.rounds) and identical(@open, old @open)
 
   @board.edit_value(board => board.add_team(name))

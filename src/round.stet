@@ -30,6 +30,13 @@ pub spec fn Round.has_first_marks(self) -> Bool {
   every meaning, mark in @marks { mark == marking.mark(meaning, @question.solution) }
 }
 
+pub proof fn first_marks_follow_from_answers(one: Round, other: Round) {
+  require one.has_first_marks() and other.has_first_marks() and one.question == other.question
+  require every team: TeamId { one.answers.get(team) == other.answers.get(team) }
+
+  claim every meaning: Meaning { one.marks.get(meaning) == other.marks.get(meaning) }
+}
+
 // This is about any Round at all, so it holds after every ruling too.
 pub proof fn identical_answers_get_identical_marks(round: Round, one: TeamId, other: TeamId) {
   require round.answers.get(one) is some(first)

@@ -1,0 +1,48 @@
+// A night as a list of events, for the proofs and tests that play one. The server never runs this.
+part of quiz
+
+// Each of the calls by which room.stet changes the Quiz.
+pub type Event =
+  | add_team(name: Name, code: Text)
+  | ask(question: Question, seconds: Seconds, now: MonotonicTime)
+  | draft(team: TeamId, number: Int, draft: Draft, now: MonotonicTime)
+  | tick(now: MonotonicTime)
+  | close(number: Int)
+  | rule(number: Int, spelling: Text, ruling: Ruling)
+
+// Returns why the event was refused, if it was.
+pub fn Quiz.apply(edit self, event: Event) -> Refusal? {
+  spec rounds = old @board.rounds
+
+  // A round starts with its first marks, which only a ruling on that very answer changes.
+  claim every i in rounds.size..@board.rounds.size { @board.rounds[i].has_first_marks() }
+  claim every i, round in rounds {
+    every meaning: Meaning {
+      @board.rounds[i].marks.get(meaning)
+        == if event is :rule(number, spelling, ruling)
+            and result is none
+            and i == number - 1
+            and meaning == round.meaning_of(spelling) {
+              some(ruling.mark)
+            } else {
+              round.marks.get(meaning)
+            }
+    }
+  }
+
+  match event {
+    // The server draws another code if that one is in use.
+    :add_team(name, code) => if @team_with_code(code) is none {
+      @add_team(name, code) catch why { return why }
+    }
+    :ask(question, seconds, now) => @ask(question, seconds, now) catch why { return why }
+    :draft(team, number, draft, now) => @set_draft(team, number, draft, now) catch why {
+      return why
+    }
+    :tick(now) => @tick(now)
+    :close(number) => @close_early(number) catch why { return why }
+    :rule(number, spelling, ruling) => @rule(number, spelling, ruling) catch why { return why }
+  }
+
+  none
+}
