@@ -7,6 +7,7 @@ import tasks
 import server/config
 import server/listener
 import ./room { Room }
+import ./secrecy
 import ./talk
 
 data Options is cli.Cli {

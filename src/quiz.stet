@@ -158,6 +158,10 @@ pub fn Quiz.next_tick(self) -> MonotonicTime? {
   open.deadline - 1s * (open.seconds_left - 1)
 }
 
+pub fn Quiz.is_due(self, now: MonotonicTime) -> Bool {
+  @open is some(open) and now >= open.deadline
+}
+
 // Brings the countdown up to date, and closes the question if its time is up.
 pub fn Quiz.tick(edit self, now: MonotonicTime) {
   claim if old @open is some(before) and now < before.deadline {
@@ -290,4 +294,15 @@ pub proof fn a_team_sees_no_secrets(first: Quiz, second: Quiz, team: TeamId) {
     and one.drafts.get(team) == other.drafts.get(team)
 
   claim identical(first.view(:team(team)), second.view(:team(team)))
+}
+
+// The two may have different codes, solutions to the open question, and rivals' drafts.
+pub spec fn Quiz.differs_only_in_secrets(self, other: Quiz, team: TeamId) -> Bool {
+  if not identical(@board, other.board) { return false }
+  one = @open else return other.open is none
+  other.open is some(another)
+    and one.question.prompt == another.question.prompt
+    and one.deadline == another.deadline
+    and one.seconds_left == another.seconds_left
+    and one.drafts.get(team) == another.drafts.get(team)
 }

@@ -40,14 +40,23 @@ fn wake_everyone(quiz: Quiz, edit tx: Tx) {
 
 pub fn run_for_player(team: TeamId, author: Name, command: PlayerCommand) {
   shared_state.change(Room, (quiz, tx) => {
-    match command {
-      :draft(number, answer) =>
-        quiz.set_draft(team, number, Draft { author, answer }, Clock.monotonic())
-    }
-
+    apply_for_player(edit quiz, team, author, command, Clock.monotonic())
     tx.wake_all(view_changed(:team(team)))
     tx.wake_all(view_changed(:host))
   })
+}
+
+// This uses no port, so secrecy.stet can prove that a player learns no secret from it.
+pub fn apply_for_player(
+  edit quiz: Quiz,
+  team: TeamId,
+  author: Name,
+  command: PlayerCommand,
+  now: MonotonicTime,
+) {
+  match command {
+    :draft(number, answer) => quiz.set_draft(team, number, Draft { author, answer }, now)
+  }
 }
 
 pub fn run_for_host(command: HostCommand) {

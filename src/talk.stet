@@ -56,7 +56,7 @@ fn serve(edit connection: listener.Connection, caller: Caller) {
       room.view_changed(viewer),
       () => room.view(viewer).differs_from(shown),
     ) else continue
-    connection.send(respond(caller, line))
+    connection.send(reply_after(() => run(caller, line)))
   }
 }
 
@@ -88,8 +88,8 @@ fn greeting(viewer: Viewer) -> Text {
   }
 }
 
-fn respond(caller: Caller, line: [u8]) -> Text {
-  run(caller, line) catch refusal { return error_line(refusal) }
+pub fn reply_after(command: fn() fails Refusal) -> Text {
+  command() catch refusal { return error_line(refusal) }
   "OK\n"
 }
 

@@ -1,0 +1,82 @@
+// The proof that nothing a team is sent depends on a secret. The server never runs this.
+import ./commands
+import ./question { Prompt, Question, Solution }
+import ./quiz { Draft, Event, Quiz, Seconds, View }
+import ./room
+import ./round { Ruling }
+import ./talk
+import ./teams { Name, TeamId }
+import ./updates
+
+// What happens in two quizzes at once. Where a step has a pair, each quiz gets one half.
+pub type Step =
+  | team_sends(author: Name, line: List<u8>, now: MonotonicTime)
+  | rival_writes(only_in_first: Bool, rival: TeamId, number: Int, draft: Draft, now: MonotonicTime)
+  | ask(prompt: Prompt, solutions: (Solution, Solution), seconds: Seconds, now: MonotonicTime)
+  | add_team(name: Name, codes: (Text, Text))
+  | rule(number: Int, spelling: Text, ruling: Ruling)
+  | tick(now: MonotonicTime)
+
+// Takes a step in two quizzes that differ only in what's secret from the team. Returns true if one
+// of its phones, which has been shown any View at all, is sent the same in both.
+pub fn a_team_is_sent_no_secrets(
+  edit first: Quiz,
+  edit second: Quiz,
+  team: TeamId,
+  shown: View,
+  step: Step,
+) -> Bool fails nothing {
+  proved require first.differs_only_in_secrets(second, team)
+
+  claim result
+
+  // So it's just as true of the next step, until the question closes.
+  claim first.differs_only_in_secrets(second, team)
+
+  match step {
+    :team_sends(author, line, now) => {
+      if reply(edit first, team, author, line, now) != reply(edit second, team, author, line, now) {
+        return false
+      }
+    }
+    :rival_writes(only_in_first, rival, number, draft, now) => if rival != team {
+      edit world = if only_in_first { first } else { second }
+      _ = world.apply(:draft(rival, number, draft, now))
+    }
+    :ask(prompt, (one, other), seconds, now) => {
+      _ = first.apply(:ask(Question { prompt, solution: one }, seconds, now))
+      _ = second.apply(:ask(Question { prompt, solution: other }, seconds, now))
+    }
+    :add_team(name, (one, other)) => if first.team_with_code(one) is none
+        and second.team_with_code(other) is none {
+      _ = first.apply(:add_team(name, one))
+      _ = second.apply(:add_team(name, other))
+    }
+    :rule(number, spelling, ruling) => {
+      _ = first.apply(:rule(number, spelling, ruling))
+      _ = second.apply(:rule(number, spelling, ruling))
+    }
+    :tick(now) => if not first.is_due(now) {
+      first.tick(now)
+      second.tick(now)
+    }
+  }
+
+  lines(first, team, shown) == lines(second, team, shown)
+}
+
+fn reply(edit quiz: Quiz, team: TeamId, author: Name, line: [u8], now: MonotonicTime) -> Text {
+  talk.reply_after(
+    () => room.apply_for_player(edit quiz, team, author, commands.parse_player_command(line), now)
+  )
+}
+
+fn lines(quiz: Quiz, team: TeamId, shown: View) -> List<Text> {
+  pieces(shown, quiz.view(:team(team)), team)
+}
+
+fn pieces(shown: View, latest: View, team: TeamId) -> List<Text> {
+  var sent = List<Text>()
+  updates.write(shown, latest, :team(team), piece => sent.push(piece))
+  sent
+}
