@@ -20,10 +20,16 @@ pub shared port Room = SharedState<Quiz>
 pub fn new() -> SharedState<Quiz> { shared_state.new(Quiz()) }
 
 pub fn team_with_code(code: Str) -> TeamId? {
+  claim Quiz.team_with_code(_, code) returned result
+
   shared_state.read(Room, quiz => quiz.team_with_code(code))
 }
 
-pub fn view(viewer: Viewer) -> View { shared_state.read(Room, quiz => quiz.view(viewer)) }
+pub fn view(viewer: Viewer) -> View {
+  claim any Quiz.view(_, _) returned seen { identical(seen, result) }
+
+  shared_state.read(Room, quiz => quiz.view(viewer))
+}
 
 // This is woken whenever the viewer's View may have changed.
 pub fn view_changed(viewer: Viewer) -> tasks.Notify {
@@ -39,6 +45,10 @@ fn wake_everyone(quiz: Quiz, edit tx: Tx) {
 }
 
 pub fn run_for_player(team: TeamId, author: Name, command: PlayerCommand) {
+  // Nothing else decides what the player is told.
+  claim if succeeds { apply_for_player returned _ }
+  claim if fails why { apply_for_player failed why }
+
   shared_state.change(Room, (quiz, tx) => {
     apply_for_player(edit quiz, team, author, command, Clock.monotonic())
     tx.wake_all(view_changed(:team(team)))

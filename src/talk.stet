@@ -4,7 +4,7 @@ import server/auth_throttle
 import server/config
 import server/listener
 import ./commands
-import ./quiz { View, Viewer }
+import ./quiz { Quiz, View, Viewer }
 import ./refusal { Refusal }
 import ./room
 import ./updates
@@ -28,7 +28,22 @@ fn Caller.viewer(self) -> Viewer {
   }
 }
 
+spec fn Caller.is_shown(self, viewer: Viewer) -> Bool {
+  if self is :player(team, _) { viewer is :team(own) and own == team } else { viewer is :host }
+}
+
 pub fn handle_connection(edit connection: listener.Connection, host_token: config.Tokens) {
+  // A connection is served as whoever it signed in as.
+  claim before serve(_, served) {
+    any sign_in(_, _, _) returned signed_in { served == signed_in }
+  }
+
+  claim before Quiz.view(_, viewer) {
+    any sign_in(_, _, _) returned signed_in { signed_in.is_shown(viewer) }
+  }
+
+  claim never uses room.Room except [serve, room.view, room.team_with_code]
+
   connection.mark_idle()  // A shutdown doesn't wait for a connection that is between requests.
   first_line = connection.read_line(max_line_size)
 
@@ -43,6 +58,21 @@ pub fn handle_connection(edit connection: listener.Connection, host_token: confi
 }
 
 fn serve(edit connection: listener.Connection, caller: Caller) {
+  // Only the host registers teams, asks, closes and rules.
+  claim before room.run_for_host(_) { caller is :host }
+  claim before Quiz.add_team(_, _, _) { caller is :host }
+  claim before Quiz.ask(_, _, _, _) { caller is :host }
+  claim before Quiz.close_early(_, _) { caller is :host }
+  claim before Quiz.rule(_, _, _, _) { caller is :host }
+
+  // A player writes only on their own team's sheet, and under their own name.
+  claim before Quiz.set_draft(_, team, _, draft, _) { caller == :player(team, draft.author) }
+
+  // A connection gets only its own View, and reaches the quiz in no other way.
+  claim before Quiz.view(_, asked) { caller.is_shown(asked) }
+  claim before updates.write(_, _, asked, _) { caller.is_shown(asked) }
+  claim never uses room.Room except [room.view, room.run_for_host, room.run_for_player]
+
   viewer = caller.viewer()
   var shown = View.empty()
   loop {
@@ -61,6 +91,15 @@ fn serve(edit connection: listener.Connection, caller: Caller) {
 }
 
 fn sign_in(socket: net.Conn, line: [u8], host_token: config.Tokens) -> Caller {
+  // It takes the host's token to be the host, and a team's code to be on that team.
+  claim if succeeds {
+    match result {
+      :host => auth_throttle.verify_token_text(tokens: host_token) returned :valid(_)
+      :player(team, _) => commands.parse_sign_in(line) is :player(code, _)
+        and room.team_with_code(code) returned some(team)
+    }
+  }
+
   match commands.parse_sign_in(line) {
     :host(token) => {
       _ = admit(auth_throttle.verify_token_text(socket, token, host_token))
