@@ -18,6 +18,16 @@ pub type Meaning = words(Text) | number(Number) | order(letters: Text)
 
 // An answer that isn't of the kind that was asked for, such as "a dozen", is read as words.
 pub fn meaning_of(kind: Kind, answer: Str) -> Meaning {
+  // Two orderings are identical if they have the same letters, and two numbers if they're equal.
+  spec typed = ordering.typed_letters(answer.bytes)
+  claim if kind is :order(items) and ordering.is_order(typed, items.size) {
+    result is :order(letters) and letters.bytes == typed
+  } else if kind is :number and numbers.read(answer) is some(value) {
+    result == :number(value)
+  } else {
+    result == :words(spelling.normalize(answer))
+  }
+
   match kind {
     :word => {}
     :number => if numbers.read(answer) is some(value) { return :number(value) }
