@@ -2,11 +2,14 @@
 
 pub type Number = Decimal(6)
 
+const ends_whole_part = ascii_set(".eE")
+
 // A comma may only separate thousands. So "3,5" isn't read, which leaves it to the host.
 pub fn read(text: Str) -> Number? {
   plain = text.replace("−", "-")
-  (whole, fraction) = plain.cut('.')
-  if (fraction else "").has(',') or (whole.has(',') and not is_in_thousands(whole)) { return none }
+  whole_size = plain.find_in(ends_whole_part) else plain.size
+  (whole, rest) = (plain[..whole_size], plain[whole_size..])
+  if rest.has(',') or (whole.has(',') and not is_in_thousands(whole)) { return none }
   Number.read(plain.replace(",", ""))
 }
 
