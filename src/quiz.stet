@@ -23,6 +23,7 @@ type OpenQuestion {
   seconds_left: Int,  // as of the last tick, so that everyone is shown the same count
   drafts: Map<TeamId, Frozen<Draft>> = Map(),
 }
+  claim @seconds_left >= 1
 
 // Every change copies the Quiz, so its large parts are Frozen, which the copies share.
 pub type Quiz {
@@ -154,6 +155,13 @@ fn OpenQuestion.marked(self) -> Round {
 
 // When the countdown next changes, or none if no question is open.
 pub fn Quiz.next_tick(self) -> MonotonicTime? {
+  // The clock is never told to sleep past the deadline.
+  claim if @open is some(open) {
+    result is some(time) and time <= open.deadline
+  } else {
+    result is none
+  }
+
   open = try @open
   open.deadline - 1s * (open.seconds_left - 1)
 }
@@ -173,6 +181,11 @@ pub fn Quiz.tick(edit self, now: MonotonicTime) {
   }
 
   claim if old @open is not none and @open is none { is_closing(old self, self) }
+
+  // The countdown is the time that's left, rounded up. No question stays open for over a day.
+  claim if @open is some(open) and open.deadline - now <= 24h {
+    1s * (open.seconds_left - 1) < open.deadline - now <= 1s * open.seconds_left
+  }
 
   edit open = @open else return
   if now >= open.deadline { return @close() }

@@ -81,8 +81,44 @@ pub data Group { answer: Answer, size: Int, mark: Mark }
 
 // The doubtful groups come first, since they're the ones that wait for the host.
 pub fn Round.groups(self) -> List<Group> {
+  // Every answer is in just one group, and each group has the mark and the number of its answers.
+  claim every _, answer in @answers {
+    result.count(group => group.answer.meaning == answer.meaning) == 1
+  }
+
+  claim every group in result { @marks.get(group.answer.meaning) == group.mark }
+  claim every group in result {
+    group.size == @answers.entry_list().count(entry => entry.value.meaning == group.answer.meaning)
+  }
+
+  claim every group in result {
+    any _, answer in @answers { answer == group.answer }
+  }
+
+  claim every i in 1..result.size {
+    result[i - 1].mark is :doubtful or result[i].mark is not :doubtful
+  }
+
   var groups = Map<Meaning, Group>()
   for _, answer in @answers {
+    invariant every meaning, group in groups {
+      group.answer.meaning == meaning
+        and @marks.get(meaning) == group.mark
+        and any _, given in @answers { given == group.answer }
+    }
+
+    invariant every meaning: Meaning {
+      groups.values().count(group => group.answer.meaning == meaning)
+        == if groups.has(meaning) { 1 } else { 0 }
+    }
+
+    invariant every team, given in @answers { _rest.has(team) or groups.has(given.meaning) }
+    invariant every meaning: Meaning {
+      (groups.get(meaning)?.size else 0)
+          + _rest.entry_list().count(entry => entry.value.meaning == meaning)
+        == @answers.entry_list().count(entry => entry.value.meaning == meaning)
+    }
+
     groups.get_or_insert(answer.meaning, Group {
       answer,
       size: 0,
