@@ -1,41 +1,80 @@
-// Plays generated quiz nights on the server and on a plain model, and compares what phones show.
+// Plays generated quiz nights on the server and on a plain model, and compares every screen.
 import server/scenarios { close, wait }
-import ./clients { receive, register, run_as_host, send, with_server }
+import ./clients { host_token, receive, send, with_server }
+import ./screens { Screen, show, shown_lines }
 
 with scenarios
 
-// Every question is worth 10 points, and its solution is Canberra. Guesses in one group are
-// identical.
-table Guess | text: Str   | group: Int | first_mark: Str {
-  exact     | "Canberra"  | 0          | "right"
-  shouted   | "CANBERRA!" | 0          | "right"
-  slashed   | "Can/berra" | 0          | "right"
-  slipped   | "Canbera"   | 1          | "typo"
-  garbled   | "Kanbera"   | 2          | "doubtful"
-  spaced    | "kan bera"  | 2          | "doubtful"
-  elsewhere | "Sydney"    | 3          | "wrong"
+// The points are few, so that a bonus can make or break a tie.
+table Topic | points: Int | text: Str               | solution: Str {
+  word      | 3           | "Capital of Australia?" | "Canberra"
+  number    | 2           | "Height of Everest?"    | "8849 | 10"
+  order     | 1           | "Nearest the sun first" | "BCA"
 }
+
+const items = [("A", "Mars"), ("B", "Venus"), ("C", "Earth")]
+
+// Guesses in one group are identical.
+table Guess | topic: Topic | text: Str     | group: Int | first_mark: Str {
+  exact     | :word        | "Canberra"    | 0          | "right"
+  shouted   | :word        | "CANBERRA!"   | 0          | "right"
+  slashed   | :word        | "Can/berra"   | 0          | "right"
+  slipped   | :word        | "Canbera"     | 1          | "typo"
+  garbled   | :word        | "Kanbera"     | 2          | "doubtful"
+  spaced    | :word        | "kan bera"    | 2          | "doubtful"
+  elsewhere | :word        | "Sydney"      | 3          | "wrong"
+  plain     | :number      | "8849"        | 4          | "right"
+  grouped   | :number      | "8,849.0"     | 4          | "right"
+  just_in   | :number      | "8839"        | 5          | "right"
+  just_out  | :number      | "8859.5"      | 6          | "wrong"
+  padded    | :number      | "+8859.50"    | 6          | "wrong"
+  with_unit | :number      | "8849 m"      | 7          | "doubtful"
+  unspaced  | :number      | "8849M"       | 7          | "doubtful"
+  in_order  | :order       | "BCA"         | 8          | "right"
+  listed    | :order       | "b, c, a"     | 8          | "right"
+  reversed  | :order       | "ACB"         | 9          | "wrong"
+  arrowed   | :order       | "a -> c -> b" | 9          | "wrong"
+  partial   | :order       | "BC"          | 10         | "doubtful"
+}
+
+// A step doesn't know what will be asked, so it picks a guess by a number.
+fn Topic.guess(self, pick: u8) -> Guess {
+  guesses = Guess.all.filter(guess => guess.topic == self)
+  guesses[pick % guesses.size]
+}
+
+// The first two are registered before the night begins.
+const team_names = ["Owls", "Foxes", "Bats", "Moles"]
 
 table Player | label: Str | team: Size {
   ann        | "Ann"      | 0
   bo         | "Bo"       | 0
   cy         | "Cy"       | 1
+  di         | "Di"       | 2
+  ed         | "Ed"       | 3
 }
 
-const team_names = ["Owls", "Foxes"]
-
 type Step =
-  | draft(Player, Guess?)
-  | both_answer_and_move_on(owls: Guess, foxes: Guess)
-  | let_time_run_out
-  | rule(question: u8, guess: Guess, is_accepted: Bool)
+  | draft(Player, pick: u8?)
+  | all_answer_and_move_on(picks: [u8; 4], next: Topic)
+  | let_time_run_out(next: Topic)
+  | rule(question: u8, pick: u8, is_accepted: Bool)
+  | add_team
   | reconnect(Player)
+  | reconnect_host
 
 type Steps = List<Step> where it.size <= 20
 
-// `sheets` has each team's guess for each question, of which the last is open.
+data Sheet { author: Player, guess: Guess? }
+
+// The sheets are by team, in the order that they were first written on.
+data Asked { topic: Topic, sheets: Map<Int, Sheet> = Map() }
+
+fn Asked.guesses(self) -> List<Guess> { @sheets.values().filter_map(sheet => sheet.guess) }
+
 type Model {
-  sheets: List<[Guess?; 2]> = [],
+  codes: List<Text> = [],
+  questions: List<Asked> = [],             // The last is open.
   rulings: Map<(Int, Int), Text> = Map(),  // by question and group
 }
 
@@ -45,122 +84,205 @@ fn Model.mark(self, question: Size, guess: Guess) -> Text {
 
 // Returns the total, the bonus and the streak.
 fn Model.score(self, team: Size) -> (Int, Int, Int) {
-  var right = 0, bonus = 0, streak = 0
-  for question in 0..@sheets.size - 1 {
-    mark = @sheets[question][team].map(guess => @mark(question, guess)) else "blank"
+  var points = 0, bonus = 0, streak = 0
+  for question, asked in @questions[..@questions.size - 1] {
+    mark = asked.sheets.get(team)?.guess.map(guess => @mark(question, guess)) else "blank"
     streak = if mark is "right" | "typo" | "accepted" { streak + 1 } else { 0 }
-    if streak > 0 { right += 1 }
+    if streak > 0 { points += asked.topic.points }
     bonus += [2, 3, 4].count(length => streak >= length)
   }
 
-  (10 * right + bonus, bonus, streak)
+  (points + bonus, bonus, streak)
 }
 
-// What a phone shows: the latest line about each team's standing, each mark and the open draft.
-type Screen = Map<Text, Text>
-
-fn Model.screen(self, viewer: Size) -> Screen {
-  var screen = Screen()
-  for team, name in team_names {
-    (total, bonus, streak) = @score(team)
-    rank = if @score(1 - team).0 > total { 2 } else { 1 }
-    screen[name] = "STANDING {rank} {total} {bonus} {streak} {name}"
+// The lines that everyone shows.
+fn Model.public_lines(self) -> List<Text> {
+  var lines = List<Text>()
+  scores = List.filled_by(@codes.size, team => @score(team))
+  for team, (total, bonus, streak) in scores {
+    rank = 1 + scores.count(other => other.0 > total)
+    lines.push("STANDING {rank} {total} {bonus} {streak} {team_names[team]}")
   }
 
-  for question, sheet in @sheets {
-    guess = sheet[viewer] else continue
+  for question, asked in @questions {
+    (number, topic) = (question + 1, asked.topic)
+    lines.push("QUESTION {number} {topic.name} {topic.points} {topic.text}")
+    if topic is :order {
+      for (letter, item) in items { lines.push("ITEM {number} {letter} {item}") }
+    }
+
+    if number < @questions.size { lines.push("CLOSED {number} {topic.solution}") }
+  }
+
+  lines
+}
+
+fn Model.team_lines(self, team: Size) -> List<Text> {
+  var lines = @public_lines()
+  for question, asked in @questions {
+    sheet = asked.sheets.get(team) else continue
     number = question + 1
-    if number == @sheets.size {
-      screen["draft"] = guess.text
-    } else {
-      screen["{number}"] = "MARK {number} {@mark(question, guess)} {guess.text}"
+    if number == @questions.size {
+      lines.push("DRAFT {number} {sheet.author.label} | {sheet.guess?.text else ""}")
+    } else if sheet.guess is some(guess) {
+      lines.push("MARK {number} {@mark(question, guess)} {guess.text}")
     }
   }
 
-  screen
+  lines.sorted()
 }
 
-fn show(edit screen: Screen, lines: [Text]) {
-  for line in lines {
-    match line.words().list() {
-      ["STANDING", _, _, _, _, team] => screen[team] = line
-      ["MARK", number, ..] => screen[number] = line
-      ["CLOSED", ..] | ["DRAFT", _, _, "|"] => screen.swap_remove("draft")
-      ["DRAFT", ..] => screen["draft"] = line.cut_text(" | ").1 else panic("a draft has a bar")
-      else => {}
+fn Model.host_lines(self) -> List<Text> {
+  var lines = @public_lines()
+  for team, code in @codes { lines.push("TEAM {code} {team_names[team]}") }
+  for question, asked in @questions {
+    number = question + 1
+    if number == @questions.size {
+      lines.push("ANSWERED {number} {asked.guesses().size}")
+      continue
+    }
+
+    for _, group in asked.guesses().group_by(guess => guess.group) {
+      lines.push("GROUP {number} {@mark(question, group[0])} {group.size} {group[0].text}")
     }
   }
+
+  lines.sorted()
 }
 
 // Takes each step on both the server and the model.
-type Night { codes: List<Text>, model: Model = Model {}, screens: List<Screen> }
+type Night { model: Model = Model {}, screens: Map<Text, Screen> = Map() }
 
-fn Night.ask_next(edit self) {
-  run_as_host("ASK word 60 10 Capital of Australia? | Canberra")
-  @model.sheets.push([none, none])
+// Sends a command, shows the updates that come with its reply, and returns the reply.
+fn Night.send(edit self, connection: Str, command: Str) -> Text {
+  lines = send(connection, command)
+  at = lines.find_where(line => line.starts_with("OK") or line.starts_with("ERR "))
+    else panic("there's no reply")
+  show(edit @screens.get_or_insert(connection, Screen()), lines[..at] + lines[at + 1..])
+  lines[at]
 }
 
-fn Night.draft(edit self, player: Player, guess: Guess?) {
-  number = @model.sheets.size
-  lines = send(player.label, "DRAFT {number} {guess?.text else ""}")
-  expect lines.has("OK")
-  show(edit @screens[Int(player)], lines)
-  @model.sheets[number - 1][player.team] = guess
+fn Night.players(self) -> List<Player> {
+  Player.all.filter(player => player.team < @model.codes.size)
 }
 
-fn Night.rule(edit self, question: Size, guess: Guess, is_accepted: Bool) {
+fn Night.add_team(edit self) {
+  team = @model.codes.size
+  name = team_names.get(team) else return
+  expect @send("host", "TEAM {name}") == "OK"
+  line = @screens["host"].values()
+      .first_where(line => line.starts_with("TEAM ") and line.ends_with(name))
+    else panic("the team has no code")
+  @model.codes.push(line.words().list()[1])
+  for player in Player.all.filter(player => player.team == team) { @join(player) }
+}
+
+fn Night.join(edit self, player: Player) {
+  reply = @send(player.label, "JOIN {@model.codes[player.team]} {player.label}")
+  expect reply == "OK {team_names[player.team]}"
+}
+
+fn Night.disconnect(edit self, connection: Str) {
+  close(connection)
+  @screens.swap_remove(connection)
+}
+
+fn Night.ask(edit self, topic: Topic) {
+  listed = if topic is :order { items.map(((_, item)) => "{item} | ").join("") } else { "" }
+  command = "ASK {topic.name} 60 {topic.points} {topic.text} | {listed}{topic.solution}"
+  expect @send("host", command) == "OK"
+  @model.questions.push(Asked { topic })
+}
+
+fn Night.draft(edit self, player: Player, pick: u8?) {
+  number = @model.questions.size
+  edit open = @model.questions[number - 1]
+  guess = pick.map(picked => open.topic.guess(picked))
+  open.sheets[player.team] = Sheet { author: player, guess }
+  expect @send(player.label, "DRAFT {number} {guess?.text else ""}") == "OK"
+}
+
+fn Night.rule(edit self, question: Size, pick: u8, is_accepted: Bool) {
+  asked = @model.questions[question]
+  guess = asked.topic.guess(pick)
   reply =
-    send("host", "{if is_accepted { "ACCEPT" } else { "REJECT" }} {question + 1} {guess.text}")
-  is_closed = question < @model.sheets.size - 1
-  is_allowed = is_closed and @model.sheets[question].any(given => given?.group == guess.group)
-  expect reply.has("OK") == is_allowed
-  if is_allowed {
+    @send("host", "{if is_accepted { "ACCEPT" } else { "REJECT" }} {question + 1} {guess.text}")
+  if question == @model.questions.size - 1 {
+    expect reply == "ERR still_open"
+  } else if asked.guesses().any(given => given.group == guess.group) {
+    expect reply == "OK"
     @model.rulings[(question, guess.group)] = if is_accepted { "accepted" } else { "rejected" }
+  } else {
+    expect reply == "ERR no_such_answer"
   }
-}
-
-fn Night.connect(edit self, player: Player) {
-  edit screen = @screens[Int(player)]
-  screen.clear()
-  show(edit screen, send(player.label, "JOIN {@codes[player.team]} {player.label}"))
 }
 
 fn Night.step(edit self, step: Step) {
   match step {
-    :draft(player, guess) => @draft(player, guess)
-    :both_answer_and_move_on(owls, foxes) => {
-      @draft(:ann, owls)
-      @draft(:cy, foxes)
-      run_as_host("CLOSE {@model.sheets.size}")
-      @ask_next()
+    :draft(player, pick) => if @players().has(player) { @draft(player, pick) }
+    :all_answer_and_move_on(picks, next) => {
+      for player in @players().filter(player => player is not :bo) {
+        @draft(player, picks[player.team])
+      }
+
+      expect @send("host", "CLOSE {@model.questions.size}") == "OK"
+      @ask(next)
     }
-    :let_time_run_out => {
+    :let_time_run_out(next) => {
       wait(60s)
-      @ask_next()
+      @ask(next)
     }
-    :rule(question, guess, is_accepted) => @rule(question % @model.sheets.size, guess, is_accepted)
-    :reconnect(player) => {
-      close(player.label)
-      @connect(player)
+    :rule(question, pick, is_accepted) => @rule(question % @model.questions.size, pick, is_accepted)
+    :add_team => @add_team()
+    :reconnect(player) => if @players().has(player) {
+      @disconnect(player.label)
+      @join(player)
+    }
+    :reconnect_host => {
+      @disconnect("host")
+      expect @send("host", "HOST {host_token}") == "OK"
     }
   }
 }
 
-test "after every step, each phone shows what a plain model says" (steps: Steps) {
-  with_server(() => {
-    var night = Night {
-      codes: team_names.map(name => register(name)),
-      screens: List.filled(3, Screen()),
-    }
+fn Night.look_at(edit self, connection: Str) -> List<Text> {
+  show(edit @screens[connection], receive(connection))
+  shown_lines(@screens[connection])
+}
 
-    for player in Player.all { night.connect(player) }
-    night.ask_next()
+fn play(first: Topic, steps: [Step]) {
+  with_server(() => {
+    var night = Night {}
+    for _ in 0..2 { night.add_team() }
+    night.ask(first)
     for step in steps {
       night.step(step)
-      for player in Player.all {
-        show(edit night.screens[Int(player)], receive(player.label))
-        expect night.screens[Int(player)] == night.model.screen(player.team)
+      expect night.look_at("host") == night.model.host_lines()
+      for player in night.players() {
+        expect night.look_at(player.label) == night.model.team_lines(player.team)
       }
     }
   })
+}
+
+test "after every step, each screen shows what a plain model says" (first: Topic, steps: Steps) {
+  play(first, steps)
+}
+
+// A generated night is seldom this long or this lucky.
+test "a team that joins mid-question builds a streak, which a late ruling completes" {
+  play(:word, [
+    :all_answer_and_move_on([0, 6, 0, 0], :number),
+    :add_team,
+    :all_answer_and_move_on([3, 0, 1, 0], :order),
+    :all_answer_and_move_on([0, 2, 1, 0], :word),
+    :all_answer_and_move_on([5, 6, 4, 0], :number),
+    :add_team,
+    :all_answer_and_move_on([3, 4, 2, 0], :order),
+    :draft(:di, 0),
+    :let_time_run_out(:word),
+    :rule(3, 5, true),
+    :reconnect_host,
+    :reconnect(:di),
+  ])
 }
