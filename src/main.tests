@@ -36,6 +36,16 @@ test "a failed sign-in closes the connection, and the lines after it aren't run"
   })
 }
 
+test "a client has a minute to sign in" {
+  with_server(() => {
+    catch_up(["prompt", "tardy"])
+    wait(58s)
+    expect send("prompt", "HOST {host_token}") == ["OK"]
+    wait(3s)
+    expect receive("tardy") == ["BYE too_slow"]
+  })
+}
+
 test "when several of the host's devices register a name at once, one gets it" {
   with_server(() => {
     for i in 0..3 { expect send("device-{i}", "HOST {host_token}") == ["OK"] }

@@ -9,3 +9,29 @@ test "the deadline decides whether a draft is in time, though the clock hasn't t
   expect quiz.set_draft(0, 1, draft, start + 30s - 1us) succeeds
   expect quiz.set_draft(0, 1, draft, start + 30s) fails :closed
 }
+
+type Answers = List<Spelling> where it.size <= 4
+
+// If marking panicked on one team's answer, the question would never close for anyone.
+test "whatever the teams write, the question closes and the host can rule on it" (
+  spelling: Spelling,
+  answers: Answers,
+) {
+  (kind, solution) = each(
+    (question.Kind.word, question.Solution.word([spelling])),
+    (:number, :number(8849, 10)),
+    (:order(["hen", "egg"]), :order("BA")),
+  )
+  var quiz = Quiz()
+  start = Clock.monotonic()
+  quiz.ask(Question { prompt: Prompt { kind, points: 1, text: "What?" }, solution }, 30, start)
+  for team, answer in answers + [spelling] {
+    quiz.add_team("Team {team}", "code {team}")
+    quiz.set_draft(team, 1, Draft { author: "Ann", answer }, start)
+  }
+
+  quiz.tick(start + 30s)
+  if kind is :word { expect quiz.board.rounds[0].mark_of(answers.size) == :right }
+  for group in quiz.board.rounds[0].groups() { quiz.rule(1, group.answer.spelling, :accept) }
+  expect quiz.board.standings.all(standing => standing.score.total == 1)
+}

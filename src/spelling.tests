@@ -18,6 +18,18 @@ test normalize {
   "東京"              => "東京"
 }
 
+test "neither a character's case nor how its accent is encoded makes another answer" {
+  for code in 0x21..0x1_f000 {
+    char = Char.of(u32(code)) else continue
+    typed = "a{char}b"
+    for other in [unicode.upper(typed), unicode.lower(typed), unicode.nfd(typed)] {
+      if other != typed {
+        expect (typed, normalize(other)) == (typed, normalize(typed))
+      }
+    }
+  }
+}
+
 table Piece       | text: Str | is_digit: Bool {
   latin           | "R"       | false
   accented        | "é"       | false
