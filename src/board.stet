@@ -16,7 +16,9 @@ pub type Board {
 }
   // The standings are never out of date.
   claim @standings.size == @teams.size
-  claim every team, standing in @standings { standing.score == score_of(@rounds, team) }
+  claim every team, standing in @standings {
+    standing.score == scoring.score(@rounds.map(round => round.win(team)))
+  }
   claim scoring.is_ranked(@standings)
 
   claim every pub method { @follows(old self) }

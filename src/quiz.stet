@@ -40,6 +40,11 @@ pub type Quiz {
     if fails { identical(self, old self) }
   }
 
+  // Only a draft changes a sheet. `apply` just calls the other methods.
+  claim every method except [set_draft, apply] {
+    if old @open is some(before) and @open is some(after) { identical(after.drafts, before.drafts) }
+  }
+
 pub spec fn Quiz.follows(self, earlier: Quiz) -> Bool {
   @board.follows(earlier.board) and earlier.codes.is_prefix_of(@codes)
 }

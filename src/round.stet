@@ -60,6 +60,8 @@ pub fn Round.hand_in(edit self, team: TeamId, spelling: Spelling) {
 
 // Returns none if the team gave no answer.
 pub fn Round.mark_of(self, team: TeamId) -> Mark? {
+  claim result == if @answers.get(team) is some(given) { @marks.get(given.meaning) } else { none }
+
   answer = try @answers.get(team)
   @marks[answer.meaning]
 }
