@@ -21,9 +21,12 @@
 - When teammates write at once, the draft that reaches the server last wins. There's no separate step to submit it.
 - The host can't read drafts, or rule on a question, until it has closed.
 - Accepting a spelling doesn't forgive typos of it. Those are groups of their own.
+- The host sees a group in the spelling of whichever of its teams first wrote on its sheet.
+- A number may have an exponent, as in `3e8`. A comma may only separate the thousands before the point or the exponent.
 - A doubtful or missing answer breaks a streak. Accepting the doubtful one mends it.
 - A team may be registered at any time, and starts on no points. It can't be renamed or removed, or get a new code.
 - Team names have to differ in more than case. A player's name is only a label, which nothing checks.
 - A name, a question, an item or a solution can't contain a bar. No line can contain a control character, even a tab.
 - Commands and team codes can be typed in either case.
+- After 30 wrong sign-ins, a public address gets one try every 2 seconds, and until then even a right team code is refused. Private and local addresses have no such limit.
 - A client has a minute to sign in, and may then stay silent for as long as it likes. A line that's too long ends its connection.

@@ -50,7 +50,7 @@ Each command is a line of UTF-8, and gets `OK` or `ERR reason explanation`. The 
 | host | `CLOSE n` | Closes the question early |
 | host | `ACCEPT n answer`, `REJECT n answer` | Rules on an answer that was given, and on all that are identical to it. The latest ruling stands |
 
-The server sends these lines whenever they change, and all that apply after a sign-in. Each replaces the earlier one on its subject. A client that falls behind skips to the latest.
+The server sends these lines whenever they change, and all that apply after a sign-in. Each replaces the earlier one on its subject, and `CLOSED` replaces that question's `TIME`, `DRAFT` and `ANSWERED`. A client that falls behind skips to the latest.
 
 | To | Line |
 |-|-|
@@ -84,17 +84,31 @@ An answer scores if its mark is `right`, `typo` or `accepted`, and not if it's `
 
 ## What's proved
 
-These are about the quiz's state, and the view of it from which a client's lines are written. They cover the calls that don't panic.
+These hold for every input, on the calls that don't panic. Each says where its proof stops.
 
-- While a question is open, a team's view is the same whatever the solution is, and whatever its rivals write.
-- A draft for the open question is taken exactly when it comes before the deadline. A closing hands in just what was on each team's sheet.
-- Two teams that typed the same answer, or answers that were read as identical, have the same mark, before and after any ruling. A ruling changes no other answer's mark.
-- A late ruling leaves every score, bonus and streak as if it had been made at once, whatever teams, questions and rulings on other answers came in between.
-- The scores always follow from the current marks by the streak rule, under which more right answers never mean fewer points.
+- **Secrets.** Until a question closes, a team's updates, and the reply to any line that it sends once signed in, are the same whatever the solution is, whatever its rivals write, and whatever the codes are. That's proved of the functions that make the text (src/secrecy.stet). That the connection sends just that text is only tested, and nothing is claimed about how long a reply takes.
+- **Who may do what.** Only a connection that passed the check of the host's token can register a team, ask, close or rule. A player writes only on the sheet of the team whose code they gave, and is given only that team's view. Each code belongs to the one team that it was made for. The token's check is the library's, and that a fair command gets through is only tested.
+- **The deadline.** A draft for the open question is taken exactly when it comes before the deadline. The next tick is never due after the deadline, and the first tick from then on closes the question. That ticks run when they're due is only tested.
+- **Closing.** A closing hands in just what was on each team's sheet, and marks it against that question's solution. Nothing changes those answers afterward.
+- **Identical answers.** Two teams that typed the same answer, or answers that were read as identical, are in one group and have one mark, before and after any ruling. The host's groups have the right sizes, with the doubtful first.
+- **Orderings and numbers.** Which orderings are read, which of those are identical, and their first marks are as described above. Once a number has been read, it's identical to just the equal ones, and is right exactly if it's within the margin. Reading a number from its text is only tested, as is all that depends on spelling.
+- **Rulings.** A ruling is taken exactly if its question has closed and a team gave that answer to it. It changes that answer's mark, and no other.
+- **Late rulings.** A late ruling leaves every score, bonus, streak and rank as if it had been made at once, whatever teams, questions, drafts, ticks and rulings on other answers came in between. That's proved of the calls that the server makes on the quiz, as src/events.stet lists them. That each command makes the right call is only tested.
+- **Standings.** The scores always follow from the current marks by the streak rule, under which more right answers never mean fewer points. The ranks follow from the totals.
+- **Catching up.** When a connection compares its view with the one that it last sent, it notices any change, however many it has missed. That it's woken to look, and the lines that it then writes, are only tested.
+- **Refusals.** A call that the quiz refuses changes nothing.
+
+## What's checked as it runs
+
+It isn't proved that the server never panics. Indexes and sums are checked as they're used. If a check fails in a command, its change is dropped and only that connection ends. If one fails in a tick, the question stays open, though it takes no late drafts, and the tick is tried again each second. Generated answers are tested not to cause that.
 
 ## What's only tested
 
-- Parsing, sign-in, and that each command is run for the right person.
-- Which answers count as identical, their first marks, the host's groups, and the ranks. The limits on typos in each word are compared with a plain model, on every misspelling of some small solutions.
-- That the clock ticks on time, and that the lines which are sent match each view and give away nothing else. Generated quiz nights, with rulings and reconnections, are compared with a plain model.
-- Races between teammates and with the closing, slow phones, and the largest quiz over real sockets.
+- Parsing, and the sign-in's replies and time limit.
+- Reading numbers, which is compared with a plain model on every short text of signs, digits, commas, points and exponents.
+- Which words are identical, and their first marks. The limits on typos in each word are compared with a plain model, on every misspelling of some small solutions.
+- The lines that are sent. On generated nights, with all three kinds of question, late teams, rulings and reconnections, each phone's screen and the host's are compared with a plain model, apart from the countdown. A client that skips any number of changes has to show what one that reconnects does.
+- Leaks on the wire. Generated questions are played twice with different secrets, and a team has to be sent the same bytes.
+- The clock, races between teammates and with the closing, slow phones, and the largest quiz over real sockets.
+
+The library's limits on wrong sign-ins and on connections aren't tested here.

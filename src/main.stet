@@ -7,7 +7,7 @@ import tasks
 import server/config
 import server/listener
 import ./room { Room }
-import ./secrecy
+import ./secrecy  // so that a release proves it
 import ./talk
 
 data Options is cli.Cli {
