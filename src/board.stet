@@ -114,7 +114,6 @@ pub proof fn same_marks_give_same_standings(one: Board, other: Board) {
   prove every team in 0..one.teams.size {
     score_of(one.rounds, team) == score_of(other.rounds, team)
   } by {
-    prove every i in 0..one.rounds.size { one.rounds[i].win(team) == other.rounds[i].win(team) }
     prove one.rounds.map(round => round.win(team)) == other.rounds.map(round => round.win(team))
   }
 
