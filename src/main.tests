@@ -342,6 +342,15 @@ test "answers that differ in a hyphen or a space are one group, and one ruling c
   })
 }
 
+test "a minus before a full stop still parts two answers" {
+  with_server(() => {
+    _ = seat_teams()
+    play(1, "word 30 2 Which blood group suits everyone? | O-", owls: "O-.", foxes: "O")
+    expect starting_with("GROUP", receive("host"))
+      == ["GROUP 1 doubtful 1 O", "GROUP 1 right 1 O-."]
+  })
+}
+
 test "an ordering's items are shown as the host listed them, and answered by letter" {
   with_server(() => {
     join("Ann", register("Owls"))

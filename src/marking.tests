@@ -24,6 +24,8 @@ test mark_for {
   "12", "1/2"                                     => :doubtful
   "21", "2-1"                                     => :doubtful
   "A", "A-"                                       => :doubtful
+  "O-.", "O"                                      => :wrong
+  "A, B-", "A-, B-"                               => :doubtful
   "Vitamin D", "Vitamin C"                        => :doubtful
   "Vitamn C", "Vitamin C"                         => :typo
   "vitamin-c", "Vitamin C"                        => :right
