@@ -64,8 +64,38 @@ test "how letters and digits are joined only makes a difference between two digi
 
 test "a hyphen or a slash counts at either end of a word" {
   (mark, piece) = (each("-", "/"), each(Piece.all).text)
-  (left, right) = each(("", piece), (piece, ""), ("a ", piece), (piece, " a"))
-  expect normalize("{left}{mark}{right}") != normalize("{left}{right}")
+  endings = ["", " a", ".", ", a", ",a", ")", "\"", "\" a", "!", "/a", "\u{200b}"]
+  for (left, right) in endings.map(ending => (piece, ending)) + [("", piece), ("a ", piece)] {
+    expect normalize("{left}{mark}{right}") != normalize("{left}{right}")
+  }
+}
+
+// The characters whose reading depends on their neighbors, and some for them to stand beside.
+table Key    | text: Str | is_everyday: Bool {
+  letter     | "a"       | false
+  digit      | "1"       | false
+  hyphen     | "-"       | false
+  slash      | "/"       | false
+  bracket    | ")"       | false
+  space      | " "       | true
+  full_stop  | "."       | true
+  comma      | ","       | true
+  colon      | ":"       | true
+  semicolon  | ";"       | true
+  apostrophe | "’"       | true
+  quote      | "\""      | true
+  bang       | "!"       | true
+  query      | "?"       | true
+}
+
+fn text_of(keys: [Key]) -> Text { keys.map(key => key.text).join("") }
+
+test "everyday punctuation after an answer never makes it another answer" (keys: List<Key>) {
+  for size in 0..=keys.size {
+    answer = "a{text_of(keys[..size])}"
+    ending = text_of(keys[size..].filter(key => key.is_everyday))
+    expect normalize("{answer}{ending}") == normalize(answer)
+  }
 }
 
 fn likeness(answer: Str, solution: Str) -> Likeness { compare(normalize(answer), solution) }
