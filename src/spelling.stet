@@ -17,7 +17,7 @@ fn normalized_parts(text: Str) -> List<Text> {
   for index, char in chars {
     // The space in "1, 2" still parts two numbers once its comma is gone.
     before = if char == ' ' { last_kept } else { chars.get(index - 1) else ' ' }
-    if not is_noise(before, char, chars.get(index + 1) else ' ') {
+    if not is_noise(before, char, chars[index + 1..]) {
       part.push_char(char)
       last_kept = char
     } else if char is ' ' | '-' | '/' {
@@ -32,15 +32,25 @@ fn normalized_parts(text: Str) -> List<Text> {
 }
 
 // A mark counts where it's part of a number, as in 3.14 and -40, or ends a word, as in A-.
-fn is_noise(before: Char, char: Char, after: Char) -> Bool {
+fn is_noise(before: Char, char: Char, rest: [Char]) -> Bool {
+  after = rest.first() else ' '
   match char {
-    '\'' | '"' | '‘' | '’' | '“' | '”' | '!' | '?' => true
     ' ' => not (before.is_digit() and after.is_digit())
     '-' | '.' | '/' if is_inside_name(before, after) => true
     '.' | ',' | ':' | ';' => not after.is_digit()
-    '-' => unicode.is_letter(before) and after != ' '
-    else => unicode.is_default_ignorable(char)
+    '-' => unicode.is_letter(before) and begins_word(rest)
+    else => never_counts(char)
   }
+}
+
+fn never_counts(char: Char) -> Bool {
+  char is '\'' | '"' | '‘' | '’' | '“' | '”' | '!' | '?' or unicode.is_default_ignorable(char)
+}
+
+// As what follows the hyphen does in anti-"hero", but not in "A-".
+fn begins_word(chars: [Char]) -> Bool {
+  first = chars.first_where(char => not never_counts(char)) else return false
+  unicode.is_letter(first) or unicode.is_digit(first)
 }
 
 // As in AC/DC, No.5 and R2-D2, but not 1/2.

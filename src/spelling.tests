@@ -6,6 +6,7 @@ test normalize {
   "Catch-22"          => "catch22"
   "zero\u{200b}width" => "zerowidth"
   "C++"               => "c++"
+  "anti-“hero”"       => "antihero"
   "A-"                => "a-"
   "-40"               => "-40"
   "3.14."             => "3.14"
