@@ -38,6 +38,11 @@ test mark_for {
   "Henry III of Englend", "Henry III of England"  => :typo
   "Louis XVII of France", "Louis XVIII of France" => :doubtful
   "Super Bowl L", "Super Bowl XL"                 => :doubtful
+  "E=mc³", "E=mc²"                                => :doubtful
+  "H₂SO₃", "H₂SO₄"                                => :doubtful
+  "11h5m", "1h15m"                                => :doubtful
+  "902x10", "90210"                               => :doubtful
+  "$50000", "-$50000"                             => :doubtful
   "Ireland", "Iceland"                            => :typo
   "Mississippy", "Mississippi"                    => :doubtful
 }
