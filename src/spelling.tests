@@ -152,6 +152,24 @@ test "changing a short word or a Roman numeral is never a typo, whatever is arou
   }
 }
 
+const unsigned = ["1", "5", "11", "15", "1.5", "1,5", "1/5", "²", "³", "₄", "½", "1½", "1¾", "Ⅷ"]
+const signed = ["-5", "+5", ".5", "-.5", "$5", "-$5", "⁻²"]
+
+// The word is long enough for two slips, so only the rule about numbers can refuse them.
+test "changing a number is never a typo, however it's written, but a slip beside one is" {
+  firsts = unsigned[..] + signed[..]
+  seconds = unsigned[..] + [""]
+  numbers = "{each(firsts)}x{each(seconds)}"
+  solution = "{numbers}centimeters"
+  expect likeness("{numbers}centimetres", solution) == :typo
+  for first in firsts {
+    for second in seconds {
+      answer = "{first}x{second}centimeters"
+      expect likeness(answer, solution) != :typo
+    }
+  }
+}
+
 // One way of misspelling a solution. `slipped` has a word's index for each slip in that word.
 data Misspelling { text: Text = "", slips: Int = 0, slipped: List<Int> = [] }
 
