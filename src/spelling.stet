@@ -112,7 +112,7 @@ pub fn compare(answer: Str, typed_solution: Str) -> Likeness {
 
 // Apollo 13 isn't a typo for Apollo 11, and nor is Henry VII for Henry VIII.
 fn has_same_numbers(answer: Str, solution: Str) -> Bool {
-  numerals(answer) == numerals(solution) and roman_ending(answer) == roman_ending(solution)
+  numbers_in(answer) == numbers_in(solution) and roman_ending(answer) == roman_ending(solution)
 }
 
 fn roman_ending(text: Str) -> [u8] {
@@ -120,16 +120,19 @@ fn roman_ending(text: Str) -> [u8] {
   text.bytes[last_other + 1..]
 }
 
-// The digits, each with the sign or point that comes before it.
-fn numerals(text: Str) -> List<Char> {
-  chars = text.char_list()
-  var found = List<Char>()
-  for index, char in chars {
-    leads_digit = not unicode.is_letter(char) and unicode.is_digit(chars.get(index + 1) else ' ')
-    if unicode.is_digit(char) or leads_digit { found.push(char) }
+// Each number, with the signs that come before it. Letters part one number from the next.
+fn numbers_in(text: Str) -> List<List<Char>> {
+  var found = List<List<Char>>()
+  for run in text.char_list().chunks_by(char => ends_letter(char)) {
+    if run.find_last_where(char => is_numeric(char)) is some(last) { found.push(run[..last + 1]) }
   }
 
   found
+}
+
+// Such as 2, ², ½ and Ⅷ.
+fn is_numeric(char: Char) -> Bool {
+  unicode.category(char) is :decimal_number | :other_number | :letter_number
 }
 
 fn is_part_of(part: Str, whole: Str) -> Bool { part.char_count() >= 3 and whole.contains(part) }
