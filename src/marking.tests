@@ -23,6 +23,8 @@ test mark_for {
   "314", "3.14"                                   => :doubtful
   "12", "1/2"                                     => :doubtful
   "21", "2-1"                                     => :doubtful
+  "62", "6'2\""                                   => :doubtful
+  "6' 2\"", "6'2\""                               => :right
   "A", "A-"                                       => :doubtful
   "O-.", "O"                                      => :wrong
   "A, B-", "A-, B-"                               => :doubtful
