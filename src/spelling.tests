@@ -99,6 +99,20 @@ test "everyday punctuation after an answer never makes it another answer" (keys:
   }
 }
 
+fn digit_runs(text: Str) -> List<Text> {
+  unicode
+    .split_where(text, char => not char.is_digit())
+    .filter(run => not run.is_empty())
+    .map(run => "{run}")
+}
+
+test "no two numbers are ever run together, and none is cut in two" (keys: List<Key>) {
+  for size in 0..=keys.size {
+    answer = "1{text_of(keys[..size])}2"
+    expect digit_runs(normalize(answer)) == digit_runs(answer)
+  }
+}
+
 fn likeness(answer: Str, solution: Str) -> Likeness { compare(normalize(answer), solution) }
 
 test likeness {
