@@ -71,7 +71,7 @@ The limits are 200 teams, 200 questions, 10 spellings, 26 items, 1,000 points an
 
 An answer scores if its mark is `right`, `typo` or `accepted`, and not if it's `doubtful`, `wrong` or `rejected`. The host can overrule any mark.
 
-- **Words** are identical if they differ only in case, accents, spaces or everyday punctuation. A hyphen, a full stop or a slash makes no difference directly between two letters, or between a letter and a digit, as in `AC/DC`, `No.5` and `R2-D2`. It does count in `-40`, `3.14`, `1/2`, `2-1`, `A-` and `AC / DC`. An answer that isn't right or a typo is doubtful if it's wrong in up to half as many characters as the solution has, or if either contains the other and the shorter has three. With several spellings, the best mark wins.
+- **Words** are identical if they differ only in case, accents, spaces or everyday punctuation. A hyphen, a full stop or a slash makes no difference directly between two letters, or between a letter and a digit, as in `AC/DC`, `No.5` and `R2-D2`. It does count in `-40`, `3.14`, `1/2`, `2-1`, `A-` and `AC / DC`. Two numbers are never run together, so `6'2"` is `6 2`, and not `62`. An answer that isn't right or a typo is doubtful if it's wrong in up to half as many characters as the solution has, or if either contains the other and the shorter has three. With several spellings, the best mark wins.
 - **A typo** is a slip or two, each of which adds, drops or replaces a character, or swaps two neighbors. It has to be within the limits for both the whole solution and each of its words:
   - In all, one slip is forgiven if the solution has 5 characters, and two if it has 12, but never in a number or in a final run of I, V and X. So Mississippy is `doubtful` for Mississippi, and H₂SO₃ for H₂SO₄. A number includes the signs before it, but not a unit after it.
   - The solution is parted into words by its spaces, and by the hyphens and slashes that are ignored. A word's size leaves out any punctuation that's ignored. How the answer is parted into words doesn't matter.

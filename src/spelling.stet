@@ -13,16 +13,19 @@ pub fn normalize(text: Str) -> Text { normalized_parts(text).join("") }
 fn normalized_parts(text: Str) -> List<Text> {
   folded = text_search.fold(unicode.nfc(unicode.fold_full(unicode.words(text).join(" "))))
   chars = folded.char_list()
-  var parts = List<Text>(), part = "", last_kept: Char = ' '
+  var parts = List<Text>(), part = "", last_kept: Char = ' ', has_gap = false
   for index, char in chars {
-    // The space in "1, 2" still parts two numbers once its comma is gone.
-    before = if char == ' ' { last_kept } else { chars.get(index - 1) else ' ' }
-    if not is_noise(before, char, chars[index + 1..]) {
-      part.push_char(char)
-      last_kept = char
-    } else if char is ' ' | '-' | '/' {
-      parts.push(replace(edit part, ""))
+    if is_noise(chars.get(index - 1) else ' ', char, chars[index + 1..]) {
+      if char is ' ' | '-' | '/' { parts.push(replace(edit part, "")) }
+      if not unicode.is_default_ignorable(char) { has_gap = true }
+      continue
     }
+
+    // Whatever was left out between two numbers, as in "1, 2" or 6'2", a space still parts them.
+    if has_gap and unicode.is_digit(last_kept) and unicode.is_digit(char) { part.push(' ') }
+    part.push_char(char)
+    last_kept = char
+    has_gap = false
   }
 
   parts.push(part)
@@ -35,7 +38,7 @@ fn normalized_parts(text: Str) -> List<Text> {
 fn is_noise(before: Char, char: Char, rest: [Char]) -> Bool {
   after = rest.first() else ' '
   match char {
-    ' ' => not (before.is_digit() and after.is_digit())
+    ' ' => true
     '-' | '.' | '/' if is_inside_name(before, after) => true
     '.' | ',' | ':' | ';' => not after.is_digit()
     '-' => unicode.is_letter(before) and begins_word(rest)

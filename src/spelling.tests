@@ -12,6 +12,7 @@ test normalize {
   "3.14."             => "3.14"
   "1  1/2"            => "1 1/2"
   "1, 2"              => "1 2"
+  "1\u{200b}2"        => "12"
   "AC / DC"           => "ac/dc"
   "𝟑/a"               => "𝟑a"
   "❤\u{fe0f}/a"       => "❤/a"
