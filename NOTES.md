@@ -1,9 +1,13 @@
 # Notes
 
 ## Open questions
-- **Should a slash or a hyphen with spaces around it be ignored too?** The owner's rule ignores one that stands *directly* between letters, and has any other still count. So `AC / DC` isn't identical to `AC/DC`, nor `7 - Eleven` to `7-Eleven`, although they differ only in spaces.
-- **Should a numeral with an ending, or with C, D or M, be protected too?** The owner's rule protects a word of under 5 characters, or one made only of I, V, X and L. `VIII's` and `MCMXC` are neither, so `Henry VII's wives` is a typo for `Henry VIII's wives` until the host rejects it.
+- **Should a slash or a hyphen with spaces around it be ignored too?** The owner's rule ignores one that stands *directly* between letters, and has any other still count. So `AC / DC` isn't identical to `AC/DC`, nor `7 - Eleven` to `7-Eleven`, although they differ only in spaces. Nor is `U.S.-Mexico` to `US-Mexico`, or `Jack-o'-lantern` to `Jack-o-lantern`. They're groups of their own, and may score nothing until the host accepts them.
+- **Should a comma or a colon between a word and a number be ignored?** The owner's rule has other punctuation count where it did, and these count before a digit. So `Blade Runner:2049` is doubtful for `Blade Runner: 2049`, and `Paris,1900` for `Paris, 1900`.
+- **Should more punctuation be everyday?** README.md lists what is. Brackets, `…`, `¡` and `«` aren't, so `Help…` is doubtful for `Help!`, although `Help...` is right.
+- **Should a numeral with an ending, in brackets, or with C, D or M, be protected too?** The owner's rule protects a word of under 5 characters, or one made only of I, V, X and L. `VIII's`, `(VIII)` and `MCMXC` are neither, so `Henry VII's wives` is a typo for `Henry VIII's wives` until the host rejects it.
 - **Should a quiz outlive the server?** The spec doesn't ask for saving, so one run of the server is one quiz, held in memory. A restart loses the teams and the scores.
+- **Should a team have a limit on its phones?** It has none, so on a private network one player can use their code to take every connection that the machine allows. Those who are connected play on, but nobody else can join or rejoin.
+- **Should a right code get in after others' wrong tries?** After 30 wrong sign-ins, a public address gets one try every 2 seconds, and until then even a right team code is refused. So if the server is remote and the venue shares one address, one guest can keep the rest from joining. Private and local addresses have no such limit. The library can exempt codes of 16 characters, where ours have 12.
 - **Who may form a team?** The spec doesn't say. The host registers each team and hands it a secret code, so a stranger can't fill the room or read a team's sheet by knowing its name.
 - **How large is a streak bonus?** The spec gives no numbers. README.md has the ones that were chosen.
 
@@ -15,6 +19,7 @@
 5. All of my team's phones end up showing the same sheet and standings, even one that fell behind or reconnected.
 6. Only the host asks, closes and rules, and only my teammates write on my sheet.
 7. No answer scores as a typo by changing a short word or a Roman numeral of the solution. README.md says which words those are.
+8. No answer scores as a typo by changing a number of the solution.
 
 ## Other rules
 - Only one question is open at a time, and a question can't be reopened or withdrawn.
@@ -26,7 +31,6 @@
 - A doubtful or missing answer breaks a streak. Accepting the doubtful one mends it.
 - A team may be registered at any time, and starts on no points. It can't be renamed or removed, or get a new code.
 - Team names have to differ in more than case. A player's name is only a label, which nothing checks.
-- A name, a question, an item or a solution can't contain a bar. No line can contain a control character, even a tab.
+- A name, a question, an item or a solution can't contain a bar. No line can contain a control character, even a tab, or a mark that changes the direction of text.
 - Commands and team codes can be typed in either case.
-- After 30 wrong sign-ins, a public address gets one try every 2 seconds, and until then even a right team code is refused. Private and local addresses have no such limit.
-- A client has a minute to sign in, and may then stay silent for as long as it likes. A line that's too long ends its connection.
+- A client has a minute to sign in, and may then stay silent between lines for as long as it likes. A line that's too long, or that's left unfinished for a minute, ends its connection.

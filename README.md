@@ -71,29 +71,33 @@ The limits are 200 teams, 200 questions, 10 spellings, 26 items, 1,000 points an
 
 An answer scores if its mark is `right`, `typo` or `accepted`, and not if it's `doubtful`, `wrong` or `rejected`. The host can overrule any mark.
 
-- **Words** are identical if they differ only in case, accents, spaces or everyday punctuation. A hyphen, a full stop or a slash makes no difference directly between two letters, or between a letter and a digit, as in `AC/DC`, `No.5` and `R2-D2`. It does count in `-40`, `3.14`, `1/2`, `2-1`, `A-` and `AC / DC`. Two numbers are never run together, so `6'2"` is `6 2`, and not `62`. An answer that isn't right or a typo is doubtful if it's wrong in up to half as many characters as the solution has, or if either contains the other and the shorter has three. With several spellings, the best mark wins.
+- **Words** are identical if they differ only in case, accents, spaces or everyday punctuation, which is `. , : ; ! ?`, apostrophes and quotation marks, with these finer points:
+  - A hyphen, a full stop or a slash makes no difference directly between two letters, or between a letter and a digit, as in `AC/DC`, `No.5` and `R2-D2`. Nor does the hyphen in `anti-"hero"`. Any other hyphen or slash counts, as in `-40`, `1/2`, `2-1`, `A-` and `AC / DC`.
+  - Otherwise `. , : ;` count directly before a digit, as in `3.14`, `.45` and `1,000`.
+  - Two numbers are never run together, so `6'2"` is `6 2`, and not `62`.
+- **A word that isn't right or a typo** is doubtful if it's wrong in up to half as many characters as the solution has, or if either contains the other and the shorter has three. With several spellings, the best mark wins.
 - **A typo** is a slip or two, each of which adds, drops or replaces a character, or swaps two neighbors. It has to be within the limits for both the whole solution and each of its words:
   - In all, one slip is forgiven if the solution has 5 characters, and two if it has 12, but never in a number or in a final run of I, V and X. So Mississippy is `doubtful` for Mississippi, and H₂SO₃ for H₂SO₄. A number includes the signs before it, but not a unit after it.
   - The solution is parted into words by its spaces, and by the hyphens and slashes that are ignored. A word's size leaves out any punctuation that's ignored. How the answer is parted into words doesn't matter.
   - No slip is forgiven in a word of under 5 characters, or in one made only of I, V, X and L. One is forgiven in any other word, and two if it has 12 characters or more. So Vitamin D is `doubtful` for Vitamin C, and North America for South America.
   - A character added between two words, or a swap across them, is a slip in both. An answer has the fewest slips that would explain it, and where those can be placed in several ways, it's enough that one way fits.
-  - The server has no dictionary, so Ireland is a `typo` for Iceland until the host rejects it.
+  - The server has no dictionary, so Ireland is a `typo` for Iceland, and 5000km for 5000m, until the host rejects it.
 - **Numbers** are identical if they're equal, as `1,900` and `1900.0` are. They have up to six decimal places, and go up to about 9 trillion. Anything else, such as `a dozen` or `3,5`, is doubtful.
-- **Orderings** are letters, as in `BCA` or `b, c, a`, and are right only as a whole. One that doesn't have each letter once is doubtful.
+- **Orderings** are letters, as in `BCA` or `b, c, a`, and are right only as a whole. Spaces and `, ; . - < >` are skipped. One that has anything else, or doesn't have each letter once, is doubtful.
 - **A streak** earns 1 extra point for the second right answer in a row, 2 for the third, and 3 for each one after. The total includes that bonus. Teams that are level share a rank.
 
 ## What's proved
 
-These hold for every input, on the calls that don't panic. Each says where its proof stops.
+These hold for every input, on the calls that don't panic. Apart from the first two, they're proved of the quiz's own functions. That each command calls the right one, with the question, answer and time that it should, is only tested.
 
 - **Secrets.** Until a question closes, a team's updates, and the reply to any line that it sends once signed in, are the same whatever the solution is, whatever its rivals write, and whatever the codes are. That's proved of the functions that make the text (src/secrecy.stet). That the connection sends just that text is only tested, and nothing is claimed about how long a reply takes.
 - **Who may do what.** Only a connection that passed the check of the host's token can register a team, ask, close or rule. A player writes only on the sheet of the team whose code they gave, and is given only that team's view. Each code belongs to the one team that it was made for. The token's check is the library's, and that a fair command gets through is only tested.
-- **The deadline.** A draft for the open question is taken exactly when it comes before the deadline. The next tick is never due after the deadline, and the first tick from then on closes the question. That ticks run when they're due is only tested.
+- **The deadline.** A draft for the open question is taken exactly if the server gets to it before the deadline. The next tick is never due after the deadline, and the first tick from then on closes the question. That ticks run when they're due is only tested.
 - **Closing.** A closing hands in just what was on each team's sheet, and marks it against that question's solution. Nothing changes those answers afterward.
-- **Identical answers.** Two teams that typed the same answer, or answers that were read as identical, are in one group and have one mark, before and after any ruling. The host's groups have the right sizes, with the doubtful first.
+- **Identical answers.** Two teams that typed the same answer, or answers that were read as identical, are in one group and have one mark, before and after any ruling. Which words are read as identical is only tested. The host's groups have the right sizes, with the doubtful first.
 - **Orderings and numbers.** Which orderings are read, which of those are identical, and their first marks are as described above. Once a number has been read, it's identical to just the equal ones, and is right exactly if it's within the margin. Reading a number from its text is only tested, as is all that depends on spelling.
 - **Rulings.** A ruling is taken exactly if its question has closed and a team gave that answer to it. It changes that answer's mark, and no other.
-- **Late rulings.** A late ruling leaves every score, bonus, streak and rank as if it had been made at once, whatever teams, questions, drafts, ticks and rulings on other answers came in between. That's proved of the calls that the server makes on the quiz, as src/events.stet lists them. That each command makes the right call is only tested.
+- **Late rulings.** A late ruling leaves every score, bonus, streak and rank as if it had been made at once, whatever teams, questions, drafts, ticks and rulings on other answers came in between.
 - **Standings.** The scores always follow from the current marks by the streak rule, under which more right answers never mean fewer points. The ranks follow from the totals.
 - **Catching up.** When a connection compares its view with the one that it last sent, it notices any change, however many it has missed. That it's woken to look, and the lines that it then writes, are only tested.
 - **Refusals.** A call that the quiz refuses changes nothing.
@@ -106,7 +110,7 @@ It isn't proved that the server never panics. Indexes and sums are checked as th
 
 - Parsing, and the sign-in's replies and time limit.
 - Reading numbers, which is compared with a plain model on every short text of signs, digits, commas, points and exponents.
-- Which words are identical, and their first marks. The limits on typos in each word are compared with a plain model, on every misspelling of some small solutions.
+- Which words are identical, and their first marks. The limits on typos in each word are compared with a plain model, on every misspelling of some small solutions. Generated answers have to keep their numbers apart, and be the same answer with punctuation after them. Changing a number, in many notations, must never be a typo.
 - The lines that are sent. On generated nights, with all three kinds of question, late teams, rulings and reconnections, each phone's screen and the host's are compared with a plain model, apart from the countdown. A client that skips any number of changes has to show what one that reconnects does.
 - Leaks on the wire. Generated questions are played twice with different secrets, and a team has to be sent the same bytes.
 - The clock, races between teammates and with the closing, slow phones, and the largest quiz over real sockets.
