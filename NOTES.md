@@ -8,8 +8,6 @@
 - **Should a quiz outlive the server?** The spec doesn't ask for saving, so one run of the server is one quiz, held in memory. A restart loses the teams and the scores.
 - **Should a team have a limit on its phones?** It has none, so on a private network one player can use their code to take every connection that the machine allows. Those who are connected play on, but nobody else can join or rejoin.
 - **Should a right code get in after others' wrong tries?** After 30 wrong sign-ins, a public address gets one try every 2 seconds, and until then even a right team code is refused. So if the server is remote and the venue shares one address, one guest can keep the rest from joining. Private and local addresses have no such limit. The library can exempt codes of 16 characters, where ours have 12.
-- **Who may form a team?** The spec doesn't say. The host registers each team and hands it a secret code, so a stranger can't fill the room or read a team's sheet by knowing its name.
-- **How large is a streak bonus?** The spec gives no numbers. README.md has the ones that were chosen.
 
 ## What must always hold
 1. Until a question closes, nothing that my team is sent gives away a rival's answer or the solution.
