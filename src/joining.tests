@@ -1,6 +1,7 @@
 // Who gets in with a team's code. These run the real main, as main.tests does.
-import server/scenarios { write_bytes }
-import ./clients { host_token, join, receive, register, run_as_host, send, with_server }
+import tasks
+import server/scenarios { close, wait, write_bytes }
+import ./clients { exchange, host_token, join, receive, register, run_as_host, send, with_server }
 
 with scenarios
 
@@ -24,5 +25,67 @@ test "a team's 21st phone is turned away, and nobody else notices" {
     for i in 0..25 { expect send("device-{i}", "HOST {host_token}")[0] == "OK" }
     expect send("owl-0", "DRAFT 1 Lima") == ["OK", "DRAFT 1 owl-0 | Lima"]
     for i in 1..20 { expect receive("owl-{i}") == ["DRAFT 1 owl-0 | Lima"] }
+  })
+}
+
+test "of forty phones that join at once, exactly twenty get in" {
+  with_server(() => {
+    owls = register("Owls")
+    replies = simulate(only: [], () => tasks.map_index(40, i => send("{i}", "JOIN {owls} Ann")))
+    expect replies.count(lines => lines.has("OK Owls")) == 20
+    expect replies.count(lines => lines == ["ERR team_full"]) == 20
+  })
+}
+
+type Ending = hangs_up | hangs_up_mid_line | sends_long_line | leaves_line_unfinished
+
+fn end_connection(phone: Str, ending: Ending) {
+  match ending {
+    :hangs_up => close(phone)
+    :hangs_up_mid_line => {
+      _ = exchange(phone, "DRAFT")
+      close(phone)
+    }
+    :sends_long_line => expect send(phone, "x".repeat(5_000)) == ["BYE line_too_long"]
+    :leaves_line_unfinished => {
+      _ = exchange(phone, "DRAFT")
+      wait(61s)
+      expect receive(phone) == ["BYE too_slow"]
+    }
+  }
+}
+
+type Team = owls | foxes
+type Move = joins(Team) | joins_without_name(Team) | leaves(Team, pick: u8, Ending)
+type Moves = List<Move> where it.size <= 12
+
+// `phones` names the connections that the team has.
+fn try_joining(edit phones: List<Text>, phone: Str, code: Str) {
+  if phones.size < 20 {
+    join(phone, code)
+    phones.push(phone)
+  } else {
+    expect refusal_of("JOIN {code} {phone}") == "team_full"
+  }
+}
+
+test "however phones come and go, one gets in exactly if its team has under twenty" (moves: Moves) {
+  with_server(() => {
+    codes = Team.all.map(team => register(team.name))
+    var phones = codes.map(_ => List<Text>())
+
+    // The Owls start nearly full and end overfull, which shows any place that was lost or made.
+    for index, move in List.filled(19, Move.joins(:owls))
+        + moves
+        + List.filled(14, Move.joins(:owls)) {
+      match move {
+        :joins(team) => try_joining(edit phones[Int(team)], "phone-{index}", codes[Int(team)])
+        :joins_without_name(team) => expect refusal_of("JOIN {codes[Int(team)]}") == "bad_name"
+        :leaves(team, pick, ending) => {
+          edit own = phones[Int(team)]
+          if not own.is_empty() { end_connection(own.remove(pick % own.size), ending) }
+        }
+      }
+    }
   })
 }
