@@ -6,7 +6,6 @@
 - **Should more punctuation be everyday?** README.md lists what is. Brackets, `…`, `¡` and `«` aren't, so `Help…` is doubtful for `Help!`, although `Help...` is right.
 - **Should a numeral with an ending, in brackets, or with C, D or M, be protected too?** The owner's rule protects a word of under 5 characters, or one made only of I, V, X and L. `VIII's`, `(VIII)` and `MCMXC` are neither, so `Henry VII's wives` is a typo for `Henry VIII's wives` until the host rejects it.
 - **Should a quiz outlive the server?** The spec doesn't ask for saving, so one run of the server is one quiz, held in memory. A restart loses the teams and the scores.
-- **Should a team have a limit on its phones?** It has none, so on a private network one player can use their code to take every connection that the machine allows. Those who are connected play on, but nobody else can join or rejoin.
 - **Should a right code get in after others' wrong tries?** After 30 wrong sign-ins, a public address gets one try every 2 seconds, and until then even a right team code is refused. So if the server is remote and the venue shares one address, one guest can keep the rest from joining. Private and local addresses have no such limit. The library can exempt codes of 16 characters, where ours have 12.
 
 ## What must always hold
@@ -18,6 +17,7 @@
 6. Only the host asks, closes and rules, and only my teammates write on my sheet.
 7. No answer scores as a typo by changing a short word or a Roman numeral of the solution. README.md says which words those are.
 8. No answer scores as a typo by changing a number of the solution.
+9. A team never has more than 20 phones signed in.
 
 ## Other rules
 - Only one question is open at a time, and a question can't be reopened or withdrawn.
@@ -32,3 +32,4 @@
 - A name, a question, an item or a solution can't contain a bar. No line can contain a control character, even a tab, or a mark that changes the direction of text.
 - Commands and team codes can be typed in either case.
 - A client has a minute to sign in, and may then stay silent between lines for as long as it likes. A line that's too long, or that's left unfinished for a minute, ends its connection.
+- A phone that vanishes without hanging up keeps its place on its team until the server's system gives up on the connection, which takes minutes.

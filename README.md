@@ -65,7 +65,9 @@ The server sends these lines whenever they change, and all that apply after a si
 | host | `TEAM code name` |
 | everyone | `BYE reason`, when the server hangs up |
 
-The limits are 200 teams, 200 questions, 10 spellings, 26 items, 1,000 points and a day for each question. A line may have 4,096 bytes, an answer 200 and a name 100.
+A team may have 20 connections signed in at once. A further `JOIN` gets `ERR team_full`, until one of them has ended. The host's devices have no such limit.
+
+The other limits are 200 teams, 200 questions, 10 spellings, 26 items, 1,000 points and a day for each question. A line may have 4,096 bytes, an answer 200 and a name 100.
 
 ## Marks and scores
 
@@ -88,10 +90,11 @@ An answer scores if its mark is `right`, `typo` or `accepted`, and not if it's `
 
 ## What's proved
 
-These hold for every input, on the calls that don't panic. Apart from the first two, they're proved of the quiz's own functions. That each command calls the right one, with the question, answer and time that it should, is only tested.
+These hold for every input, on the calls that don't panic. Apart from the first three, they're proved of the quiz's own functions. That each command calls the right one, with the question, answer and time that it should, is only tested.
 
 - **Secrets.** Until a question closes, a team's updates, and the reply to any line that it sends once signed in, are the same whatever the solution is, whatever its rivals write, and whatever the codes are. That's proved of the functions that make the text (src/secrecy.stet). That the connection sends just that text is only tested, and nothing is claimed about how long a reply takes.
 - **Who may do what.** Only a connection that passed the check of the host's token can register a team, ask, close or rule. A player writes only on the sheet of the team whose code they gave, and is given only that team's view. Each code belongs to the one team that it was made for. The token's check is the library's, and that a fair command gets through is only tested.
+- **Twenty places.** No team ever has more than 20 places taken, and one is given exactly if it has fewer. A phone is served only once it has been given one of its team's. Taking or freeing a place changes no other. That a phone keeps its place until its connection ends, and no longer, is only tested.
 - **The deadline.** A draft for the open question is taken exactly if the server gets to it before the deadline. The next tick is never due after the deadline, and the first tick from then on closes the question. That ticks run when they're due is only tested.
 - **Closing.** A closing hands in just what was on each team's sheet, and marks it against that question's solution. Nothing changes those answers afterward.
 - **Identical answers.** Two teams that typed the same answer, or answers that were read as identical, are in one group and have one mark, before and after any ruling. Which words are read as identical is only tested. The host's groups have the right sizes, with the doubtful first.
@@ -113,6 +116,7 @@ It isn't proved that the server never panics. Indexes and sums are checked as th
 - Which words are identical, and their first marks. The limits on typos in each word are compared with a plain model, on every misspelling of some small solutions. Generated answers have to keep their numbers apart, and be the same answer with punctuation after them. Changing a number, in many notations, must never be a typo.
 - The lines that are sent. On generated nights, with all three kinds of question, late teams, rulings and reconnections, each phone's screen and the host's are compared with a plain model, apart from the countdown. A client that skips any number of changes has to show what one that reconnects does.
 - Leaks on the wire. Generated questions are played twice with different secrets, and a team has to be sent the same bytes.
+- Who gets in, as generated phones come and go, when forty join at once, and after a real socket is reset.
 - The clock, races between teammates and with the closing, slow phones, and the largest quiz over real sockets.
 
 The library's limits on wrong sign-ins and on connections aren't tested here.

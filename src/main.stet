@@ -6,6 +6,7 @@ import net
 import tasks
 import server/config
 import server/listener
+import ./places { Places, Seating }
 import ./room { Room }
 import ./secrecy  // so that a release proves it
 import ./talk
@@ -18,7 +19,7 @@ data Options is cli.Cli {
 fn main() {
   Options { listen: address } = cli.read<Options>("quiz")
   host_token = config.token_from_env("HOST_TOKEN", "host")
-  with Room = room.new() {
+  with Room = room.new(), Places = Seating() {
     has_listened = listener.serve(
       address.host,
       address.port,

@@ -3,6 +3,7 @@ pub table Refusal    | explanation: Str {
   sign_in_first      | "begin with JOIN code name, or HOST token"
   denied             | "that token or code is wrong"
   try_later          | "too many wrong tries have come from your address"
+  team_full          | "your team already has 20 phones signed in"
   bad_text           | "a line has to be UTF-8, with no control characters"
   unknown_command    | "that isn't one of your commands"
   bad_name           | "a name has 1 to 100 bytes, and no bar"

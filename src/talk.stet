@@ -4,6 +4,7 @@ import server/auth_throttle
 import server/config
 import server/listener
 import ./commands
+import ./places { Place }
 import ./quiz { Quiz, View, Viewer }
 import ./refusal { Refusal }
 import ./room
@@ -42,6 +43,11 @@ pub fn handle_connection(edit connection: listener.Connection, host_token: confi
     any sign_in(_, _, _) returned signed_in { signed_in.is_shown(viewer) }
   }
 
+  // A phone is only served once it has been given one of its own team's places.
+  claim before serve(_, served) {
+    if served is :player(team, _) { places.reserve(team) returned some(_) }
+  }
+
   claim never uses room.Room except [serve, room.view, room.team_with_code]
 
   connection.mark_idle()  // A shutdown doesn't wait for a connection that is between requests.
@@ -51,6 +57,9 @@ pub fn handle_connection(edit connection: listener.Connection, host_token: confi
   caller = sign_in(connection.socket, first_line, host_token) catch refusal {
     return connection.send(error_line(refusal))
   }
+
+  // This is held until the connection ends.
+  _place = place_for(caller) catch refusal { return connection.send(error_line(refusal)) }
 
   connection.send(greeting(caller.viewer()))
   connection.idle_timeout = forever  // A phone may only watch. TCP keepalive drops a dead one.
@@ -118,6 +127,12 @@ fn admit<T>(take outcome: auth_throttle.Outcome<T>) -> T {
     :invalid => fail Refusal.denied
     :try_later => fail Refusal.try_later
   }
+}
+
+// The host's devices need no place.
+fn place_for(caller: Caller) -> Place? {
+  :player(team, _) = caller else return none
+  places.reserve(team) else fail Refusal.team_full
 }
 
 fn greeting(viewer: Viewer) -> Text {
