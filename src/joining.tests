@@ -1,4 +1,6 @@
 // Who gets in with a team's code. These run the real main, as main.tests does.
+import fake_net
+import net
 import tasks
 import server/scenarios { close, wait, write_bytes }
 import ./clients { exchange, host_token, join, receive, register, run_as_host, send, with_server }
@@ -87,5 +89,46 @@ test "however phones come and go, one gets in exactly if its team has under twen
         }
       }
     }
+  })
+}
+
+// The library only limits a public address, and a scene's named connections are all local.
+fn dial_from_venue() -> net.Conn {
+  fake_net.at(fake_net.nth_address(1))
+  net.connect("127.0.0.1", scenarios.port)
+}
+
+// Returns the first two words of the reply, and hangs up.
+fn sign_in_from_venue(line: Str) -> Text {
+  connection = dial_from_venue()
+  connection.add("{line}\n")
+  reply = connection.next() else panic("there was no reply")
+  reply.utf8_lossy().lines()[0].words().list().first_items(2).join(" ")
+}
+
+test "a right code gets in straight after forty wrong ones from its address" {
+  with_server(() => {
+    owls = register("Owls")
+    for i in 0..40 {
+      // After thirty short guesses, the address is out of tries.
+      guess = if i < 35 { "guess{i}" } else { "a".repeat(16) }
+      expected = if 30 <= i < 35 { "ERR try_later" } else { "ERR denied" }
+      expect sign_in_from_venue("JOIN {guess} Eve") == expected
+      expect sign_in_from_venue("JOIN {owls.upper_ascii()} Ann") == "OK Owls"
+    }
+
+    expect sign_in_from_venue("HOST {host_token}") == "OK"
+  })
+}
+
+test "being turned away from a full team isn't a wrong try" {
+  with_server(() => {
+    owls = register("Owls")
+    for i in 0..20 { join("owl-{i}", owls) }
+    for _ in 0..40 {
+      expect sign_in_from_venue("JOIN {owls} Eve") == "ERR team_full"
+    }
+
+    expect sign_in_from_venue("JOIN guess Eve") == "ERR denied"
   })
 }
