@@ -6,7 +6,6 @@
 - **Should more punctuation be everyday?** README.md lists what is. Brackets, `…`, `¡` and `«` aren't, so `Help…` is doubtful for `Help!`, although `Help...` is right.
 - **Should a numeral with an ending, in brackets, or with C, D or M, be protected too?** The owner's rule protects a word of under 5 characters, or one made only of I, V, X and L. `VIII's`, `(VIII)` and `MCMXC` are neither, so `Henry VII's wives` is a typo for `Henry VIII's wives` until the host rejects it.
 - **Should a quiz outlive the server?** The spec doesn't ask for saving, so one run of the server is one quiz, held in memory. A restart loses the teams and the scores.
-- **Should a right code get in after others' wrong tries?** After 30 wrong sign-ins, a public address gets one try every 2 seconds, and until then even a right team code is refused. So if the server is remote and the venue shares one address, one guest can keep the rest from joining. Private and local addresses have no such limit. The library can exempt codes of 16 characters, where ours have 12.
 
 ## What must always hold
 1. Until a question closes, nothing that my team is sent gives away a rival's answer or the solution.
@@ -17,7 +16,7 @@
 6. Only the host asks, closes and rules, and only my teammates write on my sheet.
 7. No answer scores as a typo by changing a short word or a Roman numeral of the solution. README.md says which words those are.
 8. No answer scores as a typo by changing a number of the solution.
-9. A team never has more than 20 phones signed in.
+9. A team never has more than 20 phones signed in. While it has fewer and the server has room, its code gets me in, whatever others have tried.
 
 ## Other rules
 - Only one question is open at a time, and a question can't be reopened or withdrawn.

@@ -17,8 +17,8 @@ Here are the host's connection and Ann's. `>` marks what they type, and the coun
     OK
     > TEAM Owls
     OK
-    TEAM k7mq2xw9hd4p Owls
-    STANDING 1 0 0 0 Owls                         > JOIN k7mq2xw9hd4p Ann
+    TEAM k7mq2xw9hd4pc3ve Owls
+    STANDING 1 0 0 0 Owls                         > JOIN k7mq2xw9hd4pc3ve Ann
                                                   OK Owls
     > ASK word 30 2 Capital of Ukraine? | Kyiv    STANDING 1 0 0 0 Owls
     OK
@@ -66,6 +66,8 @@ The server sends these lines whenever they change, and all that apply after a si
 | everyone | `BYE reason`, when the server hangs up |
 
 A team may have 20 connections signed in at once. A further `JOIN` gets `ERR team_full`, until one of them has ended. The host's devices have no such limit.
+
+A code has 16 characters, and wrong tries never hold up a right one. After 30 wrong sign-ins with shorter codes or tokens, a public address gets one such try every 2 seconds, and otherwise `ERR try_later`. So give the host's token at least 16 bytes too.
 
 The other limits are 200 teams, 200 questions, 10 spellings, 26 items, 1,000 points and a day for each question. A line may have 4,096 bytes, an answer 200 and a name 100.
 
@@ -116,7 +118,7 @@ It isn't proved that the server never panics. Indexes and sums are checked as th
 - Which words are identical, and their first marks. The limits on typos in each word are compared with a plain model, on every misspelling of some small solutions. Generated answers have to keep their numbers apart, and be the same answer with punctuation after them. Changing a number, in many notations, must never be a typo.
 - The lines that are sent. On generated nights, with all three kinds of question, late teams, rulings and reconnections, each phone's screen and the host's are compared with a plain model, apart from the countdown. A client that skips any number of changes has to show what one that reconnects does.
 - Leaks on the wire. Generated questions are played twice with different secrets, and a team has to be sent the same bytes.
-- Who gets in, as generated phones come and go, when forty join at once, and after a real socket is reset.
+- Who gets in, as generated phones come and go, when forty join at once, after a real socket is reset, and after wrong sign-ins from the same public address.
 - The clock, races between teammates and with the closing, slow phones, and the largest quiz over real sockets.
 
-The library's limits on wrong sign-ins and on connections aren't tested here.
+The library's limits on connections aren't tested here.

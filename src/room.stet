@@ -7,9 +7,10 @@ import ./commands { HostCommand, PlayerCommand }
 import ./quiz { Draft, Quiz, View, Viewer }
 import ./teams { Name, TeamId }
 
-// A code is typed on a phone, so it has no characters that look alike. It has 59 random bits.
+// A code is typed on a phone, so it has no characters that look alike. It has 79 random bits,
+// and is long enough for auth_throttle to exempt it from the limit on wrong tries.
 const code_alphabet = "abcdefghjkmnpqrstuvwxyz23456789"
-const code_size = 12
+const code_size = 16
 
 const question_opened = tasks.Notify.new()
 const host_view_changed = tasks.Notify.new()

@@ -115,7 +115,7 @@ fn sign_in(socket: net.Conn, line: [u8], host_token: config.Tokens) -> Caller {
       :host
     }
     :player(code, name) => {
-      source = auth_throttle.from_conn(socket)
+      source = auth_throttle.from_conn(socket).unless_long_token_text(code)
       :player(admit(auth_throttle.attempt(source, () => room.team_with_code(code))), name)
     }
   }
