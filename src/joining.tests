@@ -1,9 +1,14 @@
-// Who gets in with a team's code. These run the real main, as main.tests does.
+// Who gets in with a team's code. These run the server in scenes, as main.tests does.
 import fake_net
 import net
 import tasks
+import server/config
+import server/listener
 import server/scenarios { close, wait, write_bytes }
 import ./clients { exchange, host_token, join, receive, register, run_as_host, send, with_server }
+import ./places { Places, Seating }
+import ./room { Room }
+import ./talk
 
 with scenarios
 
@@ -130,5 +135,37 @@ test "being turned away from a full team isn't a wrong try" {
     }
 
     expect sign_in_from_venue("JOIN guess Eve") == "ERR denied"
+  })
+}
+
+// This is main with only 64 connections, where a scene would allow it tens of thousands.
+fn small_server() -> u8 {
+  token = config.token_from_env("HOST_TOKEN", "host") catch _ { return 2 }
+  with Room = room.new(), Places = Seating() {
+    _ = listener.serve(
+      "127.0.0.1",
+      scenarios.port,
+      listener.Options { ..talk.options, max_connections: 64 },
+      _ => {},
+      connection => talk.handle_connection(edit connection, token),
+      talk.send_goodbye,
+    )
+  }
+
+  0
+}
+
+test "a right code gets in, however many connections from its address never sign in" {
+  unfinished_line = each("", "JOIN")
+  scenarios.run(small_server, settings: ["HOST_TOKEN={host_token}"], () => {
+    run_as_host("HOST {host_token}")
+    owls = register("Owls")
+    var loiterers = List<net.Conn>()
+    for count in 1..=80 {
+      loiterer = dial_from_venue()
+      loiterer.add(unfinished_line)
+      loiterers.push(loiterer)
+      expect (count, sign_in_from_venue("JOIN {owls} Ann")) == (count, "OK Owls")
+    }
   })
 }
