@@ -32,3 +32,4 @@
 - Commands and team codes can be typed in either case.
 - A client has a minute to sign in, and may then stay silent between lines for as long as it likes. A line that's too long, or that's left unfinished for a minute, ends its connection.
 - A phone that vanishes without hanging up keeps its place on its team until the server's system gives up on the connection, which takes minutes.
+- No address has a limit of its own on connections. When the server is full, a newcomer replaces one that hasn't sent its first line.

@@ -118,7 +118,7 @@ It isn't proved that the server never panics. Indexes and sums are checked as th
 - Which words are identical, and their first marks. The limits on typos in each word are compared with a plain model, on every misspelling of some small solutions. Generated answers have to keep their numbers apart, and be the same answer with punctuation after them. Changing a number, in many notations, must never be a typo.
 - The lines that are sent. On generated nights, with all three kinds of question, late teams, rulings and reconnections, each phone's screen and the host's are compared with a plain model, apart from the countdown. A client that skips any number of changes has to show what one that reconnects does.
 - Leaks on the wire. Generated questions are played twice with different secrets, and a team has to be sent the same bytes.
-- Who gets in, as generated phones come and go, when forty join at once, after a real socket is reset, and after wrong sign-ins from the same public address.
+- Who gets in, as generated phones come and go, when forty join at once, after a real socket is reset, and after wrong sign-ins or silent connections from the same public address.
 - The clock, races between teammates and with the closing, slow phones, and the largest quiz over real sockets.
 
-The library's limits on connections aren't tested here.
+How many connections the machine has room for is the library's decision, and isn't tested here.

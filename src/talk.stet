@@ -18,6 +18,9 @@ pub const options: listener.Options = listener.Options {
   shutdown_timeout: 4s,
   files_per_connection: 0,
   memory_per_connection: 128 << 10,
+
+  // A whole venue may share one address, so a limit on it would let one guest keep the rest out.
+  behind_proxy: true,
 }
 
 type Caller = host | player(team: TeamId, name: Name)
