@@ -40,6 +40,17 @@ test mark_for {
   "Henry III of Englend", "Henry III of England"  => :typo
   "Louis XVII of France", "Louis XVIII of France" => :doubtful
   "Super Bowl L", "Super Bowl XL"                 => :doubtful
+  "MCMXL", "MCMXC"                                => :doubtful
+  "MCMXD", "MCMXC"                                => :doubtful
+  "Henry VII's wives", "Henry VIII's wives"       => :doubtful
+  "Henry VIII's wifes", "Henry VIII's wives"      => :typo
+  "Henry VIIIs wives", "Henry VIII's wives"       => :right
+  "Henry (VII)", "Henry (VIII)"                   => :doubtful
+  "Henri (VIII)", "Henry (VIII)"                  => :typo
+  "Henry the VIIth", "Henry the VIIIth"           => :doubtful
+  "Civel War", "Civil War"                        => :typo
+  "Vivad", "Vivid"                                => :typo
+  "Lileth", "Lilith"                              => :typo
   "E=mc³", "E=mc²"                                => :doubtful
   "H₂SO₃", "H₂SO₄"                                => :doubtful
   "11h5m", "1h15m"                                => :doubtful
