@@ -167,6 +167,70 @@ test "changing a short word or a Roman numeral is never a typo, whatever is arou
   }
 }
 
+const roman_values = [
+  ("M", 1000),
+  ("CM", 900),
+  ("D", 500),
+  ("CD", 400),
+  ("C", 100),
+  ("XC", 90),
+  ("L", 50),
+  ("XL", 40),
+  ("X", 10),
+  ("IX", 9),
+  ("V", 5),
+  ("IV", 4),
+  ("I", 1),
+]
+
+fn roman(number: Int) -> Text {
+  var text = "", left = number
+  for (letters, value) in roman_values {
+    text.add(letters.repeat(left / value))
+    left = left % value
+  }
+
+  text
+}
+
+// Each way of dropping, replacing, doubling or swapping one character of an ASCII word.
+fn single_slips(word: Str) -> List<Text> {
+  var slips = List<Text>()
+  for at in 0..word.size {
+    (before, char, after) = (word[..at], word[at..at + 1], word[at + 1..])
+    for typed in ["", "D", char.repeat(2)] { slips.push("{before}{typed}{after}") }
+    if not after.is_empty() { slips.push("{before}{after[..1]}{char}{after[1..]}") }
+  }
+
+  slips
+}
+
+type Numeral = Int where 1 <= it <= 3_999
+
+test "no slip is forgiven anywhere in a numeral, with any ending or brackets" (number: Numeral) {
+  for ending in ["", "'s", "S", "st", "nd", "rd", "th"] {
+    for (open, close) in [("", ""), ("(", ")"), ("[", ""), ("", ")\}")] {
+      word = "{open}{roman(number)}{ending}{close}"
+      solution = "Henry {word} wives"
+      expect likeness("Henri {word} wives", solution) == :typo
+      for slip in single_slips(word) { expect likeness("Henry {slip} wives", solution) != :typo }
+    }
+  }
+}
+
+test "a word of a numeral's letters keeps its typo, unless it's standard or only I, V, X and L" {
+  standard = Set.of(List.filled_by(3_999, i => roman(i + 1)))
+  for numeral in standard {
+    for letter in ["", "I", "V", "X", "L", "C", "D", "M"] {
+      for word in ["{letter}{numeral}", "{numeral}{letter}"] {
+        is_protected =
+          word.size < 5 or standard.has(word) or word.bytes.all(byte => "IVXL".has(byte))
+        expect (word, likeness("Z{word[1..]} Z", "{word} Z") == :typo) == (word, not is_protected)
+      }
+    }
+  }
+}
+
 const unsigned = ["1", "5", "11", "15", "1.5", "1,5", "1/5", "²", "³", "₄", "½", "1½", "1¾", "Ⅷ"]
 const signed = ["-5", "+5", ".5", "-.5", "$5", "-$5", "⁻²"]
 
