@@ -83,7 +83,8 @@ An answer scores if its mark is `right`, `typo` or `accepted`, and not if it's `
 - **A typo** is a slip or two, each of which adds, drops or replaces a character, or swaps two neighbors. It has to be within the limits for both the whole solution and each of its words:
   - In all, one slip is forgiven if the solution has 5 characters, and two if it has 12, but never in a number or in a final run of I, V and X. So Mississippy is `doubtful` for Mississippi, and H₂SO₃ for H₂SO₄. A number includes the signs before it, but not a unit after it.
   - The solution is parted into words by its spaces, and by the hyphens and slashes that are ignored. A word's size leaves out any punctuation that's ignored. How the answer is parted into words doesn't matter.
-  - No slip is forgiven in a word of under 5 characters, or in one made only of I, V, X and L. One is forgiven in any other word, and two if it has 12 characters or more. So Vitamin D is `doubtful` for Vitamin C, and North America for South America.
+  - No slip is forgiven in a word of under 5 characters, or in a Roman numeral. One is forgiven in any other word, and two if it has 12 characters or more. So Vitamin D is `doubtful` for Vitamin C, and North America for South America.
+  - A word is a Roman numeral if, without any brackets at its ends, it's made only of I, V, X and L, or it's a standard numeral from I to MMMCMXCIX, alone or with one of the endings `'s`, `s`, `st`, `nd`, `rd` and `th`. Case makes no difference. So `MCMXC`, `(VIII)` and `VIII's` allow no slip at all. Other words keep their typos, such as Civil, Vivid, and `Henry(VIII)` with no space.
   - A character added between two words, or a swap across them, is a slip in both. An answer has the fewest slips that would explain it, and where those can be placed in several ways, it's enough that one way fits.
   - The server has no dictionary, so Ireland is a `typo` for Iceland, and 5000km for 5000m, until the host rejects it.
 - **Numbers** are identical if they're equal, as `1,900` and `1900.0` are. They have up to six decimal places, and go up to about 9 trillion. Anything else, such as `a dozen` or `3,5`, is doubtful.
@@ -115,7 +116,7 @@ It isn't proved that the server never panics. Indexes and sums are checked as th
 
 - Parsing, and the sign-in's replies and time limit.
 - Reading numbers, which is compared with a plain model on every short text of signs, digits, commas, points and exponents.
-- Which words are identical, and their first marks. The limits on typos in each word are compared with a plain model, on every misspelling of some small solutions. Generated answers have to keep their numbers apart, and be the same answer with punctuation after them. Changing a number, in many notations, must never be a typo.
+- Which words are identical, and their first marks. The limits on typos in each word are compared with a plain model, on every misspelling of some small solutions. Generated answers have to keep their numbers apart, and be the same answer with punctuation after them. Changing a number, in many notations, must never be a typo, and nor must a slip in any of the 3,999 Roman numerals.
 - The lines that are sent. On generated nights, with all three kinds of question, late teams, rulings and reconnections, each phone's screen and the host's are compared with a plain model, apart from the countdown. A client that skips any number of changes has to show what one that reconnects does.
 - Leaks on the wire. Generated questions are played twice with different secrets, and a team has to be sent the same bytes.
 - Who gets in, as generated phones come and go, when forty join at once, after a real socket is reset, and after wrong sign-ins or silent connections from the same public address.

@@ -81,15 +81,41 @@ fn words_of(parts: [Text]) -> List<placing.Word> {
   var words = List<placing.Word>()
   for part in parts {
     for chars in part.char_list().chunks_by(char => char == ' ') {
-      is_numeral = chars.all(char => char is 'i' | 'v' | 'x' | 'l')
       words.push(placing.Word {
         chars,
-        forgiven: if is_numeral { 0 } else { typos_forgiven(chars.size) },
+        forgiven: if is_numeral(chars) { 0 } else { typos_forgiven(chars.size) },
       })
     }
   }
 
   words
+}
+
+// The ways to write the thousands, hundreds, tens and units. None comes after one that begins it.
+const roman_places: List<List<Text>> = [
+  ["mmm", "mm", "m"],
+  ["cm", "dccc", "dcc", "dc", "d", "cd", "ccc", "cc", "c"],
+  ["xc", "lxxx", "lxx", "lx", "l", "xl", "xxx", "xx", "x"],
+  ["ix", "viii", "vii", "vi", "v", "iv", "iii", "ii", "i"],
+]
+
+// The word is normalized, so the ending 's has lost its apostrophe.
+fn is_numeral(word: [Char]) -> Bool {
+  first = word.find_where(char => not is_bracket(char)) else return false
+  last = word.find_last_where(char => not is_bracket(char)) else return false
+  bare = word[first..last + 1].map(char => "{char}").join("")
+  if bare.chars.all(char => char is 'i' | 'v' | 'x' | 'l') { return true }
+
+  var size = 0
+  for ways in roman_places {
+    if ways.first_where(way => bare[size..].starts_with(way)) is some(found) { size += found.size }
+  }
+
+  size > 0 and bare[size..] is "" | "s" | "st" | "nd" | "rd" | "th"
+}
+
+fn is_bracket(char: Char) -> Bool {
+  char is '<' | '>' or unicode.category(char) is :open_punctuation | :close_punctuation
 }
 
 // The answer has to be normalized. The solution is as the host typed it, which shows its words.
