@@ -342,6 +342,17 @@ test "answers that differ in a hyphen or a space are one group, and one ruling c
   })
 }
 
+test "spaces around a slash or a hyphen don't part a group" {
+  with_server(() => {
+    answers = ["AC / DC", "AC/ DC", "AC - DC", "ACDC"]
+    for i in 0..answers.size { join("player-{i}", register("Team {i}")) }
+    run_as_host("ASK word 30 2 Which band? | AC/DC")
+    for i, answer in answers { _ = send("player-{i}", "DRAFT 1 {answer}") }
+    expect starting_with("GROUP", send("host", "CLOSE 1")) == ["GROUP 1 right 4 AC / DC"]
+    expect starting_with("GROUP", send("host", "REJECT 1 AC /DC")) == ["GROUP 1 rejected 4 AC / DC"]
+  })
+}
+
 test "a minus before a full stop still parts two answers" {
   with_server(() => {
     _ = seat_teams()

@@ -19,6 +19,24 @@ test mark_for {
   "Chanel No.5", "Chanel No. 5"                   => :right
   "7 Eleven", "7-Eleven"                          => :right
   "ACDC", "AC/DC"                                 => :right
+  "Queen Bohemian Rhapsody", "Queen - Bohemian Rhapsody" => :right
+  "Queen Bohemian Rapsody", "Queen - Bohemian Rhapsody" => :typo
+  "Vitamin D", "Vitamin - C"                      => :doubtful
+  "7 - Eleven", "7-Eleven"                        => :right
+  "U.S.-Mexico", "US-Mexico"                      => :right
+  "Jack-o'-lantern", "Jack-o-lantern"             => :right
+  "Blade Runner:2049", "Blade Runner: 2049"       => :right
+  "Paris,1900", "Paris, 1900"                     => :right
+  "Help…", "Help!"                                => :right
+  "¡Help!", "Help!"                               => :right
+  "«Help»", "Help!"                               => :right
+  "O blood", "O- blood"                           => :doubtful
+  "minus -40", "minus 40"                         => :doubtful
+  "21", "2 - 1"                                   => :doubtful
+  "12", "1 / 2"                                   => :doubtful
+  "316", "3:16"                                   => :doubtful
+  "Colt 45", "Colt .45"                           => :doubtful
+  "2x+1", "2(x+1)"                                => :doubtful
   "40", "-40"                                     => :doubtful
   "314", "3.14"                                   => :doubtful
   "12", "1/2"                                     => :doubtful
