@@ -41,16 +41,28 @@ table Piece       | text: Str | is_digit: Bool {
   arabic_digit    | "٣"       | true
 }
 
-table Joint | text: Str {
-  nothing   | ""
-  space     | " "
-  hyphen    | "-"
-  full_stop | "."
-  slash     | "/"
+// The last two columns are what counts of it.
+table Joint      | text: Str | between_digits: Str | elsewhere: Str {
+  nothing        | ""        | ""                  | ""
+  space          | " "       | " "                 | ""
+  hyphen         | "-"       | "-"                 | ""
+  spaced_hyphen  | " - "     | "-"                 | ""
+  leading_minus  | " -"      | "-"                 | "-"
+  trailing_minus | "- "      | "-"                 | "-"
+  full_stop      | "."       | "."                 | ""
+  leading_point  | " ."      | "."                 | "."
+  slash          | "/"       | "/"                 | ""
+  spaced_slash   | " / "     | "/"                 | ""
+  leading_slash  | " /"      | "/"                 | ""
+  trailing_slash | "/  "     | "/"                 | ""
+  comma          | ","       | ","                 | ""
+  colon          | ":"       | ":"                 | ""
+  semicolon      | ";"       | ";"                 | ""
+  bracket        | "("       | "("                 | "("
 }
 
 // Each piece after the first comes with two ways of joining it on.
-test "how letters and digits are joined only makes a difference between two digits" (
+test "two ways of joining letters and digits differ exactly where what counts of them does" (
   first: Piece,
   rest: List<(Joint, Joint, Piece)>,
 ) {
@@ -58,9 +70,36 @@ test "how letters and digits are joined only makes a difference between two digi
   for (joint, other_joint, piece) in rest {
     one.add("{joint.text}{piece.text}")
     other.add("{other_joint.text}{piece.text}")
-    if last.is_digit and piece.is_digit and joint != other_joint { is_same_answer = false }
+    is_same_joint = if last.is_digit and piece.is_digit {
+      joint.between_digits == other_joint.between_digits
+    } else {
+      joint.elsewhere == other_joint.elsewhere
+    }
+
+    if not is_same_joint { is_same_answer = false }
     expect (normalize(one) == normalize(other)) == is_same_answer
     last = piece
+  }
+}
+
+test "a full stop or an apostrophe after a letter doesn't change how a hyphen or a slash is read" {
+  (left, right) = (each(Piece.all.filter(piece => not piece.is_digit)).text, each(Piece.all).text)
+  for joint in Joint.all.filter(joint => joint.between_digits is "-" | "/") {
+    for mark in [".", "'", "’"] {
+      expect normalized_parts("{left}{mark}{joint.text}{right}")
+        == normalized_parts("{left}{joint.text}{right}")
+    }
+  }
+}
+
+test "a slash or a spaced hyphen parts two titles, whatever everyday punctuation they have" {
+  dressings = [("", ""), ("\"", "\""), ("« ", " »"), ("¡", "!"), ("¿", " ?"), ("…", "...")]
+  joint = each(" - ", "/", " /", "/ ", " / ")
+  for (open, close) in dressings {
+    for (next_open, next_close) in dressings {
+      parts = normalized_parts("{open}Wham{close}{joint}{next_open}Freedom{next_close}")
+      expect parts.filter(part => not part.is_empty()) == ["wham", "freedom"]
+    }
   }
 }
 
@@ -73,21 +112,26 @@ test "a hyphen or a slash counts at either end of a word" {
 }
 
 // The characters whose reading depends on their neighbors, and some for them to stand beside.
-table Key    | text: Str | is_everyday: Bool {
-  letter     | "a"       | false
-  digit      | "1"       | false
-  hyphen     | "-"       | false
-  slash      | "/"       | false
-  bracket    | ")"       | false
-  space      | " "       | true
-  full_stop  | "."       | true
-  comma      | ","       | true
-  colon      | ":"       | true
-  semicolon  | ";"       | true
-  apostrophe | "’"       | true
-  quote      | "\""      | true
-  bang       | "!"       | true
-  query      | "?"       | true
+table Key           | text: Str | is_everyday: Bool {
+  letter            | "a"       | false
+  digit             | "1"       | false
+  hyphen            | "-"       | false
+  slash             | "/"       | false
+  bracket           | ")"       | false
+  space             | " "       | true
+  full_stop         | "."       | true
+  comma             | ","       | true
+  colon             | ":"       | true
+  semicolon         | ";"       | true
+  apostrophe        | "’"       | true
+  quote             | "\""      | true
+  bang              | "!"       | true
+  query             | "?"       | true
+  ellipsis          | "…"       | true
+  opening_bang      | "¡"       | true
+  opening_query     | "¿"       | true
+  opening_guillemet | "«"       | true
+  closing_guillemet | "»"       | true
 }
 
 fn text_of(keys: [Key]) -> Text { keys.map(key => key.text).join("") }
@@ -97,6 +141,20 @@ test "everyday punctuation after an answer never makes it another answer" (keys:
     answer = "a{text_of(keys[..size])}"
     ending = text_of(keys[size..].filter(key => key.is_everyday))
     expect normalize("{answer}{ending}") == normalize(answer)
+  }
+}
+
+test "an ellipsis is three full stops, wherever it is" (keys: List<Key>) {
+  for size in 0..=keys.size {
+    (before, after) = (text_of(keys[..size]), text_of(keys[size..]))
+    expect normalize("{before}…{after}") == normalize("{before}...{after}")
+  }
+}
+
+test "a minus is never lost, whatever is on the far side of its space" (keys: List<Key>) {
+  for size in 0..=keys.size {
+    expect normalize("{text_of(keys[..size])} -40").ends_with("-40")
+    expect normalize("O- {text_of(keys[size..])}").starts_with("o-")
   }
 }
 
