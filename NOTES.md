@@ -1,10 +1,8 @@
 # Notes
 
 ## Open questions
-- **Should a slash or a hyphen with spaces around it be ignored too?** The owner's rule ignores one that stands *directly* between letters, and has any other still count. So `AC / DC` isn't identical to `AC/DC`, nor `7 - Eleven` to `7-Eleven`, although they differ only in spaces. Nor is `U.S.-Mexico` to `US-Mexico`, or `Jack-o'-lantern` to `Jack-o-lantern`. They're groups of their own, and may score nothing until the host accepts them.
-- **Should a comma or a colon between a word and a number be ignored?** The owner's rule has other punctuation count where it did, and these count before a digit. So `Blade Runner:2049` is doubtful for `Blade Runner: 2049`, and `Paris,1900` for `Paris, 1900`.
-- **Should more punctuation be everyday?** README.md lists what is. Brackets, `…`, `¡` and `«` aren't, so `Help…` is doubtful for `Help!`, although `Help...` is right.
 - **Should a numeral that's only part of a word be protected too?** The owner's rule protects whole words, and only spaces, hyphens and slashes part them. So `MCMXL,Paris` is a typo for `MCMXC,Paris`, and `Henry(VII)` for `Henry(VIII)`. A space in the solution protects each.
+- **Is a slash or a spaced hyphen still between two letters if everyday punctuation is beside it?** The owner's rule names only a full stop or an apostrophe after a letter. It's taken to be, or else `Queen - "Innuendo"` would score nothing for `Queen - Innuendo`. A hyphen with no spaces goes by the rule's letter, so it counts in `Yahoo!-Japan`.
 - **Should a quiz outlive the server?** The spec doesn't ask for saving, so one run of the server is one quiz, held in memory. A restart loses the teams and the scores.
 
 ## What must always hold

@@ -75,9 +75,11 @@ The other limits are 200 teams, 200 questions, 10 spellings, 26 items, 1,000 poi
 
 An answer scores if its mark is `right`, `typo` or `accepted`, and not if it's `doubtful`, `wrong` or `rejected`. The host can overrule any mark.
 
-- **Words** are identical if they differ only in case, accents, spaces or everyday punctuation, which is `. , : ; ! ?`, apostrophes and quotation marks, with these finer points:
-  - A hyphen, a full stop or a slash makes no difference directly between two letters, or between a letter and a digit, as in `AC/DC`, `No.5` and `R2-D2`. Nor does the hyphen in `anti-"hero"`. Any other hyphen or slash counts, as in `-40`, `1/2`, `2-1`, `A-` and `AC / DC`.
-  - Otherwise `. , : ;` count directly before a digit, as in `3.14`, `.45` and `1,000`.
+- **Words** are identical if they differ only in case, accents, spaces or everyday punctuation, which is `. , : ; ! ? ¡ ¿ « »`, apostrophes and quotation marks, with these finer points:
+  - Between two letters, or a letter and a digit in either order, a slash makes no difference, and nor does a hyphen with spaces on both sides. Spaces and everyday punctuation may stand beside either, as in `AC / DC`, `7 - Eleven` and `Wham! - "Freedom"`.
+  - A hyphen directly between them makes no difference either, as in `R2-D2`. It may follow a letter's full stop or apostrophe, as in `U.S.-Mexico`, or come before a quotation mark, as in `anti-"hero"`.
+  - Any other hyphen or slash counts, as in `minus -40`, `O- blood`, `1 / 2` and `2-1`. So do brackets.
+  - `. , : ;` count directly before a digit, as in `3.14`, `.45` and `1,000`, unless they directly follow a letter, as in `No.5` and `Paris,1900`. `…` is read as three full stops.
   - Two numbers are never run together, so `6'2"` is `6 2`, and not `62`.
 - **A word that isn't right or a typo** is doubtful if it's wrong in up to half as many characters as the solution has, or if either contains the other and the shorter has three. With several spellings, the best mark wins.
 - **A typo** is a slip or two, each of which adds, drops or replaces a character, or swaps two neighbors. It has to be within the limits for both the whole solution and each of its words:
@@ -116,7 +118,7 @@ It isn't proved that the server never panics. Indexes and sums are checked as th
 
 - Parsing, and the sign-in's replies and time limit.
 - Reading numbers, which is compared with a plain model on every short text of signs, digits, commas, points and exponents.
-- Which words are identical, and their first marks. The limits on typos in each word are compared with a plain model, on every misspelling of some small solutions. Generated answers have to keep their numbers apart, and be the same answer with punctuation after them. Changing a number, in many notations, must never be a typo, and nor must a slip in any of the 3,999 Roman numerals.
+- Which words are identical, and their first marks. The limits on typos in each word are compared with a plain model, on every misspelling of some small solutions. Generated answers have to keep their numbers apart, differ only where what joins their words counts, and be the same answer with punctuation after them. Changing a number, in many notations, must never be a typo, and nor must a slip in any of the 3,999 Roman numerals.
 - The lines that are sent. On generated nights, with all three kinds of question, late teams, rulings and reconnections, each phone's screen and the host's are compared with a plain model, apart from the countdown. A client that skips any number of changes has to show what one that reconnects does.
 - Leaks on the wire. Generated questions are played twice with different secrets, and a team has to be sent the same bytes.
 - Who gets in, as generated phones come and go, when forty join at once, after a real socket is reset, and after wrong sign-ins or silent connections from the same public address.

@@ -11,11 +11,12 @@ pub fn normalize(text: Str) -> Text { normalized_parts(text).join("") }
 
 // The normalized text, cut wherever a space, a hyphen or a slash was left out of it.
 fn normalized_parts(text: Str) -> List<Text> {
-  folded = text_search.fold(unicode.nfc(unicode.fold_full(unicode.words(text).join(" "))))
+  plain = unicode.words(text).join(" ").replace("…", "...")
+  folded = text_search.fold(unicode.nfc(unicode.fold_full(plain)))
   chars = folded.char_list()
   var parts = List<Text>(), part = "", last_kept: Char = ' ', has_gap = false
   for index, char in chars {
-    if is_noise(chars.get(index - 1) else ' ', char, chars[index + 1..]) {
+    if is_filler(chars, index) or is_joint(chars, index, last_kept) {
       if char is ' ' | '-' | '/' { parts.push(replace(edit part, "")) }
       if not unicode.is_default_ignorable(char) { has_gap = true }
       continue
@@ -34,20 +35,51 @@ fn normalized_parts(text: Str) -> List<Text> {
   if parts.all(kept => kept.is_empty()) { [folded] } else { parts }
 }
 
-// A mark counts where it's part of a number, as in 3.14 and -40, or ends a word, as in A-.
-fn is_noise(before: Char, char: Char, rest: [Char]) -> Bool {
-  after = rest.first() else ' '
-  match char {
+// A space or everyday punctuation, unless it's part of a number, as in 3.14 and .45.
+fn is_filler(chars: [Char], at: Size) -> Bool {
+  (before, after) = (chars.get(at - 1) else ' ', chars.get(at + 1) else ' ')
+  match chars[at] {
     ' ' => true
-    '-' | '.' | '/' if is_inside_name(before, after) => true
-    '.' | ',' | ':' | ';' => not after.is_digit()
-    '-' => unicode.is_letter(before) and begins_word(rest)
-    else => never_counts(char)
+    '.' | ',' | ':' | ';' => not after.is_digit() or is_inside_name(before, after)
+    else => never_counts(chars[at])
   }
 }
 
 fn never_counts(char: Char) -> Bool {
-  char is '\'' | '"' | '‘' | '’' | '“' | '”' | '!' | '?' or unicode.is_default_ignorable(char)
+  is_apostrophe(char)
+    or char is '"' | '“' | '”' | '«' | '»' | '!' | '?' | '¡' | '¿'
+    or unicode.is_default_ignorable(char)
+}
+
+fn is_apostrophe(char: Char) -> Bool { char is '\'' | '‘' | '’' }
+
+// A hyphen or a slash that only joins two words, unlike those in -40, 1/2 and A-.
+fn is_joint(chars: [Char], at: Size, last_kept: Char) -> Bool {
+  (before, after) = (chars.get(at - 1) else ' ', chars.get(at + 1) else ' ')
+  match (before, chars[at], after) {
+    (_, '/', _) | (' ', '-', ' ') => is_inside_name(last_kept, first_after_filler(chars, at + 1))
+    (_, '-', _) => {
+      end = word_end(chars[..at])
+      is_inside_name(end, after) or (unicode.is_letter(end) and begins_word(chars[at + 1..]))
+    }
+    else => false
+  }
+}
+
+fn first_after_filler(chars: [Char], start: Size) -> Char {
+  for at in start..chars.size {
+    if not is_filler(chars, at) { return chars[at] }
+  }
+
+  ' '
+}
+
+// The last character, or the letter before a final full stop or apostrophe, as in U.S. and o'.
+fn word_end(chars: [Char]) -> Char {
+  match chars.last_items(2) {
+    [letter, mark] if ends_letter(letter) and (mark == '.' or is_apostrophe(mark)) => letter
+    else => chars.last() else ' '
+  }
 }
 
 // As what follows the hyphen does in anti-"hero", but not in "A-".

@@ -13,7 +13,12 @@ test normalize {
   "1  1/2"            => "1 1/2"
   "1, 2"              => "1 2"
   "1\u{200b}2"        => "12"
-  "AC / DC"           => "ac/dc"
+  "AC / DC"           => "acdc"
+  "x / .5"            => "x/.5"
+  "x - (y)"           => "x-(y)"
+  "6' - 2\""          => "6-2"
+  "3.-a"              => "3-a"
+  "Colt ,45"          => "colt,45"
   "𝟑/a"               => "𝟑a"
   "❤\u{fe0f}/a"       => "❤/a"
   "?"                 => "?"
@@ -41,24 +46,24 @@ table Piece       | text: Str | is_digit: Bool {
   arabic_digit    | "٣"       | true
 }
 
-// The last two columns are what counts of it.
-table Joint      | text: Str | between_digits: Str | elsewhere: Str {
-  nothing        | ""        | ""                  | ""
-  space          | " "       | " "                 | ""
-  hyphen         | "-"       | "-"                 | ""
-  spaced_hyphen  | " - "     | "-"                 | ""
-  leading_minus  | " -"      | "-"                 | "-"
-  trailing_minus | "- "      | "-"                 | "-"
-  full_stop      | "."       | "."                 | ""
-  leading_point  | " ."      | "."                 | "."
-  slash          | "/"       | "/"                 | ""
-  spaced_slash   | " / "     | "/"                 | ""
-  leading_slash  | " /"      | "/"                 | ""
-  trailing_slash | "/  "     | "/"                 | ""
-  comma          | ","       | ","                 | ""
-  colon          | ":"       | ":"                 | ""
-  semicolon      | ";"       | ";"                 | ""
-  bracket        | "("       | "("                 | "("
+// The last three columns are what counts of it.
+table Joint      | text: Str | between_digits: Str | from_letter_to_digit: Str | before_letter: Str {
+  nothing        | ""        | ""                  | ""                        | ""
+  space          | " "       | " "                 | ""                        | ""
+  hyphen         | "-"       | "-"                 | ""                        | ""
+  spaced_hyphen  | " - "     | "-"                 | ""                        | ""
+  leading_minus  | " -"      | "-"                 | "-"                       | "-"
+  trailing_minus | "- "      | "-"                 | "-"                       | "-"
+  full_stop      | "."       | "."                 | ""                        | ""
+  leading_point  | " ."      | "."                 | "."                       | ""
+  slash          | "/"       | "/"                 | ""                        | ""
+  spaced_slash   | " / "     | "/"                 | ""                        | ""
+  leading_slash  | " /"      | "/"                 | ""                        | ""
+  trailing_slash | "/  "     | "/"                 | ""                        | ""
+  comma          | ","       | ","                 | ""                        | ""
+  colon          | ":"       | ":"                 | ""                        | ""
+  semicolon      | ";"       | ";"                 | ""                        | ""
+  bracket        | "("       | "("                 | "("                       | "("
 }
 
 // Each piece after the first comes with two ways of joining it on.
@@ -72,8 +77,10 @@ test "two ways of joining letters and digits differ exactly where what counts of
     other.add("{other_joint.text}{piece.text}")
     is_same_joint = if last.is_digit and piece.is_digit {
       joint.between_digits == other_joint.between_digits
+    } else if piece.is_digit {
+      joint.from_letter_to_digit == other_joint.from_letter_to_digit
     } else {
-      joint.elsewhere == other_joint.elsewhere
+      joint.before_letter == other_joint.before_letter
     }
 
     if not is_same_joint { is_same_answer = false }
@@ -103,11 +110,12 @@ test "a slash or a spaced hyphen parts two titles, whatever everyday punctuation
   }
 }
 
-test "a hyphen or a slash counts at either end of a word" {
+test "a hyphen or a slash counts at either end of a word, apart from a slash between two" {
   (mark, piece) = (each("-", "/"), each(Piece.all).text)
   endings = ["", " a", ".", ", a", ",a", ")", "\"", "\" a", "!", "/a", "\u{200b}"]
   for (left, right) in endings.map(ending => (piece, ending)) + [("", piece), ("a ", piece)] {
-    expect normalize("{left}{mark}{right}") != normalize("{left}{right}")
+    is_ignored = mark == "/" and (left == "a " or right is " a" | ", a" | ",a" | "\" a")
+    expect (normalize("{left}{mark}{right}") == normalize("{left}{right}")) == is_ignored
   }
 }
 
@@ -190,6 +198,9 @@ test likeness {
   "Apolo 11", "Apollo 11"            => :typo
   "Spider-Men", "Spider-Man"         => :similar
   "Alpha/Zeta", "Alpha/Beta"         => :similar
+  "Alpha Zeta", "Alpha / Beta"       => :similar
+  "UK-Mexico", "U.S.-Mexico"         => :similar
+  "Rone,1900", "Rome,1900"           => :typo
   "St.Pawl", "St.Paul"               => :typo
   "St.Pawl", "St. Paul"              => :similar
   "Liam O'Dee", "Liam O'Dea"         => :similar
