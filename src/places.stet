@@ -53,4 +53,12 @@ pub fn Seating.free_place(edit self, team: TeamId, id: Int) {
 pub unique type Place { team: TeamId, id: Int } cleanup Places.free_place(team, id)
 
 // Returns none if the team is full.
-pub fn reserve(team: TeamId) -> Place? { Place { team, id: try Places.take_place(team) } }
+pub fn reserve(team: TeamId) -> Place? {
+  claim if result is some(place) {
+    place.team == team and Places.take_place(team) returned some(place.id)
+  } else {
+    Places.take_place(team) returned none
+  }
+
+  Place { team, id: try Places.take_place(team) }
+}
