@@ -1,9 +1,7 @@
 # Notes
 
 ## Open questions
-- **Should a numeral that's only part of a word be protected too?** The owner's rule protects whole words, and only spaces, hyphens and slashes part them. So `MCMXL,Paris` is a typo for `MCMXC,Paris`, and `Henry(VII)` for `Henry(VIII)`. A space in the solution protects each.
-- **Is a slash or a spaced hyphen still between two letters if everyday punctuation is beside it?** The owner's rule names only a full stop or an apostrophe after a letter. It's taken to be, or else `Queen - "Innuendo"` would score nothing for `Queen - Innuendo`. A hyphen with no spaces goes by the rule's letter, so it counts in `Yahoo!-Japan`.
-- **Should a quiz outlive the server?** The spec doesn't ask for saving, so one run of the server is one quiz, held in memory. A restart loses the teams and the scores.
+There are none.
 
 ## What must always hold
 1. Until a question closes, nothing that my team is sent gives away a rival's answer or the solution.
@@ -15,6 +13,10 @@
 7. No answer scores as a typo by changing a short word or a Roman numeral of the solution. README.md says which words those are.
 8. No answer scores as a typo by changing a number of the solution.
 9. A team never has more than 20 phones signed in. While it has fewer and the server has room, its code gets me in, whatever others have tried.
+10. Whatever got `OK`, or was shown to anyone, survives any restart, apart from the countdown. So a question whose solution anyone has seen never opens again.
+11. While a question is paused, no sheet changes, no time runs out, and only the host can close it.
+12. Given the same answers and rulings, pauses and restarts change no mark or score.
+13. A saved quiz that can't be read is never replaced, and only the server's account can read what's saved.
 
 ## Other rules
 - Only one question is open at a time, and a question can't be reopened or withdrawn.
@@ -31,3 +33,6 @@
 - A client has a minute to sign in, and may then stay silent between lines for as long as it likes. A line that's too long, or that's left unfinished for a minute, ends its connection.
 - A phone that vanishes without hanging up keeps its place on its team until the server's system gives up on the connection, which takes minutes.
 - No address has a limit of its own on connections. When the server is full, a newcomer replaces one that hasn't sent its first line.
+- A folder that has other files in it, and no quiz, is refused.
+- If the disk is full, the countdown goes on, and a `PAUSE` or a `RESUME` gets `ERR not_saved` like any other change.
+- Commands that arrive together are saved together. If that fails, they all get `ERR not_saved`, even one that would have been refused for another reason.
