@@ -1,5 +1,5 @@
 // Helpers that play the host and the phones against the real main.
-import server/scenarios { write_bytes }
+import server/scenarios { Checkpoint, checkpoint, wait, write_bytes }
 import ./main
 
 pub const host_token = "a-token-for-these-tests"
@@ -56,4 +56,9 @@ pub fn run_as_host(command: Str) { expect send("host", command).has("OK") }
 // Reads whatever has been sent to these connections, so that a test sees only what comes next.
 pub fn catch_up(connections: [Str]) {
   for connection in connections { _ = receive(connection) }
+}
+
+// Waits until that much time has passed since the checkpoint.
+pub fn wait_until(since: Checkpoint, elapsed: Duration) {
+  wait(elapsed - Duration.from_ms(checkpoint().at - since.at))
 }

@@ -15,6 +15,8 @@ pub type SignIn = host(token: Text) | player(code: Text, name: Name)
 pub type HostCommand =
   | add_team(Name)
   | ask(Question, Seconds)
+  | pause(number: Int)
+  | resume(number: Int)
   | close(number: Int)
   | rule(number: Int, spelling: Text, ruling: Ruling)
 
@@ -37,6 +39,8 @@ pub fn parse_host_command(line: [u8]) -> HostCommand {
   match verb {
     "TEAM" => :add_team(parse_name(rest))
     "ASK" => parse_ask(rest)
+    "PAUSE" => :pause(parse_question_number(rest))
+    "RESUME" => :resume(parse_question_number(rest))
     "CLOSE" => :close(parse_question_number(rest))
     "ACCEPT" => parse_ruling(rest, :accept)
     "REJECT" => parse_ruling(rest, :reject)

@@ -7,6 +7,8 @@ pub type Event =
   | ask(question: Question, seconds: Seconds, now: MonotonicTime)
   | draft(team: TeamId, number: Int, draft: Draft, now: MonotonicTime)
   | tick(now: MonotonicTime)
+  | pause(number: Int, now: MonotonicTime)
+  | resume(number: Int, now: MonotonicTime)
   | close(number: Int)
   | rule(number: Int, spelling: Text, ruling: Ruling)
 
@@ -40,6 +42,8 @@ pub fn Quiz.apply(edit self, event: Event) -> Refusal? {
       return why
     }
     :tick(now) => @tick(now)
+    :pause(number, now) => @pause(number, now) catch why { return why }
+    :resume(number, now) => @resume(number, now) catch why { return why }
     :close(number) => @close_early(number) catch why { return why }
     :rule(number, spelling, ruling) => @rule(number, spelling, ruling) catch why { return why }
   }

@@ -17,10 +17,14 @@ pub type Seconds = Int where 1 <= it <= 86_400
 // What's on a team's sheet, and who last wrote on it. There's no answer if they rubbed it out.
 pub data Draft { author: Name, answer: Spelling? }
 
+type TimeLeft = Duration where it > 0s
+
+type Countdown = running(deadline: MonotonicTime) | paused(left: TimeLeft)
+
 type OpenQuestion {
   question: Question,
-  deadline: MonotonicTime,
-  seconds_left: Int,  // as of the last tick, so that everyone is shown the same count
+  countdown: Countdown,
+  seconds_left: Int,  // as of the last tick or pause, so that everyone is shown the same count
   drafts: Map<TeamId, Frozen<Draft>> = Map(),
 }
   claim @seconds_left >= 1
@@ -44,6 +48,21 @@ pub type Quiz {
   claim every method except [set_draft, apply] {
     if old @open is some(before) and @open is some(after) { identical(after.drafts, before.drafts) }
   }
+
+  // A paused question keeps its sheets and its time, until the host resumes or closes it.
+  claim every pub method except [resume, close_early, apply] {
+    if (old self).is_paused() { identical(@open, old @open) }
+  }
+
+spec fn Quiz.is_paused(self) -> Bool { @open is some(open) and open.countdown is :paused(_) }
+
+// What the open question has left at that moment, which may be less than nothing.
+spec fn OpenQuestion.left_at(self, now: MonotonicTime) -> Duration {
+  match @countdown {
+    :running(deadline) => deadline - now
+    :paused(left) => left
+  }
+}
 
 pub spec fn Quiz.follows(self, earlier: Quiz) -> Bool {
   @board.follows(earlier.board) and earlier.codes.is_prefix_of(@codes)
@@ -95,13 +114,13 @@ pub fn Quiz.ask(edit self, question: Question, seconds: Seconds, now: MonotonicT
   claim if succeeds {
     @open is some(open)
       and open.question == question
-      and open.deadline == now + 1s * seconds
+      and open.countdown == :running(now + 1s * seconds)
       and open.drafts.is_empty()
   }
 
   if @open is not none { fail Refusal.still_open }
   if @board.rounds.size >= max_questions { fail Refusal.too_many_questions }
-  @open = OpenQuestion { question, deadline: now + 1s * seconds, seconds_left: seconds }
+  @open = OpenQuestion { question, countdown: :running(now + 1s * seconds), seconds_left: seconds }
 }
 
 // Questions are numbered from 1. A command names its question, so one that's delayed can't land on
@@ -158,26 +177,29 @@ fn OpenQuestion.marked(self) -> Round {
   round
 }
 
-// When the countdown next changes, or none if no question is open.
+// ## The clock
+
+// When the countdown next changes, or none if no question is running.
 pub fn Quiz.next_tick(self) -> MonotonicTime? {
   // The clock is never told to sleep past the deadline.
-  claim if @open is some(open) {
-    result is some(time) and time <= open.deadline
+  claim if @open is some(open) and open.countdown is :running(deadline) {
+    result is some(time) and time <= deadline
   } else {
     result is none
   }
 
   open = try @open
-  open.deadline - 1s * (open.seconds_left - 1)
+  :running(deadline) = open.countdown else return none
+  deadline - 1s * (open.seconds_left - 1)
 }
 
 pub fn Quiz.is_due(self, now: MonotonicTime) -> Bool {
-  @open is some(open) and now >= open.deadline
+  @open is some(open) and open.countdown is :running(deadline) and now >= deadline
 }
 
 // Brings the countdown up to date, and closes the question if its time is up.
 pub fn Quiz.tick(edit self, now: MonotonicTime) {
-  claim if old @open is some(before) and now < before.deadline {
+  claim if old @open is some(before) and before.left_at(now) > 0s {
     identical(@board, old @board)
       and @open is some(after)
       and identical(after, OpenQuestion { ..before, seconds_left: after.seconds_left })
@@ -188,21 +210,67 @@ pub fn Quiz.tick(edit self, now: MonotonicTime) {
   claim if old @open is not none and @open is none { is_closing(old self, self) }
 
   // The countdown is the time that's left, rounded up. No question stays open for over a day.
-  claim if @open is some(open) and open.deadline - now <= 24h {
-    1s * (open.seconds_left - 1) < open.deadline - now <= 1s * open.seconds_left
+  claim if @open is some(open) and open.countdown is :running(deadline) and deadline - now <= 24h {
+    1s * (open.seconds_left - 1) < deadline - now <= 1s * open.seconds_left
   }
 
   edit open = @open else return
-  if now >= open.deadline { return @close() }
-  open.seconds_left = (open.deadline - now).round_up(1s).seconds()
+  :running(deadline) = open.countdown else return
+  if now >= deadline { return @close() }
+  open.seconds_left = whole_seconds(deadline - now)
+}
+
+fn whole_seconds(left: TimeLeft) -> Int { left.round_up(1s).seconds() }
+
+// The question has just the time that it had, and nothing that's marked or scored has changed.
+spec fn only_the_clock_differs(before: Quiz, after: Quiz, now: MonotonicTime) -> Bool {
+  identical(after.board, before.board)
+    and before.open is some(earlier)
+    and after.open is some(later)
+    and later.question == earlier.question
+    and identical(later.drafts, earlier.drafts)
+    and later.left_at(now) == earlier.left_at(now)
+}
+
+spec fn Quiz.has_time_for(self, number: Int, now: MonotonicTime) -> Bool {
+  @open is some(open) and number == @board.rounds.size + 1 and open.left_at(now) > 0s
+}
+
+pub fn Quiz.pause(edit self, number: Int, now: MonotonicTime) {
+  claim succeeds == (old self).has_time_for(number, now)
+  claim if succeeds { @is_paused() and only_the_clock_differs(old self, self, now) }
+
+  @check_has_time(number, now)
+  edit open = @open else panic("the question is open")
+  :running(deadline) = open.countdown else return
+  left = deadline - now
+  (open.countdown, open.seconds_left) = (:paused(left), whole_seconds(left))
+}
+
+pub fn Quiz.resume(edit self, number: Int, now: MonotonicTime) {
+  claim succeeds == (old self).has_time_for(number, now)
+  claim if succeeds {
+    not @is_paused() and only_the_clock_differs(old self, self, now)
+  }
+
+  claim if not (old self).is_paused() { identical(self, old self) }
+
+  @check_has_time(number, now)
+  edit open = @open else panic("the question is open")
+  if open.countdown is :paused(left) { open.countdown = :running(now + left) }
+}
+
+// The deadline decides, even if the tick that closes the question is running late.
+fn Quiz.check_has_time(self, number: Int, now: MonotonicTime) {
+  @check_is_open(number)
+  if @is_due(now) { fail Refusal.closed }
 }
 
 // ## Drafts
 
 pub fn Quiz.set_draft(edit self, team: TeamId, number: Int, draft: Draft, now: MonotonicTime) {
   // One deadline decides for every team.
-  claim succeeds
-    == (old @open is some(before) and number == @board.rounds.size + 1 and now < before.deadline)
+  claim succeeds == ((old self).has_time_for(number, now) and not (old self).is_paused())
   claim if succeeds {
     @open is some(after) and after.drafts.get(team)?.value == draft
   }
@@ -212,11 +280,9 @@ pub fn Quiz.set_draft(edit self, team: TeamId, number: Int, draft: Draft, now: M
     rival == team or identical(@view(:team(rival)), (old self).view(:team(rival)))
   }
 
-  @check_is_open(number)
+  @check_has_time(number, now)
   edit open = @open else panic("the question is open")
-
-  // The deadline decides, even if the tick that closes the question is running late.
-  if now >= open.deadline { fail Refusal.closed }
+  if open.countdown is :paused(_) { fail Refusal.paused }
   open.drafts[team] = Frozen.of(draft)
 }
 
@@ -261,7 +327,13 @@ pub type Viewer = host | team(TeamId)
 // A team sees its own sheet. The host only sees how many teams have an answer.
 pub type Sheets = own(Draft?) | answered(Int)
 
-pub data OpenView { number: Int, prompt: Prompt, seconds_left: Int, sheets: Sheets }
+pub data OpenView {
+  number: Int,
+  prompt: Prompt,
+  seconds_left: Int,
+  is_paused: Bool,
+  sheets: Sheets,
+}
 
 // All that one viewer may know.
 pub data View {
@@ -299,7 +371,8 @@ fn OpenQuestion.view(self, viewer: Viewer, number: Int) -> OpenView {
     :team(team) => :own(@drafts.get(team)?.value)
   }
 
-  OpenView { number, prompt: @question.prompt, seconds_left: @seconds_left, sheets }
+  is_paused = @countdown is :paused(_)
+  OpenView { number, prompt: @question.prompt, seconds_left: @seconds_left, is_paused, sheets }
 }
 
 // The two quizzes may have different codes, solutions and rivals' drafts, and the team can't tell.
@@ -309,6 +382,7 @@ pub proof fn a_team_sees_no_secrets(first: Quiz, second: Quiz, team: TeamId) {
     and second.open is some(other)
     and one.question.prompt == other.question.prompt
     and one.seconds_left == other.seconds_left
+    and (one.countdown is :paused(_)) == (other.countdown is :paused(_))
     and one.drafts.get(team) == other.drafts.get(team)
 
   claim identical(first.view(:team(team)), second.view(:team(team)))
@@ -320,7 +394,7 @@ pub spec fn Quiz.differs_only_in_secrets(self, other: Quiz, team: TeamId) -> Boo
   one = @open else return other.open is none
   other.open is some(another)
     and one.question.prompt == another.question.prompt
-    and one.deadline == another.deadline
+    and one.countdown == another.countdown
     and one.seconds_left == another.seconds_left
     and one.drafts.get(team) == another.drafts.get(team)
 }

@@ -1,4 +1,4 @@
-test "the deadline decides whether a draft is in time, though the clock hasn't ticked" {
+test "the deadline decides whether a draft or a pause is in time, though the clock hasn't ticked" {
   var quiz = Quiz()
   quiz.add_team("Owls", "code")
   start = Clock.monotonic()
@@ -8,6 +8,10 @@ test "the deadline decides whether a draft is in time, though the clock hasn't t
   draft = Draft { author: "Ann", answer: "Lima" }
   expect quiz.set_draft(0, 1, draft, start + 30s - 1us) succeeds
   expect quiz.set_draft(0, 1, draft, start + 30s) fails :closed
+  expect quiz.pause(1, start + 30s) fails :closed
+  expect quiz.resume(1, start + 30s) fails :closed
+  expect quiz.pause(1, start + 30s - 1us) succeeds
+  expect quiz.view(:host).open?.seconds_left == 1
 }
 
 type Answers = List<Spelling> where it.size <= 4

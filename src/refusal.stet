@@ -17,6 +17,7 @@ pub table Refusal    | explanation: Str {
   no_such_question   | "give the number of a question that has been asked"
   still_open         | "the open question has to close first"
   closed             | "that question has closed"
+  paused             | "the host has paused that question"
   too_long           | "an answer has at most 200 bytes"
   no_such_answer     | "no team gave that answer"
 }

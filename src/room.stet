@@ -12,7 +12,7 @@ import ./teams { Name, TeamId }
 const code_alphabet = "abcdefghjkmnpqrstuvwxyz23456789"
 const code_size = 16
 
-const question_opened = tasks.Notify.new()
+const next_tick_changed = tasks.Notify.new()
 const host_view_changed = tasks.Notify.new()
 const team_view_changed = tasks.Notify.new()
 
@@ -74,14 +74,14 @@ pub fn run_for_host(command: HostCommand) {
   shared_state.change(Room, (quiz, tx) => {
     match command {
       :add_team(name) => quiz.add_team(name, unused_code(quiz))
-      :ask(question, seconds) => {
-        quiz.ask(question, seconds, Clock.monotonic())
-        tx.wake_all(question_opened)
-      }
+      :ask(question, seconds) => quiz.ask(question, seconds, Clock.monotonic())
+      :pause(number) => quiz.pause(number, Clock.monotonic())
+      :resume(number) => quiz.resume(number, Clock.monotonic())
       :close(number) => quiz.close_early(number)
       :rule(number, spelling, ruling) => quiz.rule(number, spelling, ruling)
     }
 
+    tx.wake_all(next_tick_changed)
     wake_everyone(quiz, edit tx)
   })
 }
@@ -104,7 +104,7 @@ pub fn run_clock() {
   while not tasks.is_canceled() {
     due = next_tick()
     timeout = if due is some(time) { time - Clock.monotonic() } else { forever }
-    if question_opened.wait_until(timeout, () => next_tick() != due) { continue }
+    if next_tick_changed.wait_until(timeout, () => next_tick() != due) { continue }
 
     // A panic while marking mustn't end the server, which has the only copy of the scores.
     tasks.isolated(() => tick()) catch why {

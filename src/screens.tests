@@ -7,6 +7,7 @@ fn subject(line: Str) -> Text {
   match line.words().list() {
     [verb, number, ..] if verb is "QUESTION" | "TIME" | "DRAFT" | "ANSWERED" | "CLOSED" | "MARK" =>
       "{verb} {number}"
+    ["PAUSED", number, _] => "TIME {number}"
     ["ITEM", number, letter, ..] => "ITEM {number} {letter}"
     ["GROUP", number, ..] => "GROUP {number} {line.words().list()[4..].join(" ")}"
     ["STANDING", _, _, _, _, team] => "STANDING {team}"

@@ -16,6 +16,8 @@ pub type Step =
   | add_team(name: Name, codes: (Text, Text))
   | rule(number: Int, spelling: Text, ruling: Ruling)
   | tick(now: MonotonicTime)
+  | pause(number: Int, now: MonotonicTime)
+  | resume(number: Int, now: MonotonicTime)
 
 // Takes a step in two quizzes that differ only in what's secret from the team. Returns true if one
 // of its phones, which has been shown any View at all, is sent the same in both.
@@ -59,6 +61,14 @@ pub fn a_team_is_sent_no_secrets(
     :tick(now) => if not first.is_due(now) {
       first.tick(now)
       second.tick(now)
+    }
+    :pause(number, now) => {
+      _ = first.apply(:pause(number, now))
+      _ = second.apply(:pause(number, now))
+    }
+    :resume(number, now) => {
+      _ = first.apply(:resume(number, now))
+      _ = second.apply(:resume(number, now))
     }
   }
 

@@ -14,7 +14,7 @@ table Topic | prompt: Str                                | answers: [Str; 5] {
 }
 
 type Pick = Size where it < 5
-type Verb = draft | accept | reject | close | team | join | host
+type Verb = draft | accept | reject | pause | resume | close | team | join | host
 
 // Where a move has a pair, each run gets one half. If that's none, the Owls do nothing.
 type Move =
@@ -24,6 +24,7 @@ type Move =
   | fox_reconnects
   | host_rules(on_open_question: Bool, Pick)
   | host_adds_team
+  | host_pauses_or_resumes
 
 type Moves = List<Move> where it.size <= 12
 
@@ -42,11 +43,13 @@ fn seen_by_fox(run: Size, topic: Topic, moves: [Move]) -> List<Text> {
 
   var seen: List<Text> = [bytes_to_fox("JOIN {foxes} Cy\n")], due = checkpoint().at
   run_as_host("ASK {topic.prompt} | {topic.answers[run]}")
+  var is_paused = false
   for index, move in moves {
     var line = ""
     match move {
       :owls_write(picks) => if picks[run] is some(pick) {
-        expect send("Ann", "DRAFT 2 {topic.answers[pick]}").has("OK")
+        reply = if is_paused { "ERR paused" } else { "OK" }
+        expect send("Ann", "DRAFT 2 {topic.answers[pick]}").has(reply)
       }
       :foxes_write(pick) => line = "DRAFT 2 {topic.answers[pick]}\n"
       :foxes_probe(verb, number, pick) => line = "{verb.name} {number} {topic.answers[pick]}\n"
@@ -58,6 +61,10 @@ fn seen_by_fox(run: Size, topic: Topic, moves: [Move]) -> List<Text> {
         _ = send("host", "ACCEPT {if on_open_question { 2 } else { 1 }} {topic.answers[pick]}")
       }
       :host_adds_team => run_as_host("TEAM Team {index}")
+      :host_pauses_or_resumes => {
+        run_as_host(if is_paused { "RESUME 2" } else { "PAUSE 2" })
+        is_paused = not is_paused
+      }
     }
 
     due += move_time.ms()
@@ -65,19 +72,20 @@ fn seen_by_fox(run: Size, topic: Topic, moves: [Move]) -> List<Text> {
     seen.push(bytes_to_fox(line))
   }
 
-  seen
+  run_as_host("RESUME 2")
+  seen + [bytes_to_fox("DRAFT 2 {topic.answers[0]}\n")]
 }
 
 fn expect_no_leak(topic: Topic, moves: [Move]) {
   with_server(() => {
-    seen = seen_by_fox(0, topic, moves + [:foxes_write(0)])
+    seen = seen_by_fox(0, topic, moves)
     expect seen.join("").contains("OK\nDRAFT 2 Cy | {topic.answers[0]}\n")
 
     for connection in ["host", "Ann", "Cy"] { close(connection) }
     kill()
     start([])
     run_as_host("HOST {host_token}")
-    expect seen == seen_by_fox(1, topic, moves + [:foxes_write(0)])
+    expect seen == seen_by_fox(1, topic, moves)
   })
 }
 

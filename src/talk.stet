@@ -70,10 +70,12 @@ pub fn handle_connection(edit connection: listener.Connection, host_token: confi
 }
 
 fn serve(edit connection: listener.Connection, caller: Caller) {
-  // Only the host registers teams, asks, closes and rules.
+  // Only the host registers teams, asks, pauses, resumes, closes and rules.
   claim before room.run_for_host(_) { caller is :host }
   claim before Quiz.add_team(_, _, _) { caller is :host }
   claim before Quiz.ask(_, _, _, _) { caller is :host }
+  claim before Quiz.pause(_, _, _) { caller is :host }
+  claim before Quiz.resume(_, _, _) { caller is :host }
   claim before Quiz.close_early(_, _) { caller is :host }
   claim before Quiz.rule(_, _, _, _) { caller is :host }
 

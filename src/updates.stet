@@ -78,8 +78,9 @@ fn add_open_question(edit out: Text, before: View, after: View) {
   open = after.open else return
   shown = if before.open?.number == open.number { before.open } else { none }
   if shown is none { add_prompt(edit out, open.number, open.prompt) }
-  if shown?.seconds_left != open.seconds_left {
-    out.add("TIME {open.number} {open.seconds_left}\n")
+  if shown?.seconds_left != open.seconds_left or shown?.is_paused != open.is_paused {
+    verb = if open.is_paused { "PAUSED" } else { "TIME" }
+    out.add("{verb} {open.number} {open.seconds_left}\n")
   }
 
   if shown?.sheets != open.sheets { add_sheets(edit out, open.number, open.sheets) }

@@ -17,6 +17,8 @@ type Step =
   | ask(is_ordering: Bool)
   | draft(Team, is_by_ann: Bool, guess: Guess?)
   | let_a_second_pass
+  | pause
+  | resume
   | close
   | rule(question: u8, guess: Guess, ruling: Ruling)
 
@@ -42,6 +44,8 @@ fn event_for(step: Step, quiz: Quiz, now: MonotonicTime) -> Event {
       :draft(team % team_count, open, Draft { author, answer: guess?.text }, now)
     }
     :let_a_second_pass => :tick(now)
+    :pause => :pause(open, now)
+    :resume => :resume(open, now)
     :close => :close(open)
     :rule(number, guess, ruling) => :rule(number % open + 1, guess.text, ruling)
   }
