@@ -40,6 +40,13 @@ pub spec fn Board.follows(self, earlier: Board) -> Bool {
 
 pub fn Board.new() -> Board { Board {} }
 
+pub fn Board.restored(take teams: List<Name>, take rounds: List<Frozen<Round>>) -> Board {
+  standings = standings_of(teams.size, rounds)
+
+  // The revision is past the empty Board's, which is what a new connection has been shown.
+  Board { teams, rounds, standings, revision: 1 }
+}
+
 pub spec fn Board.has_room_for(self, name: Name) -> Bool {
   @teams.size < 200 and every other in @teams { unicode.name_key(other) != unicode.name_key(name) }
 }

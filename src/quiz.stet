@@ -1,13 +1,14 @@
 // The whole state of a quiz. Its secrets are private to this module, which only gives out each
-// viewer's View.
-part events, late_rulings
+// viewer's View, and the entries that are saved.
+part entries, events, late_rulings
 
+import bytes { Bytes }
 import sha256
 import ./board { Board }
 import ./marking { Meaning }
 import ./question { Prompt, Question, Spelling }
 import ./refusal { Refusal }
-import ./round { Round, Ruling }
+import ./round { Round, Ruling, SavedRound }
 import ./teams { Name, TeamId }
 
 const max_questions = 200
@@ -17,7 +18,7 @@ pub type Seconds = Int where 1 <= it <= 86_400
 // What's on a team's sheet, and who last wrote on it. There's no answer if they rubbed it out.
 pub data Draft { author: Name, answer: Spelling? }
 
-type TimeLeft = Duration where it > 0s
+pub type TimeLeft = Duration where it > 0s
 
 type Countdown = running(deadline: MonotonicTime) | paused(left: TimeLeft)
 
@@ -242,9 +243,11 @@ pub fn Quiz.pause(edit self, number: Int, now: MonotonicTime) {
 
   @check_has_time(number, now)
   edit open = @open else panic("the question is open")
-  :running(deadline) = open.countdown else return
-  left = deadline - now
-  (open.countdown, open.seconds_left) = (:paused(left), whole_seconds(left))
+  if open.countdown is :running(deadline) { open.pause_with(deadline - now) }
+}
+
+fn OpenQuestion.pause_with(edit self, left: TimeLeft) {
+  (@countdown, @seconds_left) = (:paused(left), whole_seconds(left))
 }
 
 pub fn Quiz.resume(edit self, number: Int, now: MonotonicTime) {

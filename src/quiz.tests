@@ -1,3 +1,6 @@
+import ./histories { Steps, history }
+import ./updates
+
 test "the deadline decides whether a draft or a pause is in time, though the clock hasn't ticked" {
   var quiz = Quiz()
   quiz.add_team("Owls", "code")
@@ -38,4 +41,44 @@ test "whatever the teams write, the question closes and the host can rule on it"
   if kind is :word { expect quiz.board.rounds[0].mark_of(answers.size) == :right }
   for group in quiz.board.rounds[0].groups() { quiz.rule(1, group.answer.spelling, :accept) }
   expect quiz.board.standings.all(standing => standing.score.total == 1)
+}
+
+// Saves each state's entries since the one before, and reads them back.
+fn restored_from(states: [Quiz]) -> Quiz {
+  var replay = Replay(), earlier = Quiz()
+  for state in states {
+    record = bytes.encode(state.entries_since(earlier))
+    entries = bytes.try_decode<List<Entry>>(record) else panic("the entries can't be read")
+    for entry in entries { expect replay.add(entry) }
+    earlier = state
+  }
+
+  replay.quiz()
+}
+
+// What everyone is sent on signing in, both now and once any open question has been closed.
+fn sign_in_lines(take quiz: Quiz) -> Text {
+  var lines = ""
+  for _ in 0..2 {
+    for viewer in [Viewer.host, :team(0), :team(1), :team(2)] {
+      updates.write(View.empty(), quiz.view(viewer), viewer, piece => lines.add(piece))
+    }
+
+    _ = quiz.apply(:close(quiz.board.rounds.size + 1))
+  }
+
+  lines
+}
+
+test "however many changes are saved at once, the quiz comes back the same, but paused" (
+  steps: Steps,
+) {
+  states = history(steps)
+  for later, state in states {
+    expected = sign_in_lines(state).replace("TIME", "PAUSED")
+    expect sign_in_lines(restored_from(states[..later + 1])) == expected
+    for earlier in states[..later] {
+      expect sign_in_lines(restored_from([earlier, state])) == expected
+    }
+  }
 }

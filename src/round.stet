@@ -156,3 +156,30 @@ pub fn Round.rule(edit self, spelling: Str, ruling: Ruling) {
   if not @marks.has(meaning) { fail Refusal.no_such_answer }
   @marks[meaning] = ruling.mark
 }
+
+// ## Saving
+
+pub data SavedAnswer { spelling: Spelling, mark: Mark }
+
+// The answers keep their order, which decides each group's spelling and place.
+pub data SavedRound { question: Question, answers: Map<TeamId, SavedAnswer> }
+
+pub fn Round.saved(self) -> SavedRound {
+  var answers = Map<TeamId, SavedAnswer>()
+  for team, answer in @answers {
+    answers[team] = SavedAnswer { spelling: answer.spelling, mark: @marks[answer.meaning] }
+  }
+
+  SavedRound { question: @question, answers }
+}
+
+pub fn SavedRound.restored(self) -> Round {
+  var answers = Map<TeamId, Answer>(), marks = Map<Meaning, Mark>()
+  for team, saved in @answers {
+    meaning = marking.meaning_of(@question.prompt.kind, saved.spelling)
+    marks[meaning] = saved.mark
+    answers[team] = Answer { spelling: saved.spelling, meaning }
+  }
+
+  Round { question: @question, answers, marks }
+}
