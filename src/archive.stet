@@ -51,12 +51,15 @@ fn replay_record(edit replay: Replay, record: [u8]) -> Bool {
   true
 }
 
-// `saved` is the quiz as it was last saved. No other task runs until the disk has answered.
-pub fn Archive.save(edit self, saved: Quiz, latest: Quiz) {
+// Saves what has changed since the quiz was last saved, and returns that. No other task runs until
+// the disk has answered.
+pub fn Archive.save(edit self, saved: Quiz, latest: Quiz) -> List<Entry> {
   entries = latest.entries_since(saved)
-  if entries.is_empty() { return }
+  if entries.is_empty() { return entries }
   @log.append(record_of(entries))
   @log.checkpoint_if_due(put => {
     for entry in latest.entries_since(Quiz()) { put(record_of([entry])) }
   })
+
+  entries
 }

@@ -10,7 +10,7 @@ test "what was saved outlasts a power cut, with or without checkpoints" (steps: 
   var (archive, saved) = open("night")
   archive.log.set_checkpoint_size(each(1, 1 << 20))
   for state in history(steps) {
-    archive.save(saved, state)
+    _ = archive.save(saved, state)
     saved = state
   }
 

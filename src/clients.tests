@@ -1,19 +1,28 @@
 // Helpers that play the host and the phones against the real main.
-import server/scenarios { Checkpoint, checkpoint, wait, write_bytes }
+import server/scenarios { Checkpoint, checkpoint, kill, start, wait, write_bytes }
 import ./main
 
 pub const host_token = "a-token-for-these-tests"
+pub const folder = "night"
+const address = "127.0.0.1:8090"
 
 // Starts the server, and signs in the connection that's named "host".
 pub fn with_server(scene: fn()) {
   scenarios.run(
     main.main,
-    settings: ["--listen", "127.0.0.1:8090", "HOST_TOKEN={host_token}"],
+    settings: ["--listen", address, "--data", folder, "HOST_TOKEN={host_token}"],
     () => {
       expect send("host", "HOST {host_token}") == ["OK"]
       scene()
     },
   )
+}
+
+// Kills the server, and starts it on a new folder.
+pub fn begin_another_quiz() {
+  kill()
+  start(["--listen", address, "--data", "another-night"])
+  run_as_host("HOST {host_token}")
 }
 
 // Sends a line on the named connection, which stays open, and returns the lines that have arrived.
@@ -61,4 +70,23 @@ pub fn catch_up(connections: [Str]) {
 // Waits until that much time has passed since the checkpoint.
 pub fn wait_until(since: Checkpoint, elapsed: Duration) {
   wait(elapsed - Duration.from_ms(checkpoint().at - since.at))
+}
+
+pub type Stop = kill | power_cut | sigterm
+
+// Stops the server, and drops these connections, so that their names can be used again.
+pub fn stop_server(how: Stop, connections: [Str]) {
+  match how {
+    :kill => kill()
+    :power_cut => scenarios.power_loss()
+    :sigterm => scenarios.send_sigterm()
+  }
+
+  for connection in connections { scenarios.close(connection) }
+}
+
+// Starts the server again, and returns what the host is sent on signing in.
+pub fn carry_on() -> List<Text> {
+  start([])
+  exchange("host", "HOST {host_token}\n")
 }

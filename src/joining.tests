@@ -5,6 +5,7 @@ import tasks
 import server/config
 import server/listener
 import server/scenarios { close, wait, write_bytes }
+import ./archive
 import ./clients { exchange, host_token, join, receive, register, run_as_host, send, with_server }
 import ./places { Places, Seating }
 import ./room { Room }
@@ -141,14 +142,19 @@ test "being turned away from a full team isn't a wrong try" {
 // This is main with only 64 connections, where a scene would allow it tens of thousands.
 fn small_server() -> u8 {
   token = config.token_from_env("HOST_TOKEN", "host") catch _ { return 2 }
-  with Room = room.new(), Places = Seating() {
-    _ = listener.serve(
-      "127.0.0.1",
-      scenarios.port,
-      listener.Options { ..talk.options, max_connections: 64 },
-      _ => {},
-      connection => talk.handle_connection(edit connection, token),
-      talk.send_goodbye,
+  var (store, quiz) = archive.open("night") catch _ { return 1 }
+  with Room = room.new(quiz), Places = Seating() {
+    _ = tasks.cancel_when_with(
+      edit store,
+      () => listener.serve(
+        "127.0.0.1",
+        scenarios.port,
+        listener.Options { ..talk.options, max_connections: 64 },
+        _ => {},
+        connection => talk.handle_connection(edit connection, token),
+        talk.send_goodbye,
+      ),
+      room.run_saver,
     )
   }
 

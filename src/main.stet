@@ -1,4 +1,4 @@
-// HOST_TOKEN=… quiz --listen HOST:PORT
+// HOST_TOKEN=… quiz --listen HOST:PORT --data FOLDER
 //
 // Runs one live team quiz over TCP. README.md describes the protocol.
 import cli
@@ -6,6 +6,7 @@ import net
 import tasks
 import server/config
 import server/listener
+import ./archive
 import ./places { Places, Seating }
 import ./room { Room }
 import ./secrecy  // so that a release proves it
@@ -13,21 +14,31 @@ import ./talk
 
 data Options is cli.Cli {
   listen: net.Address,  // where the host and the players connect
+  data: cli.File,       // the folder that the quiz is saved in
 }
 
 // The exit code is 2 for a bad setting, and 1 for any other failure.
 fn main() {
-  Options { listen: address } = cli.read<Options>("quiz")
+  Options { listen: address, data: folder } = cli.read<Options>("quiz")
   host_token = config.token_from_env("HOST_TOKEN", "host")
-  with Room = room.new(), Places = Seating() {
-    has_listened = listener.serve(
-      address.host,
-      address.port,
-      talk.options,
-      port => Console.line("listening on {address.line_with_port(port)}"),
-      connection => talk.handle_connection(edit connection, host_token),
-      talk.send_goodbye,
-      background: room.run_clock,
+  var (store, quiz) = archive.open(folder.path()) catch why {
+    Log.line("can't use the folder {folder}: {why}")
+    tasks.quit(1)
+  }
+
+  with Room = room.new(quiz), Places = Seating() {
+    has_listened = tasks.cancel_when_with(
+      edit store,
+      () => listener.serve(
+        address.host,
+        address.port,
+        talk.options,
+        port => Console.line("listening on {address.line_with_port(port)}"),
+        connection => talk.handle_connection(edit connection, host_token),
+        talk.send_goodbye,
+        background: room.run_clock,
+      ),
+      room.run_saver,
     )
     if not has_listened { tasks.quit(1) }
   }

@@ -1,10 +1,10 @@
 // These tests run the real main on a simulated network and clock, so a wait takes no time and a
 // race can be repeated.
 import tasks
-import server/scenarios { checkpoint, close, kill, send_sigterm, start, wait, write_bytes }
+import server/scenarios { checkpoint, close, send_sigterm, wait, write_bytes }
 import ./clients {
-  catch_up, exchange, host_token, join, receive, register, run_as_host, send, starting_with,
-  with_server,
+  begin_another_quiz, catch_up, exchange, host_token, join, receive, register, run_as_host, send,
+  starting_with, with_server,
 }
 
 with scenarios
@@ -411,9 +411,7 @@ test "a team is sent the same lines whatever the solution is, and whatever its r
     expect lines.has("DRAFT 1 Cy | Lima")
 
     for connection in ["host", "Ann", "Cy", "Di"] { close(connection) }
-    kill()
-    start([])
-    run_as_host("HOST {host_token}")
+    begin_another_quiz()
     expect lines == sent_to_foxes("{prompt} | {other}", owls_answer: "")
   })
 }

@@ -1,4 +1,5 @@
-// Why a command is refused. A refused command changes nothing.
+// Why a command is refused. A refused command changes nothing, except that one which wasn't saved
+// may have happened whole.
 pub table Refusal    | explanation: Str {
   sign_in_first      | "begin with JOIN code name, or HOST token"
   denied             | "that token or code is wrong"
@@ -20,4 +21,5 @@ pub table Refusal    | explanation: Str {
   paused             | "the host has paused that question"
   too_long           | "an answer has at most 200 bytes"
   no_such_answer     | "no team gave that answer"
+  not_saved          | "the server couldn't save that, so try again"
 }

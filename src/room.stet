@@ -1,10 +1,13 @@
 // The quiz that all connections share. Each command is one change to it, and a change that fails
-// or panics leaves it as it was.
+// or panics leaves it as it was. Nobody is told of a change until it has been saved.
 import clock
 import shared_state { SharedState, Tx }
 import tasks
+import ./archive { Archive }
 import ./commands { HostCommand, PlayerCommand }
-import ./quiz { Draft, Quiz, View, Viewer }
+import ./quiz { Draft, Entry, Quiz, View, Viewer }
+import ./refusal { Refusal }
+import ./staging { Staging }
 import ./teams { Name, TeamId }
 
 // A code is typed on a phone, so it has no characters that look alike. It has 79 random bits,
@@ -12,24 +15,26 @@ import ./teams { Name, TeamId }
 const code_alphabet = "abcdefghjkmnpqrstuvwxyz23456789"
 const code_size = 16
 
+const change_made = tasks.Notify.new()
+const save_ended = tasks.Notify.new()
 const next_tick_changed = tasks.Notify.new()
 const host_view_changed = tasks.Notify.new()
 const team_view_changed = tasks.Notify.new()
 
-pub shared port Room = SharedState<Quiz>
+pub shared port Room = SharedState<Staging>
 
-pub fn new() -> SharedState<Quiz> { shared_state.new(Quiz()) }
+pub fn new(saved: Quiz) -> SharedState<Staging> { shared_state.new(Staging(saved)) }
 
 pub fn team_with_code(code: Str) -> TeamId? {
   claim Quiz.team_with_code(_, code) returned result
 
-  shared_state.read(Room, quiz => quiz.team_with_code(code))
+  shared_state.read(Room, room => room.saved.team_with_code(code))
 }
 
 pub fn view(viewer: Viewer) -> View {
   claim any Quiz.view(_, _) returned seen { identical(seen, result) }
 
-  shared_state.read(Room, quiz => quiz.view(viewer))
+  shared_state.read(Room, room => room.saved.view(viewer))
 }
 
 // This is woken whenever the viewer's View may have changed.
@@ -41,20 +46,17 @@ pub fn view_changed(viewer: Viewer) -> tasks.Notify {
 }
 
 fn wake_everyone(quiz: Quiz, edit tx: Tx) {
+  tx.wake_all(next_tick_changed)
   tx.wake_all(view_changed(:host))
   for team in 0..quiz.board.teams.size { tx.wake_all(view_changed(:team(team))) }
 }
 
 pub fn run_for_player(team: TeamId, author: Name, command: PlayerCommand) {
-  // Nothing else decides what the player is told.
+  // Apart from the disk, nothing else decides what the player is told.
   claim if succeeds { apply_for_player returned _ }
-  claim if fails why { apply_for_player failed why }
+  claim if fails why { why is :not_saved or apply_for_player failed why }
 
-  shared_state.change(Room, (quiz, tx) => {
-    apply_for_player(edit quiz, team, author, command, Clock.monotonic())
-    tx.wake_all(view_changed(:team(team)))
-    tx.wake_all(view_changed(:host))
-  })
+  change(quiz => apply_for_player(edit quiz, team, author, command, Clock.monotonic()))
 }
 
 // This uses no port, so secrecy.stet can prove that a player learns no secret from it.
@@ -71,7 +73,7 @@ pub fn apply_for_player(
 }
 
 pub fn run_for_host(command: HostCommand) {
-  shared_state.change(Room, (quiz, tx) => {
+  change(quiz => {
     match command {
       :add_team(name) => quiz.add_team(name, unused_code(quiz))
       :ask(question, seconds) => quiz.ask(question, seconds, Clock.monotonic())
@@ -80,9 +82,6 @@ pub fn run_for_host(command: HostCommand) {
       :close(number) => quiz.close_early(number)
       :rule(number, spelling, ruling) => quiz.rule(number, spelling, ruling)
     }
-
-    tx.wake_all(next_tick_changed)
-    wake_everyone(quiz, edit tx)
   })
 }
 
@@ -99,6 +98,73 @@ fn unused_code(quiz: Quiz) -> Text {
   }
 }
 
+// ## Saving
+
+// Makes a change, and returns once it has been saved.
+fn change(apply: nonblocking fn(edit Quiz) fails Refusal) {
+  // Nothing waits between reading the quiz and staging it, so no other change can come between.
+  var quiz = shared_state.read(Room, room => room.latest)
+  apply(edit quiz) catch refusal {
+    // The reason may be a change that isn't saved yet, as when a team's name has just been taken.
+    if shared_state.read(Room, room => room.last_waiting()) is some(number) {
+      wait_for_save(number)
+    }
+
+    fail refusal
+  }
+
+  wait_for_save(shared_state.change(Room, (room, tx) => {
+    tx.wake_all(change_made)
+    room.stage(quiz)
+  }))
+}
+
+fn wait_for_save(number: Int) {
+  _ = save_ended.wait_until(forever, () => outcome_of(number) is not :waiting)
+  if outcome_of(number) is not :saved { fail Refusal.not_saved }
+}
+
+fn outcome_of(number: Int) -> staging.Outcome {
+  shared_state.read(Room, room => room.outcome(number))
+}
+
+// Saves the changes that are waiting, and then shows them, until its task is canceled.
+pub fn run_saver(edit archive: Archive) {
+  while change_made.wait_until(
+    forever,
+    () => shared_state.read(Room, room => room.last_waiting() is not none),
+  ) {
+    save_waiting(edit archive)
+  }
+}
+
+fn save_waiting(edit archive: Archive) {
+  batch = shared_state.read(Room, room => room)
+  entries = archive.save(batch.saved, batch.latest) catch why {
+    Log.line("the quiz couldn't be saved: {why}")
+    return shared_state.change(Room, (room, tx) => {
+      room.drop_unsaved()
+      tx.wake_all(save_ended)
+    })
+  }
+
+  shared_state.change(Room, (room, tx) => {
+    room.confirm(batch.last_made, batch.latest)
+    tx.wake_all(save_ended)
+    wake_affected(room.saved, entries, edit tx)
+  })
+}
+
+fn wake_affected(quiz: Quiz, entries: [Entry], edit tx: Tx) {
+  tx.wake_all(view_changed(:host))
+  for entry in entries {
+    :draft(team, _) = entry else return wake_everyone(quiz, edit tx)
+    tx.wake_all(view_changed(:team(team)))
+  }
+}
+
+// ## The clock
+
 // The room's one clock. It counts each question down and closes it, until its task is canceled.
 pub fn run_clock() {
   while not tasks.is_canceled() {
@@ -106,19 +172,12 @@ pub fn run_clock() {
     timeout = if due is some(time) { time - Clock.monotonic() } else { forever }
     if next_tick_changed.wait_until(timeout, () => next_tick() != due) { continue }
 
-    // A panic while marking mustn't end the server, which has the only copy of the scores.
-    tasks.isolated(() => tick()) catch why {
+    // A panic while marking mustn't end the server.
+    tasks.isolated(() => change(quiz => quiz.tick(Clock.monotonic()))) catch why {
       Log.line("the clock couldn't tick: {why}")
       _ = tasks.sleep(1s)
     }
   }
 }
 
-fn next_tick() -> MonotonicTime? { shared_state.read(Room, quiz => quiz.next_tick()) }
-
-fn tick() {
-  shared_state.change(Room, (quiz, tx) => {
-    quiz.tick(Clock.monotonic())
-    wake_everyone(quiz, edit tx)
-  })
-}
+fn next_tick() -> MonotonicTime? { shared_state.read(Room, room => room.saved.next_tick()) }

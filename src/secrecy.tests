@@ -1,7 +1,7 @@
 // Plays each generated question twice on the real server, with different secrets, and compares
 // every byte that the Foxes are sent. That covers the code between the proof and the socket.
-import server/scenarios { checkpoint, close, kill, start, wait, write_bytes }
-import ./clients { host_token, join, register, run_as_host, send, with_server }
+import server/scenarios { checkpoint, close, wait, write_bytes }
+import ./clients { begin_another_quiz, join, register, run_as_host, send, with_server }
 
 with scenarios
 
@@ -82,9 +82,7 @@ fn expect_no_leak(topic: Topic, moves: [Move]) {
     expect seen.join("").contains("OK\nDRAFT 2 Cy | {topic.answers[0]}\n")
 
     for connection in ["host", "Ann", "Cy"] { close(connection) }
-    kill()
-    start([])
-    run_as_host("HOST {host_token}")
+    begin_another_quiz()
     expect seen == seen_by_fox(1, topic, moves)
   })
 }

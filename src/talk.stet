@@ -100,6 +100,7 @@ fn serve(edit connection: listener.Connection, caller: Caller) {
       room.view_changed(viewer),
       () => room.view(viewer).differs_from(shown),
     ) else continue
+    connection.flush()  // The command may wait for the disk.
     connection.send(reply_after(() => run(caller, line)))
   }
 }

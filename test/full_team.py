@@ -86,7 +86,7 @@ def play():
 
 
 server = subprocess.Popen(
-    [os.environ["PROGRAM"], "--listen", f"127.0.0.1:{PORT}"],
+    [os.environ["PROGRAM"], "--listen", f"127.0.0.1:{PORT}", "--data", "night"],
     env={**os.environ, "HOST_TOKEN": TOKEN},
     stdout=subprocess.PIPE,
 )

@@ -1,0 +1,140 @@
+// Restarts and bad disks. These run the server in scenes, as main.tests does.
+import server/scenarios { checkpoint, read_file_bytes, run_command, start, wait, write_file }
+import ./clients {
+  Stop, carry_on, exchange, folder, host_token, join, receive, register, run_as_host, send,
+  starting_with, stop_server, wait_until, with_server,
+}
+
+with scenarios
+
+const norway = "ASK word 60 2 Capital of Norway? | Oslo"
+const everyone = ["host", "Ann", "Cy"]
+
+// Ann plays for the Owls, and Cy for the Foxes. Returns the teams' codes.
+fn seat_teams() -> (Text, Text) {
+  (owls, foxes) = (register("Owls"), register("Foxes"))
+  join("Ann", owls)
+  join("Cy", foxes)
+  (owls, foxes)
+}
+
+test "the teams, the scores and a ruling come back, but the host's token doesn't" {
+  with_server(() => {
+    (owls, foxes) = seat_teams()
+    for (number, solution, by_owls) in [(1, "Kyiv", "Kiev"), (2, "Lima", "Lima")] {
+      run_as_host("ASK word 30 2 Where? | {solution}")
+      expect send("Ann", "DRAFT {number} {by_owls}").has("OK")
+      expect send("Cy", "DRAFT {number} {solution}").has("OK")
+      run_as_host("CLOSE {number}")
+    }
+
+    stop_server(:kill, everyone)
+    token = "another-token-for-this-test"
+    start(["HOST_TOKEN={token}"])
+    expect send("old host", "HOST {host_token}") == ["ERR denied"]
+    standings: List<Text> = ["STANDING 1 5 1 2 Foxes", "STANDING 2 2 0 1 Owls"]
+    expect send("Ann", "JOIN {owls} Ann").last_items(2) == standings
+    expect send("Cy", "JOIN {foxes} Cy").last_items(2) == standings
+    run_as_host("HOST {token}")
+    run_as_host("ACCEPT 1 Kiev")
+
+    stop_server(:power_cut, everyone)
+    start([])
+    lines = send("Ann", "JOIN {owls} Ann")
+    expect lines.has("MARK 1 accepted Kiev") and lines.has("STANDING 1 5 1 2 Owls")
+    run_as_host("HOST {token}")
+    expect send("host", "TEAM owls") == ["ERR name_taken"]
+    expect send("host", norway).has("QUESTION 3 word 2 Capital of Norway?")
+    expect scenarios.count_writes_containing(owls) > 0
+    expect scenarios.count_writes_containing("token") == 0
+  })
+}
+
+test "a question that was running comes back paused, with its drafts and its secrets" {
+  how = each(Stop.all)
+  with_server(() => {
+    (owls, foxes) = seat_teams()
+    for i in 1..20 { join("before-{i}", owls) }
+    asked = checkpoint()
+    run_as_host(norway)
+    expect send("Ann", "DRAFT 1 Bergen").has("OK")
+    wait_until(asked, 20.5s)
+    stop_server(how, everyone)
+    wait(1h)
+
+    question: List<Text> = ["QUESTION 1 word 2 Capital of Norway?", "PAUSED 1 40"]
+    shown = ["STANDING 1 0 0 0 Owls", "STANDING 1 0 0 0 Foxes"].map(line => "{line}") + question
+    expect carry_on()[3..] == shown + ["ANSWERED 1 1"]
+    for i in 0..20 {
+      expect exchange("owl-{i}", "JOIN {owls} Ann\n")[1..] == shown + ["DRAFT 1 Ann | Bergen"]
+    }
+
+    expect exchange("Cy", "JOIN {foxes} Cy\n")[1..] == shown
+    run_as_host("RESUME 1")
+    expect send("owl-0", "DRAFT 1 Oslo").has("OK")
+    wait(40s)
+    expect receive("owl-0").has("MARK 1 right Oslo")
+  })
+}
+
+test "a paused question keeps just the time that it had, through any number of restarts" {
+  with_server(() => {
+    (owls, _) = seat_teams()
+    asked = checkpoint()
+    run_as_host(norway)
+    expect send("Ann", "DRAFT 1 Oslo").has("OK")
+    wait_until(asked, 50.7s)
+    expect send("host", "PAUSE 1").has("PAUSED 1 10")
+    for how in Stop.all {
+      stop_server(how, ["host", "Ann"])
+      expect carry_on().has("PAUSED 1 10")
+      expect send("Ann", "JOIN {owls} Ann").has("PAUSED 1 10")
+    }
+
+    if each(false, true) {
+      run_as_host("CLOSE 1")
+    } else {
+      resumed = checkpoint()
+      run_as_host("RESUME 1")
+      wait_until(resumed, 9.1s)
+      expect receive("Ann") == []
+    }
+
+    expect starting_with("MARK", receive("Ann")) == ["MARK 1 right Oslo"]
+  })
+}
+
+// Runs another server to its end, which has to be a failure that gives this reason.
+fn expect_no_start(arguments: Str, exit_code: Int, reason: Str) {
+  ended = run_command("--listen 127.0.0.1:8091 {arguments}")
+  expect ended.exit_code == exit_code and ended.stderr.contains(reason)
+}
+
+test "the server needs a folder, and one that no other server has" {
+  with_server(() => {
+    expect_no_start("", 2, "--data")
+    write_file("plain", "a file")
+    expect_no_start("--data plain", 1, "can't use the folder")
+    expect_no_start("--data {folder}", 1, "another process")
+
+    owls = register("Owls")
+    stop_server(:power_cut, ["host"])
+    expect carry_on().has("TEAM {owls} Owls")
+  })
+}
+
+test "a quiz that has been overwritten with random bytes is refused, and left as it is" {
+  with_server(() => {
+    _ = register("Owls")
+    stop_server(:kill, ["host"])
+    files = ["begun", "quiz.0", "quiz.1"].map(name => "{folder}/{name}")
+    for file in files {
+      saved = read_file_bytes(file) else panic("a file is missing")
+      write_file(file, Random.bytes(saved.size))
+    }
+
+    noise = files.map(file => read_file_bytes(file))
+    expect_no_start("--data {folder}", 1, "damaged")
+    expect files.map(file => read_file_bytes(file)) == noise
+  })
+}
