@@ -54,6 +54,8 @@ fn replay_record(edit replay: Replay, record: [u8]) -> Bool {
 // Saves what has changed since the quiz was last saved, and returns that. No other task runs until
 // the disk has answered.
 pub fn Archive.save(edit self, saved: Quiz, latest: Quiz) -> List<Entry> {
+  // This is needed even if nothing has changed, or a record that failed could undo that later.
+  @repair()
   entries = latest.entries_since(saved)
   if entries.is_empty() { return entries }
   @log.append(record_of(entries))
@@ -62,4 +64,14 @@ pub fn Archive.save(edit self, saved: Quiz, latest: Quiz) -> List<Entry> {
   })
 
   entries
+}
+
+// Removes a record that failed, or makes the copy of the log that a restart had no room for.
+fn Archive.repair(edit self) {
+  // After a copy has failed, the library skips up to 32 calls, though there may be room by now.
+  for _ in 0..=32 {
+    if @log.repair() { return }
+  }
+
+  fail error.other("the disk is still full or failing")
 }

@@ -221,6 +221,16 @@ pub fn Quiz.tick(edit self, now: MonotonicTime) {
   open.seconds_left = whole_seconds(deadline - now)
 }
 
+// The two differ at most in the seconds that they show.
+pub spec fn Quiz.differs_only_in_count(self, other: Quiz) -> Bool {
+  identical(@board, other.board) and @codes == other.codes and match (@open, other.open) {
+    (some(one), some(another)) =>
+      identical(one, OpenQuestion { ..another, seconds_left: one.seconds_left })
+    (none, none) => true
+    else => false
+  }
+}
+
 fn whole_seconds(left: TimeLeft) -> Int { left.round_up(1s).seconds() }
 
 // The question has just the time that it had, and nothing that's marked or scored has changed.

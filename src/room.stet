@@ -173,7 +173,7 @@ pub fn run_clock() {
     if next_tick_changed.wait_until(timeout, () => next_tick() != due) { continue }
 
     // A panic while marking mustn't end the server.
-    tasks.isolated(() => change(quiz => quiz.tick(Clock.monotonic()))) catch why {
+    tasks.isolated(() => tick()) catch why {
       Log.line("the clock couldn't tick: {why}")
       _ = tasks.sleep(1s)
     }
@@ -181,3 +181,17 @@ pub fn run_clock() {
 }
 
 fn next_tick() -> MonotonicTime? { shared_state.read(Room, room => room.saved.next_tick()) }
+
+fn tick() {
+  change(quiz => quiz.tick(Clock.monotonic())) catch _ {
+    is_due = shared_state.change(Room, (room, tx) => {
+      now = Clock.monotonic()
+      room.count_down(now)
+      wake_everyone(room.saved, edit tx)
+      room.saved.is_due(now)
+    })
+
+    // A closing that wasn't saved is tried again each second.
+    if is_due { _ = tasks.sleep(1s) }
+  }
+}

@@ -1,5 +1,7 @@
 // Restarts and bad disks. These run the server in scenes, as main.tests does.
-import server/scenarios { checkpoint, read_file_bytes, run_command, start, wait, write_file }
+import server/scenarios {
+  checkpoint, read_file_bytes, run_command, set_disk_fault, start, wait, write_file,
+}
 import ./clients {
   Stop, carry_on, exchange, folder, host_token, join, receive, register, run_as_host, send,
   starting_with, stop_server, wait_until, with_server,
@@ -101,6 +103,80 @@ test "a paused question keeps just the time that it had, through any number of r
     }
 
     expect starting_with("MARK", receive("Ann")) == ["MARK 1 right Oslo"]
+  })
+}
+
+test "while saves fail, people can look and the clock runs, but the closing waits for the disk" {
+  with_server(() => {
+    (owls, _) = seat_teams()
+    asked = checkpoint()
+    run_as_host(norway)
+    expect send("Ann", "DRAFT 1 Bergen").has("OK")
+    _ = receive("host")
+
+    set_disk_fault(each(:full, :error))
+    expect send("Ann", "DRAFT 1 Oslo") == ["ERR not_saved"]
+    for line in ["TEAM Bats", "PAUSE 1", "CLOSE 1"] {
+      expect send("host", line) == ["ERR not_saved"]
+    }
+
+    wait_until(asked, 30.5s)
+    expect exchange("Bo", "JOIN {owls} Bo\n").last_items(2) == ["TIME 1 30", "DRAFT 1 Ann | Bergen"]
+    wait_until(asked, 70.5s)
+    expect send("Ann", "DRAFT 1 Oslo") == ["ERR closed"]
+    for verb in ["PAUSE", "RESUME"] { expect send("host", "{verb} 1") == ["ERR closed"] }
+    expect send("host", "ACCEPT 1 Bergen") == ["ERR still_open"]
+    for phone in ["Bo", "Cy"] { expect starting_with("CLOSED", receive(phone)) == [] }
+
+    set_disk_fault(:ok)
+    wait(1s)
+    expect receive("Ann").first_items(2) == ["CLOSED 1 Oslo", "MARK 1 wrong Bergen"]
+    run_as_host("TEAM Bats")
+    before = send("laptop", "HOST {host_token}")
+    stop_server(:power_cut, everyone)
+    expect carry_on() == before
+  })
+}
+
+test "a pause or a resume that changes nothing needs no room on the disk" {
+  (verb, other) = each(("PAUSE", "RESUME"), ("RESUME", "PAUSE"))
+  with_server(() => {
+    run_as_host(norway)
+    run_as_host("{verb} 1")
+    set_disk_fault(:full)
+    wait(3s)
+    expect send("host", "{other} 1") == ["ERR not_saved"]
+    expect send("host", "{verb} 1") == ["OK"]
+  })
+}
+
+test "a server that restarts on a full disk shows the quiz, and takes changes once there's room" {
+  with_server(() => {
+    owls = register("Owls")
+    run_as_host(norway)
+    stop_server(each(Stop.all), ["host"])
+    set_disk_fault(:full)
+    expect carry_on().has("TEAM {owls} Owls")
+    for _ in 0..100 { expect send("host", "RESUME 1") == ["ERR not_saved"] }
+
+    set_disk_fault(:ok)
+    run_as_host("CLOSE 1")
+    stop_server(:power_cut, ["host"])
+    expect carry_on().has("CLOSED 1 Oslo")
+  })
+}
+
+test "a disk that's slower than the countdown delays a draft, but doesn't shut it out" {
+  with_server(() => {
+    _ = seat_teams()
+    run_as_host(norway)
+    set_disk_fault(:slow(2s))
+    wait(5s)
+    expect not send("Ann", "DRAFT 1 Oslo").has("OK")
+    wait(10s)
+    expect receive("Ann") == ["OK", "DRAFT 1 Ann | Oslo"]
+    wait(55s)
+    expect receive("Ann").has("MARK 1 right Oslo")
   })
 }
 

@@ -21,9 +21,10 @@ pub type Staging {
     }
   }
 
-  // Nothing but a save confirms a change, or shows it.
+  // Nothing but a save confirms a change, or shows one other than the countdown.
+  claim every method except [confirm, count_down] { identical(@saved, old @saved) }
   claim every method except [confirm] {
-    identical(@saved, old @saved) and every change: Int {
+    every change: Int {
       if @outcome(change) is :saved { (old self).outcome(change) is :saved }
     }
   }
@@ -62,4 +63,12 @@ pub fn Staging.drop_unsaved(edit self) {
   claim identical(@latest, @saved) and @last_waiting() is none
 
   (@latest, @last_dropped) = (@saved, @last_made)
+}
+
+// Moves the countdown on when its tick couldn't be saved. This never closes the question.
+pub fn Staging.count_down(edit self, now: MonotonicTime) {
+  claim @saved.differs_only_in_count(old @saved)
+
+  if not @saved.is_due(now) { @saved.tick(now) }
+  if not @latest.is_due(now) { @latest.tick(now) }
 }
