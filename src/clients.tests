@@ -18,10 +18,12 @@ pub fn with_server(scene: fn()) {
   )
 }
 
-// Kills the server, and starts it on a new folder.
+pub fn start_on_new_folder() { start(["--listen", address, "--data", "another-night"]) }
+
+// Kills the server, starts it on a new folder, and signs the host in.
 pub fn begin_another_quiz() {
   kill()
-  start(["--listen", address, "--data", "another-night"])
+  start_on_new_folder()
   run_as_host("HOST {host_token}")
 }
 
