@@ -2,7 +2,7 @@
 //
 // Runs one live team quiz over TCP. README.md describes the protocol.
 import cli
-import net
+import net { Signal }
 import tasks
 import server/config
 import server/listener
@@ -36,10 +36,15 @@ fn main() {
         port => Console.line("listening on {address.line_with_port(port)}"),
         connection => talk.handle_connection(edit connection, host_token),
         talk.send_goodbye,
-        background: room.run_clock,
+        background: run_clock_until_shutdown,
       ),
       room.run_saver,
     )
     if not has_listened { tasks.quit(1) }
   }
+}
+
+// A shutdown sends most phones away at once, so no time may run out while it waits for the rest.
+fn run_clock_until_shutdown() {
+  tasks.cancel_when(room.run_clock, () => { _ = Signal.wait_for_term() })
 }

@@ -1,6 +1,6 @@
 // Plays generated quiz nights on the server and on a plain model, and compares every screen.
-import server/scenarios { close, wait }
-import ./clients { host_token, receive, send, with_server }
+import server/scenarios { close, start, wait }
+import ./clients { Stop, exchange, host_token, stop_server, with_server }
 import ./screens { Screen, show, shown_lines }
 
 with scenarios
@@ -62,6 +62,9 @@ type Step =
   | add_team
   | reconnect(Player)
   | reconnect_host
+  | pause
+  | resume
+  | restart(Stop)
 
 type Steps = List<Step> where it.size <= 20
 
@@ -76,6 +79,7 @@ type Model {
   codes: List<Text> = [],
   questions: List<Asked> = [],             // The last is open.
   rulings: Map<(Int, Int), Text> = Map(),  // by question and group
+  is_paused: Bool = false,
 }
 
 fn Model.mark(self, question: Size, guess: Guess) -> Text {
@@ -114,6 +118,7 @@ fn Model.public_lines(self) -> List<Text> {
     if number < @questions.size { lines.push("CLOSED {number} {topic.solution}") }
   }
 
+  if @is_paused { lines.push("PAUSED {@questions.size}") }
   lines
 }
 
@@ -155,7 +160,7 @@ type Night { model: Model = Model {}, screens: Map<Text, Screen> = Map() }
 
 // Sends a command, shows the updates that come with its reply, and returns the reply.
 fn Night.send(edit self, connection: Str, command: Str) -> Text {
-  lines = send(connection, command)
+  lines = exchange(connection, "{command}\n")
   at = lines.find_where(line => line.starts_with("OK") or line.starts_with("ERR "))
     else panic("there's no reply")
   show(edit @screens.get_or_insert(connection, Screen()), lines[..at] + lines[at + 1..])
@@ -192,14 +197,34 @@ fn Night.ask(edit self, topic: Topic) {
   command = "ASK {topic.name} 60 {topic.points} {topic.text} | {listed}{topic.solution}"
   expect @send("host", command) == "OK"
   @model.questions.push(Asked { topic })
+  @model.is_paused = false
+}
+
+fn Night.set_paused(edit self, is_paused: Bool) {
+  verb = if is_paused { "PAUSE" } else { "RESUME" }
+  expect @send("host", "{verb} {@model.questions.size}") == "OK"
+  @model.is_paused = is_paused
+}
+
+fn Night.restart(edit self, how: Stop) {
+  stop_server(how, [])
+  for connection in @screens.keys() { @disconnect(connection) }
+  start([])
+  expect @send("host", "HOST {host_token}") == "OK"
+  for player in @players() { @join(player) }
+  @model.is_paused = true
 }
 
 fn Night.draft(edit self, player: Player, pick: u8?) {
   number = @model.questions.size
-  edit open = @model.questions[number - 1]
-  guess = pick.map(picked => open.topic.guess(picked))
-  open.sheets[player.team] = Sheet { author: player, guess }
-  expect @send(player.label, "DRAFT {number} {guess?.text else ""}") == "OK"
+  guess = pick.map(picked => @model.questions[number - 1].topic.guess(picked))
+  reply = @send(player.label, "DRAFT {number} {guess?.text else ""}")
+  if @model.is_paused {
+    expect reply == "ERR paused"
+  } else {
+    expect reply == "OK"
+    @model.questions[number - 1].sheets[player.team] = Sheet { author: player, guess }
+  }
 }
 
 fn Night.rule(edit self, question: Size, pick: u8, is_accepted: Bool) {
@@ -229,11 +254,15 @@ fn Night.step(edit self, step: Step) {
       @ask(next)
     }
     :let_time_run_out(next) => {
+      if @model.is_paused { @set_paused(false) }
       wait(60s)
       @ask(next)
     }
     :rule(question, pick, is_accepted) => @rule(question % @model.questions.size, pick, is_accepted)
     :add_team => @add_team()
+    :pause => @set_paused(true)
+    :resume => @set_paused(false)
+    :restart(how) => @restart(how)
     :reconnect(player) => if @players().has(player) {
       @disconnect(player.label)
       @join(player)
@@ -245,9 +274,12 @@ fn Night.step(edit self, step: Step) {
   }
 }
 
+// The model only knows whether the clock is paused, so this leaves out the seconds.
 fn Night.look_at(edit self, connection: Str) -> List<Text> {
-  show(edit @screens[connection], receive(connection))
+  show(edit @screens[connection], exchange(connection, ""))
   shown_lines(@screens[connection])
+    .filter(line => not line.starts_with("TIME "))
+    .map(line => if line.starts_with("PAUSED ") { "{line.cut_last(' ').0}" } else { line })
 }
 
 fn play(first: Topic, steps: [Step]) {
@@ -285,4 +317,14 @@ test "a team that joins mid-question builds a streak, which a late ruling comple
     :reconnect_host,
     :reconnect(:di),
   ])
+}
+
+test "a streak goes on through pauses and restarts, and a late ruling completes it" {
+  var steps = List<Step>()
+  for (how, pick) in [(Stop.kill, u8(0)), (:power_cut, 4), (:sigterm, 1)] {
+    steps += [:draft(:bo, pick), :restart(how), :draft(:ann, none), :resume, :draft(:cy, 5), :pause]
+    steps += [:restart(how), :let_time_run_out(:word)]
+  }
+
+  play(:word, steps + [:pause, :rule(1, 5, true), :restart(:power_cut)])
 }

@@ -1,4 +1,5 @@
 // Restarts and bad disks. These run the server in scenes, as main.tests does.
+import tasks
 import server/scenarios {
   checkpoint, read_file_bytes, run_command, set_disk_fault, start, wait, write_file,
 }
@@ -177,6 +178,39 @@ test "a disk that's slower than the countdown delays a draft, but doesn't shut i
     expect receive("Ann") == ["OK", "DRAFT 1 Ann | Oslo"]
     wait(55s)
     expect receive("Ann").has("MARK 1 right Oslo")
+  })
+}
+
+test "a name isn't said to be taken by a team that couldn't be saved" {
+  with_server(() => {
+    for i in 0..3 { expect send("device-{i}", "HOST {host_token}") == ["OK"] }
+    replies = simulate(only: [], () => {
+      set_disk_fault(:full)
+      tasks.map_index(3, i => send("device-{i}", "TEAM Owls"))
+    })
+
+    expect replies.all(lines => lines == ["ERR not_saved"])
+  })
+}
+
+test "drafts that arrive together don't each wait for a sync of their own" {
+  with_server(() => {
+    for i in 0..40 { join("player-{i}", register("Team {i}")) }
+    run_as_host("ASK word 2 2 Capital of Norway? | Oslo")
+    set_disk_fault(:slow(100ms))
+    _ = tasks.map_index(40, i => send("player-{i}", "DRAFT 1 Oslo"))
+    wait(3s)
+    expect receive("host").has("GROUP 1 right 40 Oslo")
+  })
+}
+
+test "a question doesn't run out while a shutdown waits for a stuck phone" {
+  with_server(() => {
+    _ = seat_teams()
+    run_as_host("ASK word 2 2 Capital of Norway? | Oslo")
+    _ = exchange("Ann", "DRAFT 1 Os")
+    stop_server(:sigterm, everyone)
+    expect carry_on().has("PAUSED 1 2")
   })
 }
 
