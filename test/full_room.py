@@ -1,5 +1,6 @@
 #!/usr/bin/env python3
-"""Runs the largest quiz that the limits allow through the built server, over real sockets."""
+"""Runs the largest quiz that the limits allow over real sockets, and then kills the server."""
+import contextlib
 import os
 import socket
 import subprocess
@@ -7,6 +8,7 @@ import time
 
 PORT = int(os.environ["PORT"])
 TOKEN = "a-token-for-this-script"
+FOLDER = "night"
 TEAMS = 200
 QUESTIONS = 200
 ANSWER_SIZE = 200
@@ -74,6 +76,13 @@ def ask_and_answer(host, phones, number, spellings, answer=long_answer):
         phone.run(f"DRAFT {number} {answer(team)}")
 
 
+def answer_in_groups(host, phones, number, answers):
+    """The last team writes first, so the groups aren't in the order of their teams."""
+    for team in reversed(range(TEAMS)):
+        phones[team].run(f"DRAFT {number} {answers[team % len(answers)]}")
+    host.run(f"CLOSE {number}")
+
+
 def play():
     host = Client(f"HOST {TOKEN}")
     codes = register_teams(host)
@@ -84,7 +93,12 @@ def play():
     timed("closing on wrong answers", lambda: host.run("CLOSE 1"))
     ask_and_answer(host, phones, 2, [f"{LONG_WORD} z{end}" for end in "bcdefghjkm"], near_miss)
     timed("closing on near misses", lambda: host.run("CLOSE 2"))
-    for number in range(3, QUESTIONS):
+    host.run("ASK number 600 1 How many? | 1000")
+    answer_in_groups(host, phones, 3, ["12", "12.0", "a dozen", "A DOZEN", "13"])
+    host.run("ASK order 600 1 Sort | one | two | three | ABC")
+    answer_in_groups(host, phones, 4, ["CBA", "c, b, a", "AB", "bac"])
+    host.run("REJECT 3 a dozen")
+    for number in range(5, QUESTIONS):
         ask_and_answer(host, phones, number, ["because"])
         host.run(f"CLOSE {number}")
 
@@ -103,7 +117,7 @@ def play():
     timed("a late ruling reaching every phone", rule_late)
 
     history = timed("the host catching up", lambda: Client(f"HOST {TOKEN}").read_until("STANDING "))
-    assert sum(line.startswith("GROUP ") for line in history) == TEAMS * (QUESTIONS - 1)
+    assert sum(line.startswith("GROUP ") for line in history) == TEAMS * (QUESTIONS - 3) + 3 + 3
     assert sum(line.startswith("GROUP 2 doubtful 1 ") for line in history) == TEAMS
 
     # Every team's second phone connects before any of them reads the whole night's history.
@@ -111,17 +125,56 @@ def play():
     for phone in latecomers:
         marks = [line for line in phone.read_until("STANDING ") if line.startswith("MARK ")]
         assert len(marks) == QUESTIONS - 1
+    return codes
 
 
-server = subprocess.Popen(
-    [os.environ["PROGRAM"], "--listen", f"127.0.0.1:{PORT}", "--data", "night"],
-    env={**os.environ, "HOST_TOKEN": TOKEN},
-    stdout=subprocess.PIPE,
-)
-try:
-    assert server.stdout.readline().startswith(b"listening on"), "the server didn't start"
-    play()
-    server.terminate()
-    assert server.wait(10) == 0, "the server didn't stop cleanly"
-finally:
-    server.kill()
+def sign_in_lines(sign_in):
+    client = Client(sign_in)
+    return [line for _ in range(TEAMS) for line in client.read_until("STANDING ")]
+
+
+def all_sign_in_lines(codes):
+    sign_ins = [f"HOST {TOKEN}"] + [f"JOIN {code} Again" for code in codes]
+    return [sign_in_lines(sign_in) for sign_in in sign_ins]
+
+
+def saved_files():
+    return [entry.path for entry in os.scandir(FOLDER) if entry.stat().st_size > 0]
+
+
+def is_private(path):
+    return os.stat(path).st_mode & 0o077 == 0
+
+
+@contextlib.contextmanager
+def running_server():
+    """Starts the server, and kills it at the end of the block."""
+    server = subprocess.Popen(
+        [os.environ["PROGRAM"], "--listen", f"127.0.0.1:{PORT}", "--data", FOLDER],
+        env={**os.environ, "HOST_TOKEN": TOKEN},
+        stdout=subprocess.PIPE,
+        umask=0,
+    )
+    try:
+        first_line = timed("starting", server.stdout.readline)
+        assert first_line.startswith(b"listening on"), "the server didn't start"
+        yield server
+    finally:
+        server.kill()
+        server.wait()
+
+
+with running_server():
+    team_codes = play()
+    before = all_sign_in_lines(team_codes)
+assert all(is_private(path) for path in [FOLDER] + saved_files())
+
+# A copy to another laptop may leave the files like this.
+for path in saved_files():
+    os.chmod(path, 0o644)
+
+with running_server() as restarted:
+    assert all(is_private(path) for path in saved_files())
+    assert all_sign_in_lines(team_codes) == before, "the restart changed what someone is sent"
+    restarted.terminate()
+    assert restarted.wait(10) == 0, "the server didn't stop cleanly"
