@@ -54,6 +54,16 @@ fn replay_record(edit replay: Replay, record: [u8]) -> Bool {
 // Saves what has changed since the quiz was last saved, and returns that. No other task runs until
 // the disk has answered.
 pub fn Archive.save(edit self, saved: Quiz, latest: Quiz) -> List<Entry> {
+  claim if succeeds {
+    any Quiz.entries_since(later, earlier) returned found {
+      identical(later, latest) and identical(earlier, saved) and identical(found, result)
+    }
+  }
+
+  claim if succeeds and not result.is_empty() {
+    any wal.BlockingLog.append(_, record) returned _ { bytes.spells(record, result) }
+  }
+
   // This is needed even if nothing has changed, or a record that failed could undo that later.
   @repair()
   entries = latest.entries_since(saved)

@@ -10,12 +10,15 @@ import ./archive
 import ./places { Places, Seating }
 import ./room { Room }
 import ./secrecy  // so that a release proves it
+import ./staging
 import ./talk
 
 data Options is cli.Cli {
   listen: net.Address,  // where the host and the players connect
   data: cli.File,       // the folder that the quiz is saved in
 }
+
+claim never uses staging.Staging.confirm except [room.save_waiting]
 
 // The exit code is 2 for a bad setting, and 1 for any other failure.
 fn main() {

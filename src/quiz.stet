@@ -233,14 +233,13 @@ pub spec fn Quiz.differs_only_in_count(self, other: Quiz) -> Bool {
 
 fn whole_seconds(left: TimeLeft) -> Int { left.round_up(1s).seconds() }
 
-// The question has just the time that it had, and nothing that's marked or scored has changed.
-spec fn only_the_clock_differs(before: Quiz, after: Quiz, now: MonotonicTime) -> Bool {
+// Nothing that's marked or scored has changed.
+spec fn only_the_clock_differs(before: Quiz, after: Quiz) -> Bool {
   identical(after.board, before.board)
     and before.open is some(earlier)
     and after.open is some(later)
     and later.question == earlier.question
     and identical(later.drafts, earlier.drafts)
-    and later.left_at(now) == earlier.left_at(now)
 }
 
 spec fn Quiz.has_time_for(self, number: Int, now: MonotonicTime) -> Bool {
@@ -249,7 +248,10 @@ spec fn Quiz.has_time_for(self, number: Int, now: MonotonicTime) -> Bool {
 
 pub fn Quiz.pause(edit self, number: Int, now: MonotonicTime) {
   claim succeeds == (old self).has_time_for(number, now)
-  claim if succeeds { @is_paused() and only_the_clock_differs(old self, self, now) }
+  claim if succeeds { @is_paused() and only_the_clock_differs(old self, self) }
+  claim if old @open is some(before) and @open is some(after) {
+    after.left_at(now) == before.left_at(now)
+  }
 
   @check_has_time(number, now)
   edit open = @open else panic("the question is open")
@@ -262,8 +264,9 @@ fn OpenQuestion.pause_with(edit self, left: TimeLeft) {
 
 pub fn Quiz.resume(edit self, number: Int, now: MonotonicTime) {
   claim succeeds == (old self).has_time_for(number, now)
-  claim if succeeds {
-    not @is_paused() and only_the_clock_differs(old self, self, now)
+  claim if succeeds { only_the_clock_differs(old self, self) }
+  claim if succeeds and old @open is some(before) {
+    @open is some(after) and after.countdown == :running(now + before.left_at(now))
   }
 
   claim if not (old self).is_paused() { identical(self, old self) }

@@ -102,6 +102,10 @@ fn unused_code(quiz: Quiz) -> Text {
 
 // Makes a change, and returns once it has been saved.
 fn change(apply: nonblocking fn(edit Quiz) fails Refusal) {
+  claim if succeeds {
+    any Staging.stage(_, _) returned number { Staging.outcome(_, number) returned :saved }
+  }
+
   // Nothing waits between reading the quiz and staging it, so no other change can come between.
   var quiz = shared_state.read(Room, room => room.latest)
   apply(edit quiz) catch refusal {
@@ -139,6 +143,11 @@ pub fn run_saver(edit archive: Archive) {
 }
 
 fn save_waiting(edit archive: Archive) {
+  // A quiz is only shown, and its changes confirmed, once that very quiz has been saved.
+  claim before Staging.confirm(_, _, shown) {
+    any Archive.save(_, _, written) returned _ { identical(written, shown) }
+  }
+
   batch = shared_state.read(Room, room => room)
   entries = archive.save(batch.saved, batch.latest) catch why {
     Log.line("the quiz couldn't be saved: {why}")

@@ -165,6 +165,12 @@ pub data SavedAnswer { spelling: Spelling, mark: Mark }
 pub data SavedRound { question: Question, answers: Map<TeamId, SavedAnswer> }
 
 pub fn Round.saved(self) -> SavedRound {
+  claim result.question == @question
+  claim every team: TeamId {
+    result.answers.get(team)?.spelling == @answers.get(team)?.spelling
+      and result.answers.get(team)?.mark == @mark_of(team)
+  }
+
   var answers = Map<TeamId, SavedAnswer>()
   for team, answer in @answers {
     answers[team] = SavedAnswer { spelling: answer.spelling, mark: @marks[answer.meaning] }
@@ -174,6 +180,17 @@ pub fn Round.saved(self) -> SavedRound {
 }
 
 pub fn SavedRound.restored(self) -> Round {
+  claim result.question == @question
+  claim every team: TeamId {
+    result.answers.get(team)?.spelling == @answers.get(team)?.spelling
+  }
+
+  claim every meaning, mark in result.marks {
+    any _, saved in @answers {
+      result.meaning_of(saved.spelling) == meaning and saved.mark == mark
+    }
+  }
+
   var answers = Map<TeamId, Answer>(), marks = Map<Meaning, Mark>()
   for team, saved in @answers {
     meaning = marking.meaning_of(@question.prompt.kind, saved.spelling)
@@ -182,4 +199,14 @@ pub fn SavedRound.restored(self) -> Round {
   }
 
   Round { question: @question, answers, marks }
+}
+
+// Returns true if the team's answer and mark come back the same. The server never runs this.
+pub fn saving_keeps_every_mark(round: Round, team: TeamId) -> Bool {
+  claim result
+
+  back = round.saved().restored()
+  back.question == round.question
+    and back.answers.get(team) == round.answers.get(team)
+    and back.mark_of(team) == round.mark_of(team)
 }
