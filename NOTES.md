@@ -1,7 +1,7 @@
 # Notes
 
 ## Open questions
-There are none.
+- **Should a quiz be refused if only the end of its log is damaged or missing?** A kill or a power cut can't do that to anything that was confirmed, but a faulty disk or an unfinished copy can. It looks like a save that was cut short, so the server logs it and carries on from before the damage, which could reopen a question.
 
 ## What must always hold
 1. Until a question closes, nothing that my team is sent gives away a rival's answer or the solution.
@@ -9,7 +9,7 @@ There are none.
 3. After a late ruling, every score and streak bonus is what it would have been had the host ruled at once.
 4. A question closes at the same moment for everyone. The last draft that my team got in before then is the one that's marked, and nobody can change theirs afterward.
 5. All of my team's phones end up showing the same sheet and standings, even one that fell behind or reconnected.
-6. Only the host asks, closes and rules, and only my teammates write on my sheet.
+6. Only the host asks, pauses, resumes, closes and rules, and only my teammates write on my sheet.
 7. No answer scores as a typo by changing a short word or a Roman numeral of the solution. README.md says which words those are.
 8. No answer scores as a typo by changing a number of the solution.
 9. A team never has more than 20 phones signed in. While it has fewer and the server has room, its code gets me in, whatever others have tried.
@@ -36,3 +36,5 @@ There are none.
 - A folder that has other files in it, and no quiz, is refused.
 - If the disk is full, the countdown goes on, and a `PAUSE` or a `RESUME` gets `ERR not_saved` like any other change.
 - Commands that arrive together are saved together. If that fails, they all get `ERR not_saved`, even one that would have been refused for another reason.
+- The clock stops as soon as the server is told to shut down.
+- While the disk is busy with a save, everyone waits, even to sign in or look.

@@ -7,9 +7,9 @@ A TCP server for a quiz night. Teammates on separate phones share one answer she
     stet build
     export HOST_TOKEN=$(python3 -c 'import secrets; print(secrets.token_hex(16))')
     echo "$HOST_TOKEN"
-    tmp/main --listen 127.0.0.1:7000
+    tmp/main --listen 127.0.0.1:7000 --data data/friday
 
-Listen on the machine's own address to let phones in, and connect with any client that sends lines, such as `nc`. One run is one quiz, held in memory. The traffic isn't encrypted, so use a network that rivals can't listen in on, or a TLS tunnel.
+Listen on the machine's own address to let phones in, and connect with any client that sends lines, such as `nc`. The traffic isn't encrypted, so use a network that rivals can't listen in on, or a TLS tunnel.
 
 Here are the host's connection and Ann's. `>` marks what they type, and the countdown is cut short.
 
@@ -34,6 +34,22 @@ Here are the host's connection and Ann's. `>` marks what they type, and the coun
     GROUP 1 accepted 1 Kiev                       MARK 1 accepted Kiev
     STANDING 1 2 0 1 Owls                         STANDING 1 2 0 1 Owls
 
+## After a crash, and the next quiz
+
+One folder is one quiz. **To carry on** after any stop, even a kill or a power cut, start the server on the same folder. The host's token isn't saved, so set `HOST_TOKEN` first, to the old one or a new one.
+
+    tmp/main --listen 127.0.0.1:7000 --data data/friday
+
+Everyone signs in again, the teams with their old codes, and is shown what they were before. A question that was open comes back paused, so wait for the phones, and then send `RESUME n`. It has the time that it had left, to within two seconds if it was running and the disk was working.
+
+**To begin the next quiz,** stop the server, and start it on a folder that's missing or empty.
+
+    tmp/main --listen 127.0.0.1:7000 --data data/saturday
+
+A change is saved before it gets `OK`, and before anyone is shown it. Only the account that runs the server can read the files. If saving fails, as on a full disk, the command gets `ERR not_saved`, and has happened whole or not at all. People can still sign in and look, and changes work again once there's room. If the deadline passes meanwhile, no more drafts are taken, and the closing is tried each second until it's saved.
+
+The server exits with 2 without `--data`. It exits with 1, and says why, if it can't use the folder, if another server has it, or if the saved quiz can't be read. Damage to just the end of the saved log looks like a save that a crash cut short, so the server drops that part, says so, and carries on from before it. To move a quiz, stop the server and copy its whole folder.
+
 ## The protocol
 
 Each command is a line of UTF-8, and gets `OK` or `ERR reason explanation`. The first line has to be `HOST` or `JOIN`, and the connection is closed if it's refused. Below, `n` is a question's number.
@@ -47,15 +63,20 @@ Each command is a line of UTF-8, and gets `OK` or `ERR reason explanation`. The 
 | host | `ASK word seconds points question \| spelling \| …` | Opens a question with one or more right spellings |
 | host | `ASK number seconds points question \| value \| margin` | The margin is how far off is still right, and may be left out |
 | host | `ASK order seconds points question \| item \| item \| … \| BCA` | The items are shown as listed, lettered from A. The last field is their right order |
-| host | `CLOSE n` | Closes the question early |
+| host | `PAUSE n` | Stops the open question's clock |
+| host | `RESUME n` | Starts it again, with just the time that was left |
+| host | `CLOSE n` | Closes the question early, even if it's paused |
 | host | `ACCEPT n answer`, `REJECT n answer` | Rules on an answer that was given, and on all that are identical to it. The latest ruling stands |
 
-The server sends these lines whenever they change, and all that apply after a sign-in. Each replaces the earlier one on its subject, and `CLOSED` replaces that question's `TIME`, `DRAFT` and `ANSWERED`. A client that falls behind skips to the latest.
+A paused question is still open, but a draft for it gets `ERR paused`. Pausing it again, or resuming one that's running, gets `OK` and changes nothing. Both get `ERR closed` once the question has closed or its deadline has passed.
+
+The server sends these lines whenever they change, and all that apply after a sign-in. Each replaces the earlier one on its subject. `TIME` and `PAUSED` replace each other, and `CLOSED` replaces that question's `TIME`, `PAUSED`, `DRAFT` and `ANSWERED`. A client that falls behind skips to the latest.
 
 | To | Line |
 |-|-|
 | everyone | `QUESTION n kind points question`, and for an ordering, `ITEM n letter item` |
 | everyone | `TIME n seconds`, each second |
+| everyone | `PAUSED n seconds`, with the time left rounded up |
 | a team | `DRAFT n author \| answer` |
 | host | `ANSWERED n teams`, which is only a count |
 | everyone | `CLOSED n solution` |
@@ -95,33 +116,37 @@ An answer scores if its mark is `right`, `typo` or `accepted`, and not if it's `
 
 ## What's proved
 
-These hold for every input, on the calls that don't panic. Apart from the first three, they're proved of the quiz's own functions. That each command calls the right one, with the question, answer and time that it should, is only tested.
+These hold for every input, on the calls that don't panic. Apart from the first four, they're proved of the quiz's own functions. That each command calls the right one, with the question, answer and time that it should, is only tested.
 
-- **Secrets.** Until a question closes, a team's updates, and the reply to any line that it sends once signed in, are the same whatever the solution is, whatever its rivals write, and whatever the codes are. That's proved of the functions that make the text (src/secrecy.stet). That the connection sends just that text is only tested, and nothing is claimed about how long a reply takes.
-- **Who may do what.** Only a connection that passed the check of the host's token can register a team, ask, close or rule. A player writes only on the sheet of the team whose code they gave, and is given only that team's view. Each code belongs to the one team that it was made for. The token's check is the library's, and that a fair command gets through is only tested.
+- **Secrets.** Until a question closes, a team's updates, and the reply to any line that it sends once signed in, are the same whatever the solution is, whatever its rivals write, and whatever the codes are. That's proved of the functions that make the text (src/secrecy.stet). That the connection sends just that text is only tested, and nothing is claimed about how long a reply takes, or whether a failing disk makes it `ERR not_saved`.
+- **Who may do what.** Only a connection that passed the check of the host's token can register a team, ask, pause, resume, close or rule. A player writes only on the sheet of the team whose code they gave, and is given only that team's view. Each code belongs to the one team that it was made for. The token's check is the library's, and that a fair command gets through is only tested.
 - **Twenty places.** No team ever has more than 20 places taken, and one is given exactly if it has fewer. A phone is served only once it has been given one of its team's. Taking or freeing a place changes no other. That a phone keeps its place until its connection ends, and no longer, is only tested.
-- **The deadline.** A draft for the open question is taken exactly if the server gets to it before the deadline. The next tick is never due after the deadline, and the first tick from then on closes the question. That ticks run when they're due is only tested.
+- **Saving first.** A command gets `OK` only once its change has been counted as saved. Changes are only counted so after the log has taken the entries that were found for them, and one that a failed save dropped never is. Finding those entries, and that people are shown only the saved quiz, are only tested. That the log keeps what it takes is the library's promise.
+- **The deadline.** A draft for a running question is taken exactly if the server gets to it before the deadline. The next tick is never due after the deadline, and the first tick from then on closes the question. That ticks run when they're due is only tested.
+- **Pausing.** A pause or a resume is taken exactly if its question is open and has time left. Neither changes a sheet, a mark or a score, and the clock goes on with just the time that was left. Nothing but `RESUME` or `CLOSE` changes a paused question's sheets or time, or closes it.
+- **Restarts.** A closed question that's rebuilt from what was saved of it has the same solution, and each team has the same answer and mark. An open one comes back paused, with some time left. That everything comes back, and in the same order, is only tested.
 - **Closing.** A closing hands in just what was on each team's sheet, and marks it against that question's solution. Nothing changes those answers afterward.
 - **Identical answers.** Two teams that typed the same answer, or answers that were read as identical, are in one group and have one mark, before and after any ruling. Which words are read as identical is only tested. The host's groups have the right sizes, with the doubtful first.
 - **Orderings and numbers.** Which orderings are read, which of those are identical, and their first marks are as described above. Once a number has been read, it's identical to just the equal ones, and is right exactly if it's within the margin. Reading a number from its text is only tested, as is all that depends on spelling.
 - **Rulings.** A ruling is taken exactly if its question has closed and a team gave that answer to it. It changes that answer's mark, and no other.
-- **Late rulings.** A late ruling leaves every score, bonus, streak and rank as if it had been made at once, whatever teams, questions, drafts, ticks and rulings on other answers came in between.
+- **Late rulings.** A late ruling leaves every score, bonus, streak and rank as if it had been made at once, whatever teams, questions, drafts, ticks, pauses and rulings on other answers came in between.
 - **Standings.** The scores always follow from the current marks by the streak rule, under which more right answers never mean fewer points. The ranks follow from the totals.
 - **Catching up.** When a connection compares its view with the one that it last sent, it notices any change, however many it has missed. That it's woken to look, and the lines that it then writes, are only tested.
 - **Refusals.** A call that the quiz refuses changes nothing.
 
 ## What's checked as it runs
 
-It isn't proved that the server never panics. Indexes and sums are checked as they're used. If a check fails in a command, its change is dropped and only that connection ends. If one fails in a tick, the question stays open, though it takes no late drafts, and the tick is tried again each second. Generated answers are tested not to cause that.
+It isn't proved that the server never panics. Indexes and sums are checked as they're used. If a check fails in a command, its change is dropped and only that connection ends. If one fails in a tick, the question stays open, though it takes no late drafts, and the tick is tried again each second. If one fails while saving, the server ends, and can be started again. Generated answers are tested not to cause that.
 
 ## What's only tested
 
 - Parsing, and the sign-in's replies and time limit.
 - Reading numbers, which is compared with a plain model on every short text of signs, digits, commas, points and exponents.
 - Which words are identical, and their first marks. The limits on typos in each word are compared with a plain model, on every misspelling of some small solutions. Generated answers have to keep their numbers apart, differ only where what joins their words counts, and be the same answer with punctuation after them. Changing a number, in many notations, must never be a typo, and nor must a slip in any of the 3,999 Roman numerals.
-- The lines that are sent. On generated nights, with all three kinds of question, late teams, rulings and reconnections, each phone's screen and the host's are compared with a plain model, apart from the countdown. A client that skips any number of changes has to show what one that reconnects does.
+- The lines that are sent. On generated nights, with all three kinds of question, late teams, rulings, pauses, restarts and reconnections, each phone's screen and the host's are compared with a plain model, apart from the countdown. A client that skips any number of changes has to show what one that reconnects does.
 - Leaks on the wire. Generated questions are played twice with different secrets, and a team has to be sent the same bytes.
 - Who gets in, as generated phones come and go, when forty join at once, after a real socket is reset, and after wrong sign-ins or silent connections from the same public address.
-- The clock, races between teammates and with the closing, slow phones, and the largest quiz over real sockets.
+- Saving. Generated quizzes have to come back the same, however many changes are saved at once. Kills, power cuts and failing disks are simulated during drafts, a closing by the clock, a new team, question or ruling, and a start. The exit codes and the files' privacy are tested too.
+- The clock, races between teammates and with a pause or the closing, slow phones, and the largest quiz over real sockets, before and after a kill.
 
 How many connections the machine has room for is the library's decision, and isn't tested here.
