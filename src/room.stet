@@ -53,7 +53,7 @@ fn wake_everyone(quiz: Quiz, edit tx: Tx) {
 
 pub fn run_for_player(team: TeamId, author: Name, command: PlayerCommand) {
   // Apart from the disk, nothing else decides what the player is told.
-  claim if succeeds { apply_for_player returned _ }
+  claim if succeeds { apply_for_player returned _ and change returned _ }
   claim if fails why { why is :not_saved or apply_for_player failed why }
 
   change(quiz => apply_for_player(edit quiz, team, author, command, Clock.monotonic()))
@@ -73,6 +73,8 @@ pub fn apply_for_player(
 }
 
 pub fn run_for_host(command: HostCommand) {
+  claim if succeeds { change returned _ }
+
   change(quiz => {
     match command {
       :add_team(name) => quiz.add_team(name, unused_code(quiz))

@@ -33,6 +33,13 @@ const move_time = 2s
 
 fn bytes_to_fox(line: Str) -> Text { write_bytes("Cy", line, 200ms).bytes().utf8_lossy() }
 
+// A pause has to last whole seconds. Otherwise it could move the ticks to the moment at which the
+// phone looks, where the simulator's small delays would decide what it sees.
+fn run_between_ticks(move_start_ms: Int, command: Str) {
+  wait(Duration.from_ms(move_start_ms - checkpoint().at) + 250ms)
+  run_as_host(command)
+}
+
 // Returns what the Foxes' phone is sent during each move, while the second question is open.
 fn seen_by_fox(run: Size, topic: Topic, moves: [Move]) -> List<Text> {
   (owls, foxes) = (register("Owls"), register("Foxes"))
@@ -62,7 +69,7 @@ fn seen_by_fox(run: Size, topic: Topic, moves: [Move]) -> List<Text> {
       }
       :host_adds_team => run_as_host("TEAM Team {index}")
       :host_pauses_or_resumes => {
-        run_as_host(if is_paused { "RESUME 2" } else { "PAUSE 2" })
+        run_between_ticks(due, if is_paused { "RESUME 2" } else { "PAUSE 2" })
         is_paused = not is_paused
       }
     }
@@ -72,7 +79,7 @@ fn seen_by_fox(run: Size, topic: Topic, moves: [Move]) -> List<Text> {
     seen.push(bytes_to_fox(line))
   }
 
-  run_as_host("RESUME 2")
+  run_between_ticks(due, "RESUME 2")
   seen + [bytes_to_fox("DRAFT 2 {topic.answers[0]}\n")]
 }
 
