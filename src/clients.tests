@@ -43,8 +43,8 @@ pub fn starting_with(prefix: Str, lines: [Text]) -> List<Text> {
 }
 
 // An error's explanation is left out.
-pub fn exchange(connection: Str, bytes: [u8]) -> List<Text> {
-  text = write_bytes(connection, bytes, 200ms).bytes().utf8_lossy()
+pub fn exchange(connection: Str, bytes: [u8], timeout: Duration = 200ms) -> List<Text> {
+  text = write_bytes(connection, bytes, timeout).bytes().utf8_lossy()
   text.lines()
     .map(line => if line.words().list() is ["ERR", reason, ..] { "ERR {reason}" } else { "{line}" })
 }

@@ -39,7 +39,10 @@ test "a team's 21st phone is turned away, and nobody else notices" {
 test "of forty phones that join at once, exactly twenty get in" {
   with_server(() => {
     owls = register("Owls")
-    replies = simulate(only: [], () => tasks.map_index(40, i => send("{i}", "JOIN {owls} Ann")))
+
+    // The simulator delays each accept a little, which adds up for the last in line.
+    line = "JOIN {owls} Ann\n"
+    replies = simulate(only: [], () => tasks.map_index(40, i => exchange("{i}", line, 1s)))
     expect replies.count(lines => lines.has("OK Owls")) == 20
     expect replies.count(lines => lines == ["ERR team_full"]) == 20
   })
