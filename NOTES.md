@@ -1,27 +1,30 @@
 # Notes
 
 ## Open questions
-- **Should a quiz be refused if only the end of its log is damaged or missing?** A kill or a power cut can't do that to anything that was confirmed, but a faulty disk or an unfinished copy can. It looks like a save that was cut short, so the server logs it and carries on from before the damage, which could reopen a question.
+- **Should a correction undo the host's earlier rulings on that question?** The ticket has the answers marked afresh, "just as at a closing", and doesn't mention rulings. Undoing them would break rule 3, and the same promise in SPEC.md: a ruling made at once would be lost, where the same one made after the correction would count. So an answer that was accepted or rejected keeps that mark, even if it's the new solution, until the host rules on it again. All others are marked afresh.
 
 ## What must always hold
 1. Until a question closes, nothing that my team is sent gives away a rival's answer or the solution.
 2. If another team wrote the same answer as mine, we're in one group and have one mark, before and after any ruling.
-3. After a late ruling, every score and streak bonus is what it would have been had the host ruled at once.
+3. After a late ruling, every score and streak bonus is what it would have been had the host ruled at once, even if a solution was corrected in between.
 4. A question closes at the same moment for everyone. The last draft that my team got in before then is the one that's marked, and nobody can change theirs afterward.
 5. All of my team's phones end up showing the same sheet and standings, even one that fell behind or reconnected.
-6. Only the host asks, pauses, resumes, closes and rules, and only my teammates write on my sheet.
+6. Only the host asks, pauses, resumes, closes, rules and corrects, and only my teammates write on my sheet.
 7. No answer scores as a typo by changing a short word or a Roman numeral of the solution. README.md says which words those are.
 8. No answer scores as a typo by changing a number of the solution.
 9. A team never has more than 20 phones signed in. While it has fewer and the server has room, its code gets me in, whatever others have tried.
 10. Whatever got `OK`, or was shown to anyone, survives any restart, apart from the countdown. So a question whose solution anyone has seen never opens again.
 11. While a question is paused, no sheet changes, no time runs out, and only the host can close it.
-12. Given the same answers and rulings, pauses and restarts change no mark or score.
+12. Given the same answers, rulings and corrections, pauses and restarts change no mark or score.
 13. A saved quiz that can't be read is never replaced, and only the server's account can read what's saved.
+14. A correction changes no team's answer, no other question, and nothing of its own question's text, kind, items or points.
+15. A correction that's refused changes nothing, except that one which got `ERR not_saved` may have happened whole.
 
 ## Other rules
 - Only one question is open at a time, and a question can't be reopened or withdrawn.
 - When teammates write at once, the draft that reaches the server last wins. There's no separate step to submit it.
 - The host can't read drafts, or rule on a question, until it has closed.
+- A correction to the solution that a question already has gets `OK`, and nobody is sent anything.
 - Accepting a spelling doesn't forgive typos of it. Those are groups of their own.
 - The host sees a group in the spelling of whichever of its teams first wrote on its sheet.
 - A number may have an exponent, as in `3e8`. A comma may only separate the thousands before the point or the exponent.
