@@ -1,14 +1,12 @@
 // Parses the lines that clients send.
 import unicode
-import ./numbers
 import ./ordering
-import ./question { Kind, Points, Prompt, Question, Solution, Spelling }
+import ./question { Kind, Points, Prompt, Question, Spelling }
 import ./quiz { Seconds }
 import ./refusal { Refusal }
 import ./round { Ruling }
+import ./solutions
 import ./teams { Name }
-
-const max_spellings = 10
 
 pub type SignIn = host(token: Text) | player(code: Text, name: Name)
 
@@ -58,9 +56,9 @@ pub fn parse_player_command(line: [u8]) -> PlayerCommand {
 }
 
 fn parse_ask(arguments: Str) -> HostCommand {
-  fields = arguments.split('|').list().map(field => unicode.trim(field))
-  if fields.size < 2 { fail Refusal.bad_question }
-  (kind_word, after_kind) = split_word(fields[0])
+  (heading, after_bar) = arguments.cut('|')
+  rest = after_bar else fail Refusal.bad_question
+  (kind_word, after_kind) = split_word(heading)
   (seconds_word, after_seconds) = split_word(after_kind)
   (points_word, text) = split_word(after_seconds)
 
@@ -69,38 +67,23 @@ fn parse_ask(arguments: Str) -> HostCommand {
   points = Points.of(points_word.to_int() else fail Refusal.bad_points) else fail Refusal.bad_points
   if text.is_empty() { fail Refusal.bad_question }
 
-  parsed = match kind_word.lower_ascii() {
-    "word" => parse_word(fields[1..])
-    "number" => parse_number(fields[1..])
-    "order" => parse_order(fields[1..])
+  (kind, written) = match kind_word.lower_ascii() {
+    "word" => (Kind.word, rest)
+    "number" => (Kind.number, rest)
+    "order" => parse_items(rest) else fail Refusal.bad_solution
     else => fail Refusal.bad_question
   }
 
-  (kind, solution) = parsed else fail Refusal.bad_solution
+  solution = solutions.read(kind, written) else fail Refusal.bad_solution
   :ask(Question { prompt: Prompt { kind, points, text }, solution }, seconds)
 }
 
-// The fields are the spellings that are right.
-fn parse_word(fields: [Str]) -> (Kind, Solution)? {
-  spellings = fields.filter_map(field => Spelling.of(field))
-  if spellings.size < fields.size or spellings.size > max_spellings { return none }
-  (:word, :word(spellings))
-}
-
-// The fields are the value, and perhaps how far off an answer may be.
-fn parse_number(fields: [Str]) -> (Kind, Solution)? {
-  margin = try numbers.read(fields.get(1) else "0")
-  if margin < 0 or fields.size > 2 { return none }
-  (:number, :number(try numbers.read(try fields.first()), margin))
-}
-
-// The fields are the items as they're to be shown, and then their letters in the right order.
-fn parse_order(fields: [Str]) -> (Kind, Solution)? {
-  solution = try fields.last()
-  items: List<Text> = fields[..fields.size - 1].map(field => "{field}")
+// Reads an ordering's items, and also returns the last field, which is its solution.
+fn parse_items(text: Str) -> (Kind, Str)? {
+  (listed, solution) = text.cut_last('|')
+  items: List<Text> = solutions.fields_of(listed).map(field => "{field}")
   if not (2 <= items.size <= ordering.letters.size) or items.has("") { return none }
-  letters = try ordering.read(solution, items.size)
-  (:order(items), :order(letters))
+  (:order(items), try solution)
 }
 
 fn parse_ruling(arguments: Str, ruling: Ruling) -> HostCommand {

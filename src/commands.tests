@@ -23,6 +23,8 @@ test outcome {
   "ASK order 30 1 Sort | two | one"         => "bad_solution"
   "ASK order 30 1 Sort | two | one | BB"    => "bad_solution"
   "ASK order 30 1 Sort | two | | BA"        => "bad_solution"
+  "ASK order 30 1 Sort | A"                 => "bad_solution"
+  "ASK order 30 1 Sort | one | A"           => "bad_solution"
   "CLOSE"                                   => "no_such_question"
   "TEAM Either | Or"                        => "bad_name"
   ""                                        => "unknown_command"
