@@ -1,6 +1,7 @@
 // The scoreboard, which holds the part of a quiz that isn't secret.
 import unicode
 import ./marking { Meaning }
+import ./question { Solution }
 import ./refusal { Refusal }
 import ./round { Round, Ruling }
 import ./scoring { Score, Standing }
@@ -27,13 +28,13 @@ pub type Board {
   }
 
 // How a Board may differ from an earlier one. Any change raises the revision, and none removes or
-// renames a team, or touches the question or the answers of a round that has closed.
+// renames a team, or touches the prompt or the answers of a round that has closed.
 pub spec fn Board.follows(self, earlier: Board) -> Bool {
   (@revision > earlier.revision or identical(self, earlier))
     and earlier.teams.is_prefix_of(@teams)
     and earlier.rounds.size <= @rounds.size
     and every i in 0..earlier.rounds.size {
-      @rounds[i].question == earlier.rounds[i].question
+      @rounds[i].question.prompt == earlier.rounds[i].question.prompt
         and identical(@rounds[i].answers, earlier.rounds[i].answers)
     }
 }
@@ -78,6 +79,14 @@ pub fn Board.rule(edit self, index: Size, spelling: Str, ruling: Ruling) {
 
   var rounds = @rounds
   rounds[index].edit_value(round => round.rule(spelling, ruling))
+  @revise(@teams, rounds)
+}
+
+pub fn Board.correct(edit self, index: Size, solution: Solution) {
+  require index < @rounds.size
+
+  var rounds = @rounds
+  rounds[index].edit_value(round => round.correct(solution))
   @revise(@teams, rounds)
 }
 

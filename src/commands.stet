@@ -17,6 +17,7 @@ pub type HostCommand =
   | resume(number: Int)
   | close(number: Int)
   | rule(number: Int, spelling: Text, ruling: Ruling)
+  | correct(number: Int, solution: Text)  // It can't be read until the question's kind is known.
 
 pub type PlayerCommand = draft(number: Int, answer: Spelling?)
 
@@ -42,6 +43,7 @@ pub fn parse_host_command(line: [u8]) -> HostCommand {
     "CLOSE" => :close(parse_question_number(rest))
     "ACCEPT" => parse_ruling(rest, :accept)
     "REJECT" => parse_ruling(rest, :reject)
+    "CORRECT" => parse_correction(rest)
     else => fail Refusal.unknown_command
   }
 }
@@ -89,6 +91,11 @@ fn parse_items(text: Str) -> (Kind, Str)? {
 fn parse_ruling(arguments: Str, ruling: Ruling) -> HostCommand {
   (number_word, spelling) = split_word(arguments)
   :rule(parse_question_number(number_word), spelling, ruling)
+}
+
+fn parse_correction(arguments: Str) -> HostCommand {
+  (number_word, solution) = split_word(arguments)
+  :correct(parse_question_number(number_word), solution)
 }
 
 fn parse_question_number(word: Str) -> Int { word.to_int() else fail Refusal.no_such_question }

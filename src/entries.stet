@@ -8,7 +8,7 @@ pub type Entry =
   | clock(left: TimeLeft)
   | draft(team: TeamId, draft: Draft)
   | closed(round: SavedRound)
-  | ruled(index: Size, round: SavedRound)
+  | ruled(index: Size, round: SavedRound)  // after a ruling or a correction
 
 pub Entry is Bytes
 
@@ -23,7 +23,10 @@ pub fn Quiz.entries_since(self, earlier: Quiz) -> List<Entry> {
     for index, round in @board.rounds {
       match earlier.board.rounds.get(index) {
         none => entries.push(:closed(round.saved()))
-        some(was) => if was.marks != round.marks { entries.push(:ruled(index, round.saved())) }
+        some(was) => if was.marks != round.marks
+            or was.question.solution != round.question.solution {
+          entries.push(:ruled(index, round.saved()))
+        }
       }
     }
   }

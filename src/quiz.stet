@@ -9,6 +9,7 @@ import ./marking { Meaning }
 import ./question { Prompt, Question, Spelling }
 import ./refusal { Refusal }
 import ./round { Round, Ruling, SavedRound }
+import ./solutions
 import ./teams { Name, TeamId }
 
 const max_questions = 200
@@ -302,7 +303,7 @@ pub fn Quiz.set_draft(edit self, team: TeamId, number: Int, draft: Draft, now: M
   open.drafts[team] = Frozen.of(draft)
 }
 
-// ## Rulings
+// ## Rulings and corrections
 
 pub fn Quiz.rule(edit self, number: Int, spelling: Str, ruling: Ruling) {
   spec rounds = old @board.rounds
@@ -331,9 +332,20 @@ pub fn Quiz.rule(edit self, number: Int, spelling: Str, ruling: Ruling) {
   claim @board.rounds.size == rounds.size and @board.teams == old @board.teams
   claim identical(@open, old @open)
 
+  @check_is_closed(number)
+  @board.edit_value(board => board.rule(number - 1, spelling, ruling))
+}
+
+pub fn Quiz.correct(edit self, number: Int, written: Str) {
+  @check_is_closed(number)
+  kind = @board.rounds[number - 1].question.prompt.kind
+  solution = solutions.read(kind, written) else fail Refusal.bad_solution
+  @board.edit_value(board => board.correct(number - 1, solution))
+}
+
+fn Quiz.check_is_closed(self, number: Int) {
   if @open is not none and number == @board.rounds.size + 1 { fail Refusal.still_open }
   if not (1 <= number <= @board.rounds.size) { fail Refusal.no_such_question }
-  @board.edit_value(board => board.rule(number - 1, spelling, ruling))
 }
 
 // ## Views

@@ -83,6 +83,7 @@ pub fn run_for_host(command: HostCommand) {
       :resume(number) => quiz.resume(number, Clock.monotonic())
       :close(number) => quiz.close_early(number)
       :rule(number, spelling, ruling) => quiz.rule(number, spelling, ruling)
+      :correct(number, solution) => quiz.correct(number, solution)
     }
   })
 }

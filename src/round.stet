@@ -1,6 +1,6 @@
 // A round is a question that has closed, with the teams' answers and their marks.
 import ./marking { Mark, Meaning }
-import ./question { Points, Question, Spelling }
+import ./question { Points, Question, Solution, Spelling }
 import ./refusal { Refusal }
 import ./teams { TeamId }
 
@@ -155,6 +155,17 @@ pub fn Round.rule(edit self, spelling: Str, ruling: Ruling) {
   meaning = marking.meaning_of(@question.prompt.kind, spelling)
   if not @marks.has(meaning) { fail Refusal.no_such_answer }
   @marks[meaning] = ruling.mark
+}
+
+// ## Corrections
+
+// Marks the answers afresh, apart from those that the host has ruled on. If a correction undid a
+// ruling, the scores would depend on whether that had been made at once or late.
+pub fn Round.correct(edit self, solution: Solution) {
+  @question.solution = solution
+  for meaning, edit mark in @marks {
+    if mark is not :accepted | :rejected { mark = marking.mark(meaning, solution) }
+  }
 }
 
 // ## Saving

@@ -36,8 +36,11 @@ fn add_teams(edit out: Text, before: View, after: View) {
 
 fn add_round(edit out: Text, before: View, number: Int, round: Round, viewer: Viewer) {
   shown = before.board.rounds.get(number - 1)
-  if shown is none {
-    if before.open?.number != number { add_prompt(edit out, number, round.question.prompt) }
+  if shown is none and before.open?.number != number {
+    add_prompt(edit out, number, round.question.prompt)
+  }
+
+  if shown is not some(earlier) or earlier.question.solution != round.question.solution {
     out.add("CLOSED {number} {solution_text(round.question.solution)}\n")
   }
 

@@ -1,0 +1,218 @@
+// Correcting a solution. These run the server in scenes, as main.tests does.
+import server/scenarios { checkpoint }
+import ./clients {
+  Stop, carry_on, catch_up, join, receive, register, run_as_host, send, starting_with, stop_server,
+  wait_until, with_server,
+}
+
+with scenarios
+
+const phones = ["Ann", "Cy", "Di"]
+const everyone = ["host", "Ann", "Cy", "Di"]
+
+// Ann plays for the Owls, Cy for the Foxes and Di for the Bats. Returns the Owls' code.
+fn seat_teams() -> Text {
+  codes = ["Owls", "Foxes", "Bats"].map(team => register(team))
+  for team, phone in phones { join(phone, codes[team]) }
+  codes[0]
+}
+
+// Asks a question, has the first teams give these answers, and closes it.
+fn play(number: Int, question: Str, answers: [Str]) {
+  run_as_host("ASK {question}")
+  for team, answer in answers {
+    expect send(phones[team], "DRAFT {number} {answer}").has("OK")
+  }
+
+  run_as_host("CLOSE {number}")
+  catch_up(everyone)
+}
+
+fn expect_on_every_phone(lines: List<Text>) {
+  for phone in phones { expect receive(phone) == lines }
+}
+
+test "a corrected word is shown to everyone, and its answers are marked afresh" {
+  with_server(() => {
+    _ = seat_teams()
+    play(1, "word 60 2 Capital of Australia? | Sydney", ["Canberra", "Sydney", "Canbera"])
+    closed = "CLOSED 1 Canberra"
+    groups: List<Text> = [
+      "GROUP 1 right 1 Canberra",
+      "GROUP 1 wrong 1 Sydney",
+      "GROUP 1 typo 1 Canbera",
+    ]
+    standings: List<Text> = [
+      "STANDING 1 2 0 1 Owls",
+      "STANDING 1 2 0 1 Bats",
+      "STANDING 3 0 0 0 Foxes",
+    ]
+    expect send("host", "CORRECT 1 Canberra") == ["OK", closed] + groups + standings
+    expect receive("Ann") == [closed, "MARK 1 right Canberra"] + standings
+    expect receive("Cy") == [closed, "MARK 1 wrong Sydney"] + standings
+    expect receive("Di") == [closed, "MARK 1 typo Canbera"] + standings
+
+    expect send("host", "CORRECT 1 Canberra") == ["OK"]
+    expect_on_every_phone([])
+  })
+}
+
+test "an old correction mends and breaks streaks, and leaves the running question alone" {
+  with_server(() => {
+    owls = seat_teams()
+    play(1, "word 60 2 Capital of Peru? | Lima", ["Lima", "Lima"])
+    play(2, "word 60 2 Capital of Australia? | Sydney", ["Canberra", "Sydney"])
+    play(3, "word 60 2 Capital of Norway? | Oslo", ["Oslo", "Oslo"])
+    asked = checkpoint()
+    run_as_host("ASK word 60 2 Capital of Fiji? | Suva")
+    expect send("Ann", "DRAFT 4 Suva").has("OK")
+
+    wait_until(asked, 20.5s)
+    standings: List<Text> = ["STANDING 1 9 3 3 Owls", "STANDING 2 4 0 1 Foxes"]
+    expect starting_with("STANDING", send("host", "CORRECT 2 Canberra")) == standings
+    for phone in phones {
+      expect starting_with("STANDING", receive(phone)) == standings
+    }
+
+    expect send("Bo", "JOIN {owls} Bo").last() == "DRAFT 4 Ann | Suva"
+
+    wait_until(asked, 59.7s)
+    expect receive("Ann") == []
+    expect receive("Ann").first_items(2) == ["CLOSED 4 Suva", "MARK 4 right Suva"]
+  })
+}
+
+test "a corrected number has the margin that's given, or none" {
+  with_server(() => {
+    _ = seat_teams()
+    play(1, "number 60 2 Everest, in metres? | 8489 | 50", ["8,848", "8500", "very high"])
+    closed = "CLOSED 1 8849 | 50"
+    standings: List<Text> = ["STANDING 1 2 0 1 Owls", "STANDING 2 0 0 0 Foxes"]
+    expect send("host", "CORRECT 1 8,849 | 50")
+      == ["OK", closed, "GROUP 1 right 1 8,848", "GROUP 1 wrong 1 8500"] + standings
+    expect receive("Ann") == [closed, "MARK 1 right 8,848"] + standings
+    expect receive("Cy") == [closed, "MARK 1 wrong 8500"] + standings
+    expect receive("Di") == [closed] + standings
+
+    expect send("host", "correct 1 8849").first_items(2) == ["OK", "CLOSED 1 8849 | 0"]
+    expect receive("Ann").first_items(2) == ["CLOSED 1 8849 | 0", "MARK 1 wrong 8,848"]
+    for phone in ["Cy", "Di"] { expect receive(phone)[0] == "CLOSED 1 8849 | 0" }
+  })
+}
+
+test "an ordering is corrected by its letters alone" {
+  with_server(() => {
+    owls = seat_teams()
+    play(1, "order 60 3 Oldest first | Jazz | Baroque | Punk | ABC", ["b, a, c", "ABC"])
+    for solution in ["BA", "Jazz | Baroque | Punk | BAC", "B | A | C", "BAC |", "BACD", ""] {
+      expect send("host", "CORRECT 1 {solution}") == ["ERR bad_solution"]
+    }
+
+    expect send("host", "CORRECT 1 bac").first_items(2) == ["OK", "CLOSED 1 BAC"]
+    for phone in phones { expect receive(phone)[0] == "CLOSED 1 BAC" }
+    expect send("Bo", "JOIN {owls} Bo") == [
+      "OK Owls",
+      "QUESTION 1 order 3 Oldest first",
+      "ITEM 1 A Jazz",
+      "ITEM 1 B Baroque",
+      "ITEM 1 C Punk",
+      "CLOSED 1 BAC",
+      "MARK 1 right b, a, c",
+      "STANDING 1 3 0 1 Owls",
+      "STANDING 2 0 0 0 Foxes",
+      "STANDING 2 0 0 0 Bats",
+    ]
+  })
+}
+
+test "a correction that changes no mark is still shown and saved" {
+  how = each(Stop.all)
+  with_server(() => {
+    owls = seat_teams()
+    play(1, "word 60 2 Capital of Ukraine? | Kyiv", ["Kyiv"])
+    expect send("host", "CORRECT 1 Kyiv | Kiev") == ["OK", "CLOSED 1 Kyiv | Kiev"]
+    expect_on_every_phone(["CLOSED 1 Kyiv | Kiev"])
+
+    stop_server(how, everyone)
+    expect carry_on().has("CLOSED 1 Kyiv | Kiev")
+    expect starting_with("CLOSED", send("Ann", "JOIN {owls} Ann")) == ["CLOSED 1 Kyiv | Kiev"]
+  })
+}
+
+test "only the host corrects, only a closed question, and only to a solution of its kind" {
+  with_server(() => {
+    _ = seat_teams()
+    play(1, "number 60 2 How many? | 4", ["5"])
+    run_as_host("ASK word 60 2 Capital of Norway? | Bergen")
+    for verb in ["RESUME", "PAUSE"] {
+      run_as_host("{verb} 2")
+      catch_up(everyone)
+      for (line, reason) in [
+        ("CORRECT 2 Oslo", "still_open"),
+        ("CORRECT 2", "still_open"),
+        ("CORRECT 3 Oslo", "no_such_question"),
+        ("CORRECT 3", "no_such_question"),
+        ("CORRECT 0 5", "no_such_question"),
+        ("CORRECT {Int.min_value()} 5", "no_such_question"),
+        ("CORRECT", "no_such_question"),
+        ("CORRECT 1", "bad_solution"),
+        ("CORRECT 1 many", "bad_solution"),
+        ("CORRECT 1 5 | -1", "bad_solution"),
+        ("CORRECT 1 5 | 1 | 2", "bad_solution"),
+      ] {
+        expect send("host", line) == ["ERR {reason}"]
+      }
+
+      expect send("Ann", "CORRECT 1 5") == ["ERR unknown_command"]
+      expect_on_every_phone([])
+    }
+  })
+}
+
+test "a corrected word has the limits of one that's asked" {
+  with_server(() => {
+    play(1, "word 60 2 Which letter? | z", [])
+    (ten, longest) = ("a | b | c | d | e | f | g | h | i | j", "x".repeat(200))
+    for solution in ["", "|", "a |", "| a", "{ten} | k", "{longest}x"] {
+      expect send("host", "CORRECT 1 {solution}") == ["ERR bad_solution"]
+    }
+
+    for solution in [ten, longest] {
+      expect send("host", "CORRECT 1 {solution}") == ["OK", "CLOSED 1 {solution}"]
+    }
+  })
+}
+
+test "a ruling scores the same whether it's made before a correction or after it" {
+  (rulings, correction) = ("ACCEPT 1 Kanbra\nREJECT 1 Canbera", "CORRECT 1 Canberra")
+  commands = each("{rulings}\n{correction}", "{correction}\n{rulings}")
+  with_server(() => {
+    _ = seat_teams()
+    play(1, "word 60 2 Capital of Australia? | Sydney", ["Kanbra", "Canbera", "Canberra"])
+    expect send("host", commands).count(line => line == "OK") == 3
+
+    stop_server(:kill, everyone)
+    expect carry_on().last_items(7) == [
+      "CLOSED 1 Canberra",
+      "GROUP 1 accepted 1 Kanbra",
+      "GROUP 1 rejected 1 Canbera",
+      "GROUP 1 right 1 Canberra",
+      "STANDING 1 2 0 1 Owls",
+      "STANDING 1 2 0 1 Bats",
+      "STANDING 3 0 0 0 Foxes",
+    ]
+  })
+}
+
+test "a ruling outlasts a restart and any correction, until the host rules again" {
+  with_server(() => {
+    _ = seat_teams()
+    play(1, "word 60 2 Capital of Australia? | Sydney", ["Canberra"])
+    run_as_host("REJECT 1 Canberra")
+    stop_server(:kill, everyone)
+    _ = carry_on()
+    expect send("host", "CORRECT 1 Canberra") == ["OK", "CLOSED 1 Canberra"]
+    expect send("host", "ACCEPT 1 Canberra").has("STANDING 1 2 0 1 Owls")
+    expect send("host", "CORRECT 1 Perth") == ["OK", "CLOSED 1 Perth"]
+  })
+}
