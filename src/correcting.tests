@@ -1,9 +1,11 @@
 // Correcting a solution. These run the server in scenes, as main.tests does.
-import server/scenarios { checkpoint }
+import tasks
+import server/scenarios { checkpoint, set_disk_fault }
 import ./clients {
-  Stop, carry_on, catch_up, join, receive, register, run_as_host, send, starting_with, stop_server,
-  wait_until, with_server,
+  Stop, carry_on, catch_up, host_token, join, receive, register, run_as_host, send, starting_with,
+  stop_server, wait_until, with_server,
 }
+import ./screens { Screen, show, shown_lines }
 
 with scenarios
 
@@ -214,5 +216,45 @@ test "a ruling outlasts a restart and any correction, until the host rules again
     expect send("host", "CORRECT 1 Canberra") == ["OK", "CLOSED 1 Canberra"]
     expect send("host", "ACCEPT 1 Canberra").has("STANDING 1 2 0 1 Owls")
     expect send("host", "CORRECT 1 Perth") == ["OK", "CLOSED 1 Perth"]
+  })
+}
+
+test "a correction that can't be saved isn't shown, and can be made once there's room" {
+  with_server(() => {
+    _ = seat_teams()
+    play(1, "word 60 2 Capital of Australia? | Sydney", ["Canberra"])
+    set_disk_fault(each(:full, :error))
+    expect send("host", "CORRECT 1 Canberra") == ["ERR not_saved"]
+    expect send("laptop", "HOST {host_token}").has("CLOSED 1 Sydney")
+    expect_on_every_phone([])
+
+    set_disk_fault(:ok)
+    run_as_host("CORRECT 1 Canberra")
+    expect receive("Ann").first_items(2) == ["CLOSED 1 Canberra", "MARK 1 right Canberra"]
+  })
+}
+
+test "when two corrections race a ruling, one solution stands, and so does the ruling" {
+  with_server(() => {
+    _ = seat_teams()
+    play(1, "word 60 2 Capital of Australia? | Sydney", ["Canberra", "Perth", "Hobart"])
+    commands = ["CORRECT 1 Canberra", "CORRECT 1 Perth", "ACCEPT 1 Hobart"]
+    for command in commands { _ = send(command, "HOST {host_token}") }
+    replies = simulate(only: [], () => tasks.map(commands, command => send(command, command)))
+    expect replies.all(lines => lines.has("OK"))
+
+    shown = phones.map(phone => {
+      var screen = Screen()
+      show(edit screen, receive(phone))
+      shown_lines(screen)
+    })
+
+    solution = if shown[0].has("CLOSED 1 Perth") { "Perth" } else { "Canberra" }
+    expect shown.all(lines => lines.has("CLOSED 1 {solution}"))
+    expect shown[0].has("MARK 1 right Canberra") == (solution == "Canberra")
+    expect shown[1].has("MARK 1 right Perth") == (solution == "Perth")
+    expect shown[2].has("MARK 1 accepted Hobart")
+    stop_server(:power_cut, everyone)
+    expect carry_on().has("CLOSED 1 {solution}")
   })
 }

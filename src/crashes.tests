@@ -106,3 +106,22 @@ test "whatever fails while the server starts, it can start again, with the quiz 
     expect teams.any(line => line.ends_with("Moles"))
   })
 }
+
+test "whatever fails, a correction happens whole, and lasts if it was confirmed or shown" {
+  with_server(() => {
+    join("Ann", register("Owls"))
+    run_as_host("ASK word 30 2 Capital of Australia? | Sydney")
+    expect send("Ann", "DRAFT 1 Canberra").has("OK")
+    run_as_host("CLOSE 1")
+    seen = simulate(() => send("host", "CORRECT 1 Canberra") + receive("Ann"))
+
+    shown = seen + send("laptop", "HOST {host_token}")
+    stop_server(:power_cut, ["host"])
+    kept = carry_on().last_items(3)
+    if kept[0] == "CLOSED 1 Canberra" or shown.has("CLOSED 1 Canberra") or seen.has("OK") {
+      expect kept == ["CLOSED 1 Canberra", "GROUP 1 right 1 Canberra", "STANDING 1 2 0 1 Owls"]
+    } else {
+      expect kept == ["CLOSED 1 Sydney", "GROUP 1 wrong 1 Canberra", "STANDING 1 0 0 0 Owls"]
+    }
+  })
+}

@@ -11,6 +11,7 @@ pub type Event =
   | resume(number: Int, now: MonotonicTime)
   | close(number: Int)
   | rule(number: Int, spelling: Text, ruling: Ruling)
+  | correct(number: Int, solution: Text)
 
 // Returns why the event was refused, if it was.
 pub fn Quiz.apply(edit self, event: Event) -> Refusal? {
@@ -46,6 +47,7 @@ pub fn Quiz.apply(edit self, event: Event) -> Refusal? {
     :resume(number, now) => @resume(number, now) catch why { return why }
     :close(number) => @close_early(number) catch why { return why }
     :rule(number, spelling, ruling) => @rule(number, spelling, ruling) catch why { return why }
+    :correct(number, solution) => @correct(number, solution) catch why { return why }
   }
 
   none

@@ -9,6 +9,14 @@ pub table Guess | text: Spelling {
   shouted       | "KIEV"
 }
 
+// Some of these change the marks, and some only the solution.
+pub table Correction | text: Text {
+  as_asked           | "Kyiv"
+  reversed           | "Kiev"
+  extended           | "Kyiv | Kyyiv"
+  letters            | "AB"
+}
+
 pub type Team = Size where it < 3
 
 pub type Step =
@@ -20,6 +28,7 @@ pub type Step =
   | resume
   | close
   | rule(question: u8, guess: Guess, ruling: Ruling)
+  | correct(question: u8, Correction)
 
 pub type Steps = List<Step> where it.size <= 24
 
@@ -47,6 +56,7 @@ fn event_for(step: Step, quiz: Quiz, now: MonotonicTime) -> Event {
     :resume => :resume(open, now)
     :close => :close(open)
     :rule(number, guess, ruling) => :rule(number % open + 1, guess.text, ruling)
+    :correct(number, correction) => :correct(number % open + 1, correction.text)
   }
 }
 

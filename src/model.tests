@@ -5,36 +5,39 @@ import ./screens { Screen, show, shown_lines }
 
 with scenarios
 
-// The points are few, so that a bonus can make or break a tie.
-table Topic | points: Int | text: Str               | solution: Str {
-  word      | 3           | "Capital of Australia?" | "Canberra"
-  number    | 2           | "Height of Everest?"    | "8849 | 10"
-  order     | 1           | "Nearest the sun first" | "BCA"
+// The points are few, so that a bonus can make or break a tie. A question is asked with its first
+// solution, and may be corrected to either.
+table Topic | points: Int | text: Str               | solutions: [Str; 2] {
+  word      | 3           | "Capital of Australia?" | ["Canberra", "Sydney | Kanbera"]
+  number    | 2           | "Height of Everest?"    | ["8849 | 10", "8859.5 | 10.5"]
+  order     | 1           | "Nearest the sun first" | ["BCA", "ACB"]
 }
+
+type Version = Size where it < 2
 
 const items = [("A", "Mars"), ("B", "Venus"), ("C", "Earth")]
 
-// Guesses in one group are identical.
-table Guess | topic: Topic | text: Str     | group: Int | first_mark: Str {
-  exact     | :word        | "Canberra"    | 0          | "right"
-  shouted   | :word        | "CANBERRA!"   | 0          | "right"
-  slashed   | :word        | "Can/berra"   | 0          | "right"
-  slipped   | :word        | "Canbera"     | 1          | "typo"
-  garbled   | :word        | "Kanbera"     | 2          | "doubtful"
-  spaced    | :word        | "kan bera"    | 2          | "doubtful"
-  elsewhere | :word        | "Sydney"      | 3          | "wrong"
-  plain     | :number      | "8849"        | 4          | "right"
-  grouped   | :number      | "8,849.0"     | 4          | "right"
-  just_in   | :number      | "8839"        | 5          | "right"
-  just_out  | :number      | "8859.5"      | 6          | "wrong"
-  padded    | :number      | "+8859.50"    | 6          | "wrong"
-  with_unit | :number      | "8849 m"      | 7          | "doubtful"
-  unspaced  | :number      | "8849M"       | 7          | "doubtful"
-  in_order  | :order       | "BCA"         | 8          | "right"
-  listed    | :order       | "b, c, a"     | 8          | "right"
-  reversed  | :order       | "ACB"         | 9          | "wrong"
-  arrowed   | :order       | "a -> c -> b" | 9          | "wrong"
-  partial   | :order       | "BC"          | 10         | "doubtful"
+// Guesses in one group are identical. Each has a mark against each of its topic's solutions.
+table Guess | topic: Topic | text: Str     | group: Int | marks: [Str; 2] {
+  exact     | :word        | "Canberra"    | 0          | ["right", "doubtful"]
+  shouted   | :word        | "CANBERRA!"   | 0          | ["right", "doubtful"]
+  slashed   | :word        | "Can/berra"   | 0          | ["right", "doubtful"]
+  slipped   | :word        | "Canbera"     | 1          | ["typo", "typo"]
+  garbled   | :word        | "Kanbera"     | 2          | ["doubtful", "right"]
+  spaced    | :word        | "kan bera"    | 2          | ["doubtful", "right"]
+  elsewhere | :word        | "Sydney"      | 3          | ["wrong", "right"]
+  plain     | :number      | "8849"        | 4          | ["right", "right"]
+  grouped   | :number      | "8,849.0"     | 4          | ["right", "right"]
+  just_in   | :number      | "8839"        | 5          | ["right", "wrong"]
+  just_out  | :number      | "8859.5"      | 6          | ["wrong", "right"]
+  padded    | :number      | "+8859.50"    | 6          | ["wrong", "right"]
+  with_unit | :number      | "8849 m"      | 7          | ["doubtful", "doubtful"]
+  unspaced  | :number      | "8849M"       | 7          | ["doubtful", "doubtful"]
+  in_order  | :order       | "BCA"         | 8          | ["right", "wrong"]
+  listed    | :order       | "b, c, a"     | 8          | ["right", "wrong"]
+  reversed  | :order       | "ACB"         | 9          | ["wrong", "right"]
+  arrowed   | :order       | "a -> c -> b" | 9          | ["wrong", "right"]
+  partial   | :order       | "BC"          | 10         | ["doubtful", "doubtful"]
 }
 
 // A step doesn't know what will be asked, so it picks a guess by a number.
@@ -59,6 +62,7 @@ type Step =
   | all_answer_and_move_on(picks: [u8; 4], next: Topic)
   | let_time_run_out(next: Topic)
   | rule(question: u8, pick: u8, is_accepted: Bool)
+  | correct(question: u8, Version)
   | add_team
   | reconnect(Player)
   | reconnect_host
@@ -71,7 +75,7 @@ type Steps = List<Step> where it.size <= 20
 data Sheet { author: Player, guess: Guess? }
 
 // The sheets are by team, in the order that they were first written on.
-data Asked { topic: Topic, sheets: Map<Int, Sheet> = Map() }
+data Asked { topic: Topic, version: Version = 0, sheets: Map<Int, Sheet> = Map() }
 
 fn Asked.guesses(self) -> List<Guess> { @sheets.values().filter_map(sheet => sheet.guess) }
 
@@ -83,7 +87,7 @@ type Model {
 }
 
 fn Model.mark(self, question: Size, guess: Guess) -> Text {
-  @rulings.get((question, guess.group)) else guess.first_mark
+  @rulings.get((question, guess.group)) else guess.marks[@questions[question].version]
 }
 
 // Returns the total, the bonus and the streak.
@@ -115,7 +119,9 @@ fn Model.public_lines(self) -> List<Text> {
       for (letter, item) in items { lines.push("ITEM {number} {letter} {item}") }
     }
 
-    if number < @questions.size { lines.push("CLOSED {number} {topic.solution}") }
+    if number < @questions.size {
+      lines.push("CLOSED {number} {topic.solutions[asked.version]}")
+    }
   }
 
   if @is_paused { lines.push("PAUSED {@questions.size}") }
@@ -194,7 +200,7 @@ fn Night.disconnect(edit self, connection: Str) {
 
 fn Night.ask(edit self, topic: Topic) {
   listed = if topic is :order { items.map(((_, item)) => "{item} | ").join("") } else { "" }
-  command = "ASK {topic.name} 60 {topic.points} {topic.text} | {listed}{topic.solution}"
+  command = "ASK {topic.name} 60 {topic.points} {topic.text} | {listed}{topic.solutions[0]}"
   expect @send("host", command) == "OK"
   @model.questions.push(Asked { topic })
   @model.is_paused = false
@@ -242,6 +248,17 @@ fn Night.rule(edit self, question: Size, pick: u8, is_accepted: Bool) {
   }
 }
 
+fn Night.correct(edit self, question: Size, version: Version) {
+  solution = @model.questions[question].topic.solutions[version]
+  reply = @send("host", "CORRECT {question + 1} {solution}")
+  if question == @model.questions.size - 1 {
+    expect reply == "ERR still_open"
+  } else {
+    expect reply == "OK"
+    @model.questions[question].version = version
+  }
+}
+
 fn Night.step(edit self, step: Step) {
   match step {
     :draft(player, pick) => if @players().has(player) { @draft(player, pick) }
@@ -259,6 +276,7 @@ fn Night.step(edit self, step: Step) {
       @ask(next)
     }
     :rule(question, pick, is_accepted) => @rule(question % @model.questions.size, pick, is_accepted)
+    :correct(question, version) => @correct(question % @model.questions.size, version)
     :add_team => @add_team()
     :pause => @set_paused(true)
     :resume => @set_paused(false)
@@ -327,4 +345,18 @@ test "a streak goes on through pauses and restarts, and a late ruling completes 
   }
 
   play(:word, steps + [:pause, :rule(1, 5, true), :restart(:power_cut)])
+}
+
+test "each kind of question is corrected and put back, around rulings, a pause and a restart" {
+  var steps: List<Step> = [:add_team, :add_team]
+  for next in [Topic.number, :order, :word] {
+    steps.push(:all_answer_and_move_on([0, 2, 3, 4], next))
+  }
+
+  for question in [u8(0), 1, 2] {
+    steps += [:rule(question, 3, false), :correct(question, 1), :rule(question, 4, true), :pause]
+    steps += [:restart(:kill), :correct(question, 0), :resume, :reconnect(:ann)]
+  }
+
+  play(:word, steps)
 }

@@ -126,7 +126,10 @@ test "while saves fail, people can look and the clock runs, but the closing wait
     wait_until(asked, 70.5s)
     expect send("Ann", "DRAFT 1 Oslo") == ["ERR closed"]
     for verb in ["PAUSE", "RESUME"] { expect send("host", "{verb} 1") == ["ERR closed"] }
-    expect send("host", "ACCEPT 1 Bergen") == ["ERR still_open"]
+    for verb in ["ACCEPT", "CORRECT"] {
+      expect send("host", "{verb} 1 Bergen") == ["ERR still_open"]
+    }
+
     for phone in ["Bo", "Cy"] { expect starting_with("CLOSED", receive(phone)) == [] }
 
     set_disk_fault(:ok)

@@ -14,7 +14,7 @@ table Topic | prompt: Str                                | answers: [Str; 5] {
 }
 
 type Pick = Size where it < 5
-type Verb = draft | accept | reject | pause | resume | close | team | join | host
+type Verb = draft | accept | reject | correct | pause | resume | close | team | join | host
 
 // Where a move has a pair, each run gets one half. If that's none, the Owls do nothing.
 type Move =
@@ -23,6 +23,7 @@ type Move =
   | foxes_probe(Verb, number: Pick, Pick)
   | fox_reconnects
   | host_rules(on_open_question: Bool, Pick)
+  | host_corrects(on_open_question: Bool, Pick)
   | host_adds_team
   | host_pauses_or_resumes
 
@@ -66,6 +67,9 @@ fn seen_by_fox(run: Size, topic: Topic, moves: [Move]) -> List<Text> {
       }
       :host_rules(on_open_question, pick) => {
         _ = send("host", "ACCEPT {if on_open_question { 2 } else { 1 }} {topic.answers[pick]}")
+      }
+      :host_corrects(on_open_question, pick) => {
+        _ = send("host", "CORRECT {if on_open_question { 2 } else { 1 }} {topic.answers[pick]}")
       }
       :host_adds_team => run_as_host("TEAM Team {index}")
       :host_pauses_or_resumes => {
