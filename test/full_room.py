@@ -116,9 +116,25 @@ def play():
 
     timed("a late ruling reaching every phone", rule_late)
 
+    def correct(number, spellings):
+        solution = " | ".join(spellings)
+        host.run(f"CORRECT {number} {solution}")
+        for phone in phones:
+            assert phone.read_until(f"CLOSED {number} ")[-1] == f"CLOSED {number} {solution}"
+
+    # The first two are as slow to mark as their closings were, and change no mark.
+    far = [letter * ANSWER_SIZE for letter in "klmnopqrtw"]
+    timed("correcting on wrong answers", lambda: correct(1, far))
+    near = [f"{LONG_WORD} y{end}" for end in "bcdefghjkm"]
+    timed("correcting on near misses", lambda: correct(2, near))
+    given = [long_answer(team) for team in range(10)]
+    timed("correcting to ten teams' answers", lambda: correct(5, given))
+
     history = timed("the host catching up", lambda: Client(f"HOST {TOKEN}").read_until("STANDING "))
     assert sum(line.startswith("GROUP ") for line in history) == TEAMS * (QUESTIONS - 3) + 3 + 3
     assert sum(line.startswith("GROUP 2 doubtful 1 ") for line in history) == TEAMS
+    assert sum(line.startswith("GROUP 5 right 1 ") for line in history) == 10
+    assert f"GROUP 1 accepted 1 {long_answer(7)}" in history
 
     # Every team's second phone connects before any of them reads the whole night's history.
     latecomers = timed("200 phones joining", lambda: [Client(f"JOIN {code} Late") for code in codes])
