@@ -17,7 +17,8 @@ pub type Event =
 pub fn Quiz.apply(edit self, event: Event) -> Refusal? {
   spec rounds = old @board.rounds
 
-  // A round starts with its first marks, which only a ruling on that very answer changes.
+  // A round starts with its first marks, which only a ruling on that very answer changes, or a
+  // correction of that very question.
   claim every i in rounds.size..@board.rounds.size { @board.rounds[i].has_first_marks() }
   claim every i, round in rounds {
     every meaning: Meaning {
@@ -27,6 +28,8 @@ pub fn Quiz.apply(edit self, event: Event) -> Refusal? {
             and i == number - 1
             and meaning == round.meaning_of(spelling) {
               some(ruling.mark)
+            } else if event is :correct(number, _) and result is none and i == number - 1 {
+              round.mark_against(@board.rounds[i].question.solution, meaning)
             } else {
               round.marks.get(meaning)
             }

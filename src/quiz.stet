@@ -51,6 +51,11 @@ pub type Quiz {
     if old @open is some(before) and @open is some(after) { identical(after.drafts, before.drafts) }
   }
 
+  // Only a correction changes a closed question's solution.
+  claim every method except [correct, apply] {
+    every i, round in old @board.rounds { @board.rounds[i].question == round.question }
+  }
+
   // A paused question keeps its sheets and its time, until the host resumes or closes it.
   claim every pub method except [resume, close_early, apply] {
     if (old self).is_paused() { identical(@open, old @open) }
@@ -337,6 +342,29 @@ pub fn Quiz.rule(edit self, number: Int, spelling: Str, ruling: Ruling) {
 }
 
 pub fn Quiz.correct(edit self, number: Int, written: Str) {
+  spec rounds = old @board.rounds
+
+  // However old the question is, the host can give it any solution of its kind.
+  claim succeeds
+    == (1 <= number <= rounds.size
+      and solutions.read(rounds[number - 1].question.prompt.kind, written) is not none)
+
+  claim if old @open is not none and number == rounds.size + 1 { fails Refusal.still_open }
+
+  claim if succeeds {
+    solutions.read(rounds[number - 1].question.prompt.kind, written) is some(solution)
+      and @board.rounds[number - 1].question.solution == solution
+      and every meaning: Meaning {
+        @board.rounds[number - 1].marks.get(meaning)
+          == rounds[number - 1].mark_against(solution, meaning)
+      }
+  }
+
+  // It leaves all else alone. That its own prompt and answers stay is part of `follows`.
+  claim every i, round in rounds { i == number - 1 or identical(@board.rounds[i], round) }
+  claim @board.rounds.size == rounds.size and @board.teams == old @board.teams
+  claim identical(@open, old @open) and @codes == old @codes
+
   @check_is_closed(number)
   kind = @board.rounds[number - 1].question.prompt.kind
   solution = solutions.read(kind, written) else fail Refusal.bad_solution

@@ -159,9 +159,24 @@ pub fn Round.rule(edit self, spelling: Str, ruling: Ruling) {
 
 // ## Corrections
 
+// The mark that this answer is to have, once the question has that solution.
+pub spec fn Round.mark_against(self, solution: Solution, meaning: Meaning) -> Mark? {
+  mark = try @marks.get(meaning)
+  if mark is :accepted | :rejected { mark } else { marking.mark(meaning, solution) }
+}
+
 // Marks the answers afresh, apart from those that the host has ruled on. If a correction undid a
 // ruling, the scores would depend on whether that had been made at once or late.
 pub fn Round.correct(edit self, solution: Solution) {
+  claim @question.solution == solution and @question.prompt == old @question.prompt
+  claim identical(@answers, old @answers)
+  claim every meaning: Meaning {
+    @marks.get(meaning) == (old self).mark_against(solution, meaning)
+  }
+
+  // Unless the host has ruled, no trace of the mistake is left.
+  claim if (old self).has_first_marks() { @has_first_marks() }
+
   @question.solution = solution
   for meaning, edit mark in @marks {
     if mark is not :accepted | :rejected { mark = marking.mark(meaning, solution) }

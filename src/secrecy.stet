@@ -15,6 +15,7 @@ pub type Step =
   | ask(prompt: Prompt, solutions: (Solution, Solution), seconds: Seconds, now: MonotonicTime)
   | add_team(name: Name, codes: (Text, Text))
   | rule(number: Int, spelling: Text, ruling: Ruling)
+  | correct(number: Int, solution: Text)
   | tick(now: MonotonicTime)
   | pause(number: Int, now: MonotonicTime)
   | resume(number: Int, now: MonotonicTime)
@@ -57,6 +58,10 @@ pub fn a_team_is_sent_no_secrets(
     :rule(number, spelling, ruling) => {
       _ = first.apply(:rule(number, spelling, ruling))
       _ = second.apply(:rule(number, spelling, ruling))
+    }
+    :correct(number, solution) => {
+      _ = first.apply(:correct(number, solution))
+      _ = second.apply(:correct(number, solution))
     }
     :tick(now) => if not first.is_due(now) {
       first.tick(now)

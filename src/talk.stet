@@ -70,7 +70,7 @@ pub fn handle_connection(edit connection: listener.Connection, host_token: confi
 }
 
 fn serve(edit connection: listener.Connection, caller: Caller) {
-  // Only the host registers teams, asks, pauses, resumes, closes and rules.
+  // Only the host registers teams, asks, pauses, resumes, closes, rules and corrects.
   claim before room.run_for_host(_) { caller is :host }
   claim before Quiz.add_team(_, _, _) { caller is :host }
   claim before Quiz.ask(_, _, _, _) { caller is :host }
@@ -78,6 +78,7 @@ fn serve(edit connection: listener.Connection, caller: Caller) {
   claim before Quiz.resume(_, _, _) { caller is :host }
   claim before Quiz.close_early(_, _) { caller is :host }
   claim before Quiz.rule(_, _, _, _) { caller is :host }
+  claim before Quiz.correct(_, _, _) { caller is :host }
 
   // A player writes only on their own team's sheet, and under their own name.
   claim before Quiz.set_draft(_, team, _, draft, _) { caller == :player(team, draft.author) }
