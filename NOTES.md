@@ -40,4 +40,4 @@
 - If the disk is full, the countdown goes on, and a `PAUSE` or a `RESUME` gets `ERR not_saved` like any other change.
 - Commands that arrive together are saved together. If that fails, they all get `ERR not_saved`, even one that would have been refused for another reason.
 - The clock stops as soon as the server is told to shut down.
-- While the disk is busy with a save, everyone waits, even to sign in or look.
+- While the disk is busy with a save, everyone waits, even to sign in or look. They also wait while a correction is marked, and a running question's clock doesn't stop for that.

@@ -1,6 +1,6 @@
 # Live Team Quiz
 
-A TCP server for a quiz night. Teammates on separate phones share one answer sheet that rivals can't see. The host asks for a word, a number or an ordering, one clock closes the question, and the server marks it. When the host accepts another spelling, however late, the whole room is rescored.
+A TCP server for a quiz night. Teammates on separate phones share one answer sheet that rivals can't see. The host asks for a word, a number or an ordering, one clock closes the question, and the server marks it. When the host accepts another spelling or corrects the solution, however late, the whole room is rescored.
 
 ## Running it
 
@@ -67,8 +67,13 @@ Each command is a line of UTF-8, and gets `OK` or `ERR reason explanation`. The 
 | host | `RESUME n` | Starts it again, with just the time that was left |
 | host | `CLOSE n` | Closes the question early, even if it's paused |
 | host | `ACCEPT n answer`, `REJECT n answer` | Rules on an answer that was given, and on all that are identical to it. The latest ruling stands |
+| host | `CORRECT n solution` | Replaces a closed question's solution, and marks its answers afresh |
 
 A paused question is still open, but a draft for it gets `ERR paused`. Pausing it again, or resuming one that's running, gets `OK` and changes nothing. Both get `ERR closed` once the question has closed or its deadline has passed.
+
+A correction is written as in `ASK`, with the same limits: `spelling | spelling | …`, `value | margin`, or for an ordering, only the letters. It replaces the old solution whole, so a margin that's left out is 0. It can be made any number of times, even while a later question is open. It gets `ERR still_open` or `ERR no_such_question` as a ruling does, and otherwise `ERR bad_solution` if it's missing or doesn't suit the question's kind.
+
+**A correction doesn't undo a ruling.** An answer that the host has accepted or rejected keeps that mark, whatever the solution becomes, until the host rules on it again.
 
 The server sends these lines whenever they change, and all that apply after a sign-in. Each replaces the earlier one on its subject. `TIME` and `PAUSED` replace each other, and `CLOSED` replaces that question's `TIME`, `PAUSED`, `DRAFT` and `ANSWERED`. A client that falls behind skips to the latest.
 
@@ -119,17 +124,18 @@ An answer scores if its mark is `right`, `typo` or `accepted`, and not if it's `
 These hold for every input, on the calls that don't panic. Apart from the first four, they're proved of the quiz's own functions. That each command calls the right one, with the question, answer and time that it should, is only tested.
 
 - **Secrets.** Until a question closes, a team's updates, and the reply to any line that it sends once signed in, are the same whatever the solution is, whatever its rivals write, and whatever the codes are. That's proved of the functions that make the text (src/secrecy.stet). That the connection sends just that text is only tested, and nothing is claimed about how long a reply takes, or whether a failing disk makes it `ERR not_saved`.
-- **Who may do what.** Only a connection that passed the check of the host's token can register a team, ask, pause, resume, close or rule. A player writes only on the sheet of the team whose code they gave, and is given only that team's view. Each code belongs to the one team that it was made for. The token's check is the library's, and that a fair command gets through is only tested.
+- **Who may do what.** Only a connection that passed the check of the host's token can register a team, ask, pause, resume, close, rule or correct. A player writes only on the sheet of the team whose code they gave, and is given only that team's view. Each code belongs to the one team that it was made for. The token's check is the library's, and that a fair command gets through is only tested.
 - **Twenty places.** No team ever has more than 20 places taken, and one is given exactly if it has fewer. A phone is served only once it has been given one of its team's. Taking or freeing a place changes no other. That a phone keeps its place until its connection ends, and no longer, is only tested.
 - **Saving first.** A command gets `OK` only once its change has been counted as saved. Changes are only counted so after the log has taken the entries that were found for them, and one that a failed save dropped never is. Finding those entries, and that people are shown only the saved quiz, are only tested. That the log keeps what it takes is the library's promise.
 - **The deadline.** A draft for a running question is taken exactly if the server gets to it before the deadline. The next tick is never due after the deadline, and the first tick from then on closes the question. That ticks run when they're due is only tested.
 - **Pausing.** A pause or a resume is taken exactly if its question is open and has time left. Neither changes a sheet, a mark or a score, and the clock goes on with just the time that was left. Nothing but `RESUME` or `CLOSE` changes a paused question's sheets or time, or closes it.
 - **Restarts.** A closed question that's rebuilt from what was saved of it has the same solution, and each team has the same answer and mark. An open one comes back paused, with some time left. That everything comes back, and in the same order, is only tested.
 - **Closing.** A closing hands in just what was on each team's sheet, and marks it against that question's solution. Nothing changes those answers afterward.
-- **Identical answers.** Two teams that typed the same answer, or answers that were read as identical, are in one group and have one mark, before and after any ruling. Which words are read as identical is only tested. The host's groups have the right sizes, with the doubtful first.
+- **Identical answers.** Two teams that typed the same answer, or answers that were read as identical, are in one group and have one mark, before and after any ruling or correction. Which words are read as identical is only tested. The host's groups have the right sizes, with the doubtful first.
 - **Orderings and numbers.** Which orderings are read, which of those are identical, and their first marks are as described above. Once a number has been read, it's identical to just the equal ones, and is right exactly if it's within the margin. Reading a number from its text is only tested, as is all that depends on spelling.
 - **Rulings.** A ruling is taken exactly if its question has closed and a team gave that answer to it. It changes that answer's mark, and no other.
-- **Late rulings.** A late ruling leaves every score, bonus, streak and rank as if it had been made at once, whatever teams, questions, drafts, ticks, pauses and rulings on other answers came in between.
+- **Corrections.** A correction is taken exactly if its question has closed and its text is read as a solution of that kind. Each answer that hasn't been ruled on then has the mark that a closing would give it against that solution, and the rest keep theirs. It changes no answer, no other question, and nothing of its own question's text, kind, items or points. Nothing else changes a closed question's solution. Reading a solution from its text is only tested.
+- **Late rulings.** A late ruling leaves every score, bonus, streak and rank as if it had been made at once, whatever teams, questions, drafts, ticks, pauses, corrections and rulings on other answers came in between.
 - **Standings.** The scores always follow from the current marks by the streak rule, under which more right answers never mean fewer points. The ranks follow from the totals.
 - **Catching up.** When a connection compares its view with the one that it last sent, it notices any change, however many it has missed. That it's woken to look, and the lines that it then writes, are only tested.
 - **Refusals.** A call that the quiz refuses changes nothing.
@@ -143,10 +149,10 @@ It isn't proved that the server never panics. Indexes and sums are checked as th
 - Parsing, and the sign-in's replies and time limit.
 - Reading numbers, which is compared with a plain model on every short text of signs, digits, commas, points and exponents.
 - Which words are identical, and their first marks. The limits on typos in each word are compared with a plain model, on every misspelling of some small solutions. Generated answers have to keep their numbers apart, differ only where what joins their words counts, and be the same answer with punctuation after them. Changing a number, in many notations, must never be a typo, and nor must a slip in any of the 3,999 Roman numerals.
-- The lines that are sent. On generated nights, with all three kinds of question, late teams, rulings, pauses, restarts and reconnections, each phone's screen and the host's are compared with a plain model, apart from the countdown. A client that skips any number of changes has to show what one that reconnects does.
+- The lines that are sent. On generated nights, with all three kinds of question, late teams, rulings, corrections, pauses, restarts and reconnections, each phone's screen and the host's are compared with a plain model, apart from the countdown. A client that skips any number of changes has to show what one that reconnects does.
 - Leaks on the wire. Generated questions are played twice with different secrets, and a team has to be sent the same bytes.
 - Who gets in, as generated phones come and go, when forty join at once, after a real socket is reset, and after wrong sign-ins or silent connections from the same public address.
-- Saving. Generated quizzes have to come back the same, however many changes are saved at once. Kills, power cuts and failing disks are simulated during drafts, a closing by the clock, a new team, question or ruling, and a start. The exit codes and the files' privacy are tested too.
-- The clock, races between teammates and with a pause or the closing, slow phones, and the largest quiz over real sockets, before and after a kill.
+- Saving. Generated quizzes have to come back the same, however many changes are saved at once. Kills, power cuts and failing disks are simulated during drafts, a closing by the clock, a new team, question, ruling or correction, and a start. The exit codes and the files' privacy are tested too.
+- The clock, races between teammates and with a pause or the closing, corrections that race a ruling, slow phones, and the largest quiz over real sockets, before and after a kill.
 
 How many connections the machine has room for is the library's decision, and isn't tested here.
