@@ -121,24 +121,30 @@ An answer scores if its mark is `right`, `typo` or `accepted`, and not if it's `
 
 ## What's proved
 
-These hold for every input, on the calls that don't panic. Apart from the first four, they're proved of the quiz's own functions. That each command calls the right one, with the question, answer and time that it should, is only tested.
+These hold for every input, on the calls that don't panic. The proofs have three gaps in common, where there are only tests:
 
-- **Secrets.** Until a question closes, a team's updates, and the reply to any line that it sends once signed in, are the same whatever the solution is, whatever its rivals write, and whatever the codes are. That's proved of the functions that make the text (src/secrecy.stet). That the connection sends just that text is only tested, and nothing is claimed about how long a reply takes, or whether a failing disk makes it `ERR not_saved`.
+- Reading a line, and handing the quiz the question, answer, solution and time that it should get. That includes parting an `ASK` into what's shown and what's secret.
+- Sending each connection the right reply and lines.
+- Bringing the quiz back after a restart, apart from what **Restarts** says.
+
+The rules are these:
+
+- **Secrets.** Until a question closes, the text that's made for a team is the same whatever the solution is, whatever its rivals write, and whatever the codes are. That covers its updates, and the reply to any line that it sends once signed in (src/secrecy.stet). Nothing is proved about how long a reply takes, or whether a failing disk makes it `ERR not_saved`.
 - **Who may do what.** Only a connection that passed the check of the host's token can register a team, ask, pause, resume, close, rule or correct. A player writes only on the sheet of the team whose code they gave, and is given only that team's view. Each code belongs to the one team that it was made for. The token's check is the library's, and that a fair command gets through is only tested.
 - **Twenty places.** No team ever has more than 20 places taken, and one is given exactly if it has fewer. A phone is served only once it has been given one of its team's. Taking or freeing a place changes no other. That a phone keeps its place until its connection ends, and no longer, is only tested.
-- **Saving first.** A command gets `OK` only once its change has been counted as saved. Changes are only counted so after the log has taken the entries that were found for them, and one that a failed save dropped never is. Finding those entries, and that people are shown only the saved quiz, are only tested. That the log keeps what it takes is the library's promise.
-- **The deadline.** A draft for a running question is taken exactly if the server gets to it before the deadline. The next tick is never due after the deadline, and the first tick from then on closes the question. That ticks run when they're due is only tested.
+- **Saving first.** A change is saved before it gets `OK`, and before anyone is shown it, but only part of that is proved: a command succeeds only once a save has, and a change that a failed save dropped never counts as saved. It's only tested that the save holds the command's change, that `OK` is sent only if the command succeeded, and that people are shown only what's saved. That the log keeps what it's given is the library's promise.
+- **The deadline.** A draft for a running question is taken exactly if the server gets to it before the deadline. So one that's sent just in time can be late if the server is busy. The clock's next tick is never due after the deadline, and the first tick from then on closes the question. That ticks run when they're due is only tested.
 - **Pausing.** A pause or a resume is taken exactly if its question is open and has time left. Neither changes a sheet, a mark or a score, and the clock goes on with just the time that was left. Nothing but `RESUME` or `CLOSE` changes a paused question's sheets or time, or closes it.
-- **Restarts.** A closed question that's rebuilt from what was saved of it has the same solution, and each team has the same answer and mark. An open one comes back paused, with some time left. That everything comes back, and in the same order, is only tested.
+- **Restarts.** Saving a closed question and rebuilding it keeps its solution, and each team's answer and mark. No question comes back with its clock running. It's only tested that every team, code, question, draft, ruling and correction comes back, in its right place, and that an open question keeps its time.
 - **Closing.** A closing hands in just what was on each team's sheet, and marks it against that question's solution. Nothing changes those answers afterward.
 - **Identical answers.** Two teams that typed the same answer, or answers that were read as identical, are in one group and have one mark, before and after any ruling or correction. Which words are read as identical is only tested. The host's groups have the right sizes, with the doubtful first.
 - **Orderings and numbers.** Which orderings are read, which of those are identical, and their first marks are as described above. Once a number has been read, it's identical to just the equal ones, and is right exactly if it's within the margin. Reading a number from its text is only tested, as is all that depends on spelling.
 - **Rulings.** A ruling is taken exactly if its question has closed and a team gave that answer to it. It changes that answer's mark, and no other.
-- **Corrections.** A correction is taken exactly if its question has closed and its text is read as a solution of that kind. Each answer that hasn't been ruled on then has the mark that a closing would give it against that solution, and the rest keep theirs. It changes no answer, no other question, and nothing of its own question's text, kind, items or points. Nothing else changes a closed question's solution. Reading a solution from its text is only tested.
+- **Corrections.** A correction is taken exactly if its question has closed and its text is read as a solution of that kind. An answer that the host has ruled on keeps its mark, and every other gets the mark that a closing would give it against the new solution. A correction changes no answer, no other question, and nothing of its own question's text, kind, items or points. Nothing else changes a closed question's solution.
 - **Late rulings.** A late ruling leaves every score, bonus, streak and rank as if it had been made at once, whatever teams, questions, drafts, ticks, pauses, corrections and rulings on other answers came in between.
 - **Standings.** The scores always follow from the current marks by the streak rule, under which more right answers never mean fewer points. The ranks follow from the totals.
-- **Catching up.** When a connection compares its view with the one that it last sent, it notices any change, however many it has missed. That it's woken to look, and the lines that it then writes, are only tested.
-- **Refusals.** A call that the quiz refuses changes nothing.
+- **Catching up.** When a connection looks at the quiz, it notices any change to what it should show, however many it has missed. That it's woken to look is only tested.
+- **Refusals.** A command that the quiz refuses changes nothing. That doesn't cover `ERR not_saved`, after which the command may have happened.
 
 ## What's checked as it runs
 
