@@ -3,8 +3,8 @@
 import tasks
 import server/scenarios { checkpoint, close, send_sigterm, wait, write_bytes }
 import ./clients {
-  begin_another_quiz, catch_up, exchange, host_token, join, receive, register, run_as_host, send,
-  starting_with, with_server,
+  begin_another_quiz, carry_on, catch_up, exchange, host_token, join, receive, register,
+  run_as_host, send, starting_with, stop_server, with_server,
 }
 
 with scenarios
@@ -16,6 +16,25 @@ test "the host registers teams under different names" {
     expect send("host", "TEAM") == ["ERR bad_name"]
     expect send("host", "TEAM Owls\rOK") == ["ERR bad_text"]
     expect send("host", "DANCE") == ["ERR unknown_command"]
+  })
+}
+
+test "a team can't be named with a team's code, even after a restart" {
+  with_server(() => {
+    (owls, foxes) = (register("Owls"), register("Foxes"))
+    if each(false, true) {
+      stop_server(:kill, ["host"])
+      _ = carry_on()
+    }
+
+    join("Cy", foxes)
+    for name in ["{owls} Owls", foxes.upper_ascii(), "The{owls}s"] {
+      expect send("host", "TEAM {name}") == ["ERR bad_name"]
+    }
+
+    expect receive("Cy") == []
+    expect write_bytes("host", "TEAM {owls}\n", 200ms).bytes().contains("code")
+    run_as_host("TEAM abcdefghjkmnpqrs Owls")
   })
 }
 
