@@ -4,6 +4,7 @@ part entries, events, late_rulings
 
 import bytes { Bytes }
 import sha256
+import unicode
 import ./board { Board }
 import ./marking { Meaning }
 import ./question { Prompt, Question, Spelling }
@@ -40,6 +41,14 @@ pub type Quiz {
   // Each team has one code, which no other team has.
   claim @codes.size == @board.teams.size
   claim every team, code in @codes { not @codes[..team].has(code) }
+
+  // Everyone is shown the names, so no team is registered under one that has any team's code. A
+  // saved quiz may have such a name already, so this can't be claimed of every Quiz.
+  claim every method {
+    every team in (old self).codes.size..@codes.size {
+      every code in @codes { not unicode.fold_full(@board.teams[team]).contains(code) }
+    }
+  }
 
   claim every method { @follows(old self) }
   claim every method {
