@@ -19,6 +19,7 @@
 13. A saved quiz that can't be read is never replaced, and only the server's account can read what's saved.
 14. A correction changes no team's answer, no other question, and nothing of its own question's text, kind, items or points.
 15. A correction that's refused changes nothing, except that one which got `ERR not_saved` may have happened whole.
+16. No team can be registered under a name that gives away a team's code, by containing it in either case.
 
 ## Other rules
 - Only one question is open at a time, and a question can't be reopened or withdrawn.
@@ -30,6 +31,7 @@
 - A number may have an exponent, as in `3e8`. A comma may only separate the thousands before the point or the exponent.
 - A doubtful or missing answer breaks a streak. Accepting the doubtful one mends it.
 - A team may be registered at any time, and starts on no points. It can't be renamed or removed, or get a new code.
+- A team that was saved with a code in its name keeps that name. Only a new team's name is checked for codes, and not a question's text.
 - Team names have to differ in more than case. A player's name is only a label, which nothing checks.
 - A name, a question, an item or a solution can't contain a bar. No line can contain a control character, even a tab, or a mark that changes the direction of text.
 - Commands and team codes can be typed in either case.

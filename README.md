@@ -59,7 +59,7 @@ Each command is a line of UTF-8, and gets `OK` or `ERR reason explanation`. The 
 | anyone | `HOST token` | Signs in as the host, on any number of devices |
 | anyone | `JOIN code name` | Signs in as a player of the team with that code |
 | player | `DRAFT n answer` | Replaces the team's draft, or clears it if the answer is left out |
-| host | `TEAM name` | Registers a team, and makes its code |
+| host | `TEAM name` | Registers a team, and makes its code. A name that contains any team's code, in either case, gets `ERR bad_name` |
 | host | `ASK word seconds points question \| spelling \| …` | Opens a question with one or more right spellings |
 | host | `ASK number seconds points question \| value \| margin` | The margin is how far off is still right, and may be left out |
 | host | `ASK order seconds points question \| item \| item \| … \| BCA` | The items are shown as listed, lettered from A. The last field is their right order |
@@ -129,7 +129,8 @@ These hold for every input, on the calls that don't panic. The proofs have three
 
 The rules are these:
 
-- **Secrets.** Until a question closes, the text that's made for a team is the same whatever the solution is, whatever its rivals write, and whatever the codes are. That covers its updates, and the reply to any line that it sends once signed in (src/secrecy.stet). Nothing is proved about how long a reply takes, or whether a failing disk makes it `ERR not_saved`.
+- **Secrets.** Until a question closes, the text that's made for a team is the same whatever the solution is, whatever its rivals write, and whatever the codes are, so long as no name that the host tries contains one. That covers its updates, and the reply to any line that it sends once signed in (src/secrecy.stet). Nothing is proved about how long a reply takes, or whether a failing disk makes it `ERR not_saved`.
+- **Names.** No team is registered under a name that contains its own code or an earlier team's, in either case. A code that's broken up, as by a space, or that's cut short, isn't recognized.
 - **Who may do what.** Only a connection that passed the check of the host's token can register a team, ask, pause, resume, close, rule or correct. A player writes only on the sheet of the team whose code they gave, and is given only that team's view. Each code belongs to the one team that it was made for. The token's check is the library's, and that a fair command gets through is only tested.
 - **Twenty places.** No team ever has more than 20 places taken, and one is given exactly if it has fewer. A phone is served only once it has been given one of its team's. Taking or freeing a place changes no other. That a phone keeps its place until its connection ends, and no longer, is only tested.
 - **Saving first.** A change is saved before it gets `OK`, and before anyone is shown it, but only part of that is proved: a command succeeds only once a save has, and a change that a failed save dropped never counts as saved. It's only tested that the save holds the command's change, that `OK` is sent only if the command succeeded, and that people are shown only what's saved. That the log keeps what it's given is the library's promise.

@@ -101,10 +101,16 @@ pub fn Quiz.team_with_code(self, code: Str) -> TeamId? {
   @codes.find_where(known => sha256.constant_time_eq(known, code))
 }
 
+// Says whether the name has a code in it, if a team with `new_code` is added.
+pub fn Quiz.gives_away_code(self, name: Name, new_code: Str) -> Bool {
+  folded = unicode.fold_full(name)
+  folded.contains(new_code) or @codes.any(code => folded.contains(code))
+}
+
 pub fn Quiz.add_team(edit self, name: Name, code: Str) {
   proved require @team_with_code(code) is none
 
-  claim succeeds == (old @board).has_room_for(name)
+  claim succeeds == ((old @board).has_room_for(name) and not (old self).gives_away_code(name, code))
 
   // The new code admits its holder to the new team, and every other code works as it did.
   claim if succeeds {
@@ -118,6 +124,7 @@ pub fn Quiz.add_team(edit self, name: Name, code: Str) {
   claim if succeeds { @codes == old @codes + [code] }
   claim identical(@board.rounds, old @board.rounds) and identical(@open, old @open)
 
+  if @gives_away_code(name, code) { fail Refusal.bad_name }
   @board.edit_value(board => board.add_team(name))
   @codes.edit_value(codes => codes.push(code))
 }

@@ -7,7 +7,7 @@ pub table Refusal    | explanation: Str {
   team_full          | "your team already has 20 phones signed in"
   bad_text           | "a line has to be UTF-8, with no control characters"
   unknown_command    | "that isn't one of your commands"
-  bad_name           | "a name has 1 to 100 bytes, and no bar"
+  bad_name           | "a name has 1 to 100 bytes and no bar, and a team's name can't contain a team's code"
   name_taken         | "another team has that name"
   too_many_teams     | "the room is full"
   bad_question       | "write ASK kind seconds points question | solution"

@@ -50,8 +50,7 @@ pub fn a_team_is_sent_no_secrets(
       _ = first.apply(:ask(Question { prompt, solution: one }, seconds, now))
       _ = second.apply(:ask(Question { prompt, solution: other }, seconds, now))
     }
-    :add_team(name, (one, other)) => if first.team_with_code(one) is none
-        and second.team_with_code(other) is none {
+    :add_team(name, (one, other)) => if can_add(first, name, one) and can_add(second, name, other) {
       _ = first.apply(:add_team(name, one))
       _ = second.apply(:add_team(name, other))
     }
@@ -78,6 +77,11 @@ pub fn a_team_is_sent_no_secrets(
   }
 
   lines(first, team, shown) == lines(second, team, shown)
+}
+
+// A name that has a code in it is refused, so a team can tell that a name it's shown has none.
+fn can_add(quiz: Quiz, name: Name, code: Str) -> Bool {
+  quiz.team_with_code(code) is none and not quiz.gives_away_code(name, code)
 }
 
 fn reply(edit quiz: Quiz, team: TeamId, author: Name, line: [u8], now: MonotonicTime) -> Text {
