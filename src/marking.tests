@@ -76,6 +76,11 @@ test mark_for {
   "$50000", "-$50000"                             => :doubtful
   "Ireland", "Iceland"                            => :typo
   "Mississippy", "Mississippi"                    => :doubtful
+  "--..", "-.-."                                  => :doubtful
+  "..---", ".----"                                => :doubtful
+  ";)", ":)"                                      => :doubtful
+  "!", "?"                                        => :wrong
+  "%?", "%"                                       => :right
 }
 
 test "each spelling has its own words, and the best mark wins" {
