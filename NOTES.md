@@ -25,7 +25,8 @@
 - Only one question is open at a time, and a question can't be reopened or withdrawn.
 - When teammates write at once, the draft that reaches the server last wins. There's no separate step to submit it.
 - The host can't read drafts, or rule on a question, until it has closed.
-- A correction to the solution that a question already has gets `OK`, and nobody is sent anything.
+- A correction to the solution that a question already has gets `OK`, and nobody is sent anything, unless an earlier server marked its answers by other rules.
+- A restart marks nothing afresh. Saved answers that have become identical share the first of their marks in this order, so that none stops scoring: `accepted`, `right`, `typo`, `rejected`, `doubtful`, `wrong`.
 - Accepting a spelling doesn't forgive typos of it. Those are groups of their own.
 - The host sees a group in the spelling of whichever of its teams first wrote on its sheet.
 - A number may have an exponent, as in `3e8`. A comma may only separate the thousands before the point or the exponent.

@@ -107,8 +107,10 @@ An answer scores if its mark is `right`, `typo` or `accepted`, and not if it's `
   - Any other hyphen or slash counts, as in `minus -40`, `O- blood`, `1 / 2` and `2-1`. So do brackets.
   - `. , : ;` count directly before a digit, as in `3.14`, `.45` and `1,000`, unless they directly follow a letter, as in `No.5` and `Paris,1900`. `…` is read as three full stops.
   - Two numbers are never run together, so `6'2"` is `6 2`, and not `62`.
+  - In an answer or a solution that has no letter or digit, `. , : ;` count, and spaces never do. So `. -` and `".-"` are `.-`, and `-.` isn't. The other everyday punctuation counts only if there's nothing else, so `%?` is `%`, but `?` isn't `!`. Here a numeral such as `½` is a digit.
 - **A word that isn't right or a typo** is doubtful if it's wrong in up to half as many characters as the solution has, or if either contains the other and the shorter has three. With several spellings, the best mark wins.
 - **A typo** is a slip or two, each of which adds, drops or replaces a character, or swaps two neighbors. It has to be within the limits for both the whole solution and each of its words:
+  - No slip is forgiven in a solution that has no letter or digit, so `..---` is `doubtful` for `.----`.
   - In all, one slip is forgiven if the solution has 5 characters, and two if it has 12, but never in a number or in a final run of I, V and X. So Mississippy is `doubtful` for Mississippi, and H₂SO₃ for H₂SO₄. A number includes the signs before it, but not a unit after it.
   - The solution is parted into words by its spaces, and by the hyphens and slashes that are ignored. A word's size leaves out any punctuation that's ignored. How the answer is parted into words doesn't matter.
   - No slip is forgiven in a word of under 5 characters, or in a Roman numeral. One is forgiven in any other word, and two if it has 12 characters or more. So Vitamin D is `doubtful` for Vitamin C, and North America for South America.
@@ -136,7 +138,7 @@ The rules are these:
 - **Saving first.** A change is saved before it gets `OK`, and before anyone is shown it, but only part of that is proved: a command succeeds only once a save has, and a change that a failed save dropped never counts as saved. It's only tested that the save holds the command's change, that `OK` is sent only if the command succeeded, and that people are shown only what's saved. That the log keeps what it's given is the library's promise.
 - **The deadline.** A draft for a running question is taken exactly if the server gets to it before the deadline. So one that's sent just in time can be late if the server is busy. The clock's next tick is never due after the deadline, and the first tick from then on closes the question. That ticks run when they're due is only tested.
 - **Pausing.** A pause or a resume is taken exactly if its question is open and has time left. Neither changes a sheet, a mark or a score, and the clock goes on with just the time that was left. Nothing but `RESUME` or `CLOSE` changes a paused question's sheets or time, or closes it.
-- **Restarts.** Saving a closed question and rebuilding it keeps its solution, and each team's answer and mark. No question comes back with its clock running. It's only tested that every team, code, question, draft, ruling and correction comes back, in its right place, and that an open question keeps its time.
+- **Restarts.** Saving a closed question and rebuilding it keeps its solution, and each team's answer and mark. If answers that an earlier server saved apart are identical now, they share one of their marks, and none that scored stops scoring. No question comes back with its clock running. It's only tested that every team, code, question, draft, ruling and correction comes back, in its right place, and that an open question keeps its time.
 - **Closing.** A closing hands in just what was on each team's sheet, and marks it against that question's solution. Nothing changes those answers afterward.
 - **Identical answers.** Two teams that typed the same answer, or answers that were read as identical, are in one group and have one mark, before and after any ruling or correction. Which words are read as identical is only tested. The host's groups have the right sizes, with the doubtful first.
 - **Orderings and numbers.** Which orderings are read, which of those are identical, and their first marks are as described above. Once a number has been read, it's identical to just the equal ones, and is right exactly if it's within the margin. Reading a number from its text is only tested, as is all that depends on spelling.
@@ -155,7 +157,7 @@ It isn't proved that the server never panics. Indexes and sums are checked as th
 
 - Parsing, and the sign-in's replies and time limit.
 - Reading numbers, which is compared with a plain model on every short text of signs, digits, commas, points and exponents.
-- Which words are identical, and their first marks. The limits on typos in each word are compared with a plain model, on every misspelling of some small solutions. Generated answers have to keep their numbers apart, differ only where what joins their words counts, and be the same answer with punctuation after them. Changing a number, in many notations, must never be a typo, and nor must a slip in any of the 3,999 Roman numerals.
+- Which words are identical, and their first marks. The limits on typos in each word are compared with a plain model, on every misspelling of some small solutions. Generated answers have to keep their numbers apart, differ only where what joins their words counts, and be the same answer with punctuation after them. One with no letter or digit has to score exactly if what counts of it is the solution's. Changing a number, in many notations, must never be a typo, and nor must a slip in any of the 3,999 Roman numerals.
 - The lines that are sent. On generated nights, with all three kinds of question, late teams, rulings, corrections, pauses, restarts and reconnections, each phone's screen and the host's are compared with a plain model, apart from the countdown. A client that skips any number of changes has to show what one that reconnects does.
 - Leaks on the wire. Generated questions are played twice with different secrets, and a team has to be sent the same bytes.
 - Who gets in, as generated phones come and go, when forty join at once, after a real socket is reset, and after wrong sign-ins or silent connections from the same public address.

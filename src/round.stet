@@ -205,6 +205,17 @@ pub fn Round.saved(self) -> SavedRound {
   SavedRound { question: @question, answers }
 }
 
+// Answers that an earlier server saved apart may be identical now. They share the mark that's
+// highest here, which is one that scores if any does, and otherwise a ruling.
+table precedence(mark: Mark) -> Int {
+  :accepted => 5
+  :right    => 4
+  :typo     => 3
+  :rejected => 2
+  :doubtful => 1
+  :wrong    => 0
+}
+
 pub fn SavedRound.restored(self) -> Round {
   claim result.question == @question
   claim every team: TeamId {
@@ -217,10 +228,18 @@ pub fn SavedRound.restored(self) -> Round {
     }
   }
 
+  // No answer that scored stops scoring.
+  claim every _, saved in @answers {
+    if saved.mark.is_right {
+      result.marks.get(result.meaning_of(saved.spelling))?.is_right == true
+    }
+  }
+
   var answers = Map<TeamId, Answer>(), marks = Map<Meaning, Mark>()
   for team, saved in @answers {
     meaning = marking.meaning_of(@question.prompt.kind, saved.spelling)
-    marks[meaning] = saved.mark
+    edit mark = marks.get_or_insert(meaning, saved.mark)
+    if precedence(saved.mark) > precedence(mark) { mark = saved.mark }
     answers[team] = Answer { spelling: saved.spelling, meaning }
   }
 

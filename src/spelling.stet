@@ -12,8 +12,9 @@ pub fn normalize(text: Str) -> Text { normalized_parts(text).join("") }
 // The normalized text, cut wherever a space, a hyphen or a slash was left out of it.
 fn normalized_parts(text: Str) -> List<Text> {
   plain = unicode.words(text).join(" ").replace("…", "...")
-  folded = text_search.fold(unicode.nfc(unicode.fold_full(plain)))
-  chars = folded.char_list()
+  chars = text_search.fold(unicode.nfc(unicode.fold_full(plain))).char_list()
+  if not has_letter_or_digit(chars) { return [normalized_symbols(chars)] }
+
   var parts = List<Text>(), part = "", last_kept: Char = ' ', has_gap = false
   for index, char in chars {
     if is_filler(chars, index) or is_joint(chars, index, last_kept) {
@@ -30,9 +31,23 @@ fn normalized_parts(text: Str) -> List<Text> {
   }
 
   parts.push(part)
+  parts
+}
+
+// Unicode has a few letters that are invisible.
+fn has_letter_or_digit(chars: [Char]) -> Bool {
+  chars.any(
+    char => (unicode.is_letter(char) or is_numeric(char)) and not unicode.is_default_ignorable(char)
+  )
+}
+
+// Without a letter or a digit, as in Morse code, the punctuation may be the answer.
+fn normalized_symbols(chars: [Char]) -> Text {
+  visible = chars.filter(char => char != ' ' and not unicode.is_default_ignorable(char))
+  counted = visible.filter(char => not never_counts(char))
 
   // "?" and "!" are different answers.
-  if parts.all(kept => kept.is_empty()) { [folded] } else { parts }
+  (if counted.is_empty() { visible } else { counted }).map(char => "{char}").join("")
 }
 
 // A space or everyday punctuation, unless it's part of a number, as in 3.14 and .45.
@@ -161,6 +176,7 @@ pub fn compare(answer: Str, typed_solution: Str) -> Likeness {
   // Only the fewest slips are placed. With one to spare, an I that's added to Nebuchadnezzar II
   // could pass for two slips at the end of his name.
   is_typo = slips <= typos_forgiven(size)
+    and has_letter_or_digit(solution.char_list())
     and has_same_numbers(answer, solution)
     and placing.fits(answer.char_list(), words_of(parts), slips)
   if is_typo { return :typo }

@@ -22,6 +22,7 @@ test normalize {
   "𝟑/a"               => "𝟑a"
   "❤\u{fe0f}/a"       => "❤/a"
   "?"                 => "?"
+  "½."                => "½"
   "東京"              => "東京"
 }
 
@@ -212,7 +213,7 @@ test likeness {
   "Apolo 11 1969", "Apollo 11 1969"  => :typo
   "Bay1 2nd floor", "Day1 2nd floor" => :similar
   "Day1 2nd flor", "Day1 2nd floor"  => :typo
-  "????", "?????"                    => :typo
+  "????", "?????"                    => :similar
   "273 degrees", "-273 degrees"      => :similar
   "2.62 miles", "26.2 miles"         => :similar
   "Bach", "Johann Sebastian Bach"    => :similar
