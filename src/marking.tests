@@ -80,6 +80,8 @@ test mark_for {
   "..---", ".----"                                => :doubtful
   ";)", ":)"                                      => :doubtful
   "!", "?"                                        => :wrong
+  "\u{2764}", "\u{2764}\u{fe0f}"                  => :right
+  "Paris\u{200b}", "Paris"                        => :right
   "%?", "%"                                       => :right
 }
 

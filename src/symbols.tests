@@ -43,3 +43,20 @@ test "three full stops are one answer, however they're typed" {
     expect groups_for("...", ["...", ". . .", "…"]) == ["GROUP 1 right 3 ..."]
   })
 }
+
+const scotland = "\u{1f3f4}\u{e0067}\u{e0062}\u{e0073}\u{e0063}\u{e0074}\u{e007f}"
+const england = "\u{1f3f4}\u{e0067}\u{e0062}\u{e0065}\u{e006e}\u{e0067}\u{e007f}"
+const wales = "\u{1f3f4}\u{e0067}\u{e0062}\u{e0077}\u{e006c}\u{e0073}\u{e007f}"
+
+test "each flag is a group of its own, and only Scotland's scores for Scotland's" {
+  with_server(() => {
+    expect groups_for(scotland, [scotland, england, wales, "\u{1f3f4}"]) == [
+      "GROUP 1 doubtful 1 {england}",
+      "GROUP 1 doubtful 1 {wales}",
+      "GROUP 1 doubtful 1 \u{1f3f4}",
+      "GROUP 1 right 1 {scotland}",
+    ]
+    expect send("host", "REJECT 1 {england}") == ["OK", "GROUP 1 rejected 1 {england}"]
+    expect new_marks(4) == [[], ["MARK 1 rejected {england}"], [], []]
+  })
+}
