@@ -108,6 +108,7 @@ An answer scores if its mark is `right`, `typo` or `accepted`, and not if it's `
   - `. , : ;` count directly before a digit, as in `3.14`, `.45` and `1,000`, unless they directly follow a letter, as in `No.5` and `Paris,1900`. `…` is read as three full stops.
   - Two numbers are never run together, so `6'2"` is `6 2`, and not `62`.
   - In an answer or a solution that has no letter or digit, `. , : ;` count, and spaces never do. So `. -` and `".-"` are `.-`, and `-.` isn't. The other everyday punctuation counts only if there's nothing else, so `%?` is `%`, but `?` isn't `!`. Here a numeral such as `½` is a digit.
+  - Invisible characters make no difference, apart from the tags that turn a black flag into a flag such as Scotland's. Such a flag is one character, and changing it to another is never a typo.
 - **A word that isn't right or a typo** is doubtful if it's wrong in up to half as many characters as the solution has, or if either contains the other and the shorter has three. With several spellings, the best mark wins.
 - **A typo** is a slip or two, each of which adds, drops or replaces a character, or swaps two neighbors. It has to be within the limits for both the whole solution and each of its words:
   - No slip is forgiven in a solution that has no letter or digit, so `..---` is `doubtful` for `.----`.
@@ -157,7 +158,7 @@ It isn't proved that the server never panics. Indexes and sums are checked as th
 
 - Parsing, and the sign-in's replies and time limit.
 - Reading numbers, which is compared with a plain model on every short text of signs, digits, commas, points and exponents.
-- Which words are identical, and their first marks. The limits on typos in each word are compared with a plain model, on every misspelling of some small solutions. Generated answers have to keep their numbers apart, differ only where what joins their words counts, and be the same answer with punctuation after them. One with no letter or digit has to score exactly if what counts of it is the solution's. Changing a number, in many notations, must never be a typo, and nor must a slip in any of the 3,999 Roman numerals.
+- Which words are identical, and their first marks. The limits on typos in each word are compared with a plain model, on every misspelling of some small solutions. Generated answers have to keep their numbers apart, differ only where what joins their words counts, and be the same answer with punctuation after them. One with no letter or digit has to score exactly if what counts of it is the solution's. Changing a number, in many notations, must never be a typo, and nor must a slip in any of the 3,999 Roman numerals, or changing a flag's tags.
 - The lines that are sent. On generated nights, with all three kinds of question, late teams, rulings, corrections, pauses, restarts and reconnections, each phone's screen and the host's are compared with a plain model, apart from the countdown. A client that skips any number of changes has to show what one that reconnects does.
 - Leaks on the wire. Generated questions are played twice with different secrets, and a team has to be sent the same bytes.
 - Who gets in, as generated phones come and go, when forty join at once, after a real socket is reset, and after wrong sign-ins or silent connections from the same public address.

@@ -1,6 +1,7 @@
 // Compares words as a lenient quiz master would.
 import text_search
 import unicode
+import ./flags
 import ./placing
 
 pub type Likeness = same | typo | similar | different
@@ -25,7 +26,7 @@ fn normalized_parts(text: Str) -> List<Text> {
 
     // Whatever was left out between two numbers, as in "1, 2" or 6'2", a space still parts them.
     if has_gap and unicode.is_digit(last_kept) and unicode.is_digit(char) { part.push(' ') }
-    part.push_char(char)
+    part.add(flags.tagged_char(chars, index))
     last_kept = char
     has_gap = false
   }
@@ -43,11 +44,15 @@ fn has_letter_or_digit(chars: [Char]) -> Bool {
 
 // Without a letter or a digit, as in Morse code, the punctuation may be the answer.
 fn normalized_symbols(chars: [Char]) -> Text {
-  visible = chars.filter(char => char != ' ' and not unicode.is_default_ignorable(char))
-  counted = visible.filter(char => not never_counts(char))
+  var visible = "", counted = ""
+  for index, char in chars {
+    if char == ' ' or unicode.is_default_ignorable(char) { continue }
+    visible.push_char(char)
+    if not never_counts(char) { counted.add(flags.tagged_char(chars, index)) }
+  }
 
   // "?" and "!" are different answers.
-  (if counted.is_empty() { visible } else { counted }).map(char => "{char}").join("")
+  if counted.is_empty() { visible } else { counted }
 }
 
 // A space or everyday punctuation, unless it's part of a number, as in 3.14 and .45.
@@ -170,6 +175,16 @@ pub fn compare(answer: Str, typed_solution: Str) -> Likeness {
   parts = normalized_parts(typed_solution)
   solution = parts.join("")
   if answer == solution { return :same }
+
+  // A flag is one character, however many tags it has, but changing it to another is no slip.
+  likeness =
+    compare_unequal(flags.without_tags(answer), parts.map(part => flags.without_tags(part)))
+  if likeness is :typo and flags.differ(answer, solution) { :similar } else { likeness }
+}
+
+// The parts are the solution's.
+fn compare_unequal(answer: Str, parts: [Text]) -> Likeness {
+  solution = parts.join("")
   size = solution.char_count()
   slips = edit_distance(answer.char_list(), solution.char_list())
 
