@@ -48,6 +48,45 @@ test "of forty phones that join at once, exactly twenty get in" {
   })
 }
 
+// The phone has to be told that it has lost its place, and be closed.
+fn expect_replaced(phone: Str) {
+  reply = write_bytes(phone, "", 1s)
+  expect reply.bytes().utf8_lossy().lines().last() == "BYE replaced" and reply.is_closed()
+}
+
+test "on a full team, a newcomer takes the place of the earliest teammate with that name" {
+  with_server(() => {
+    (owls, foxes) = (register("Owls"), register("Foxes"))
+    run_as_host("ASK word 600 1 Capital of Norway? | Oslo")
+    expect send("fox", "JOIN {foxes} Ann")[0] == "OK Foxes"
+    names = ["Ann", "Bo", "Cy", "Di", "Ed"]
+    for i in 0..20 {
+      expect send("owl-{i}", "JOIN {owls} {names[i % 5]}")[0] == "OK Owls"
+    }
+
+    expect send("owl-0", "DRAFT 1 Oslo").has("OK")
+    expect refusal_of("JOIN {owls} Fay") == "team_full"
+    expect receive("owl-0") == []
+
+    lines = send("newcomer", "JOIN {owls} ANN")
+    expect lines[0] == "OK Owls" and lines.last() == "DRAFT 1 Ann | Oslo"
+    expect_replaced("owl-0")
+    expect refusal_of("JOIN {owls} Fay") == "team_full"
+
+    wait(5s)
+    expect send("newcomer", "DRAFT 1 Bergen").has("OK")
+    for i in 1..20 {
+      expect receive("owl-{i}") == ["DRAFT 1 Ann | Oslo", "DRAFT 1 ANN | Bergen"]
+    }
+
+    expect send("fox", "DRAFT 1 Narvik") == ["OK", "DRAFT 1 Ann | Narvik"]
+
+    // To the server, phones that are left alone have vanished.
+    wait(7m)
+    expect send("back", "JOIN {owls} Bo")[0] == "OK Owls"
+  })
+}
+
 type Ending = hangs_up | hangs_up_mid_line | sends_long_line | leaves_line_unfinished
 
 fn end_connection(phone: Str, ending: Ending) {
