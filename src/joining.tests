@@ -36,15 +36,50 @@ test "a team's 21st phone is turned away, and nobody else notices" {
   })
 }
 
-test "of forty phones that join at once, exactly twenty get in" {
+test "of forty phones that join at once under different names, exactly twenty get in" {
   with_server(() => {
     owls = register("Owls")
 
     // The simulator delays each accept a little, which adds up for the last in line.
-    line = "JOIN {owls} Ann\n"
-    replies = simulate(only: [], () => tasks.map_index(40, i => exchange("{i}", line, 1s)))
+    replies = simulate(
+      only: [],
+      () => tasks.map_index(40, i => exchange("{i}", "JOIN {owls} owl-{i}\n", 1s)),
+    )
     expect replies.count(lines => lines.has("OK Owls")) == 20
     expect replies.count(lines => lines == ["ERR team_full"]) == 20
+  })
+}
+
+test "of forty phones that join at once under one name, all get in, and exactly twenty stay" {
+  with_server(() => {
+    owls = register("Owls")
+    line = "JOIN {owls} Ann\n"
+    replies = simulate(only: [], () => tasks.map_index(40, i => exchange("{i}", line, 1s)))
+    expect replies.all(lines => lines[0] == "OK Owls")
+
+    wait(5s)
+    last_lines = List.filled_by(40, i => copy (replies[i] + receive("{i}")).last())
+    expect last_lines.count(last => last == "BYE replaced") == 20
+    for i, last in last_lines {
+      if last != "BYE replaced" { expect send("{i}", "HELLO") == ["ERR unknown_command"] }
+    }
+  })
+}
+
+test "a draft that races its phone's replacement counts exactly if it was confirmed" {
+  with_server(() => {
+    owls = register("Owls")
+    run_as_host("ASK word 600 1 Capital of Norway? | Oslo")
+    join("Ann", owls)
+    for i in 1..20 { join("owl-{i}", owls) }
+    expect send("Ann", "DRAFT 1 Bergen").has("OK")
+    (seen, _) = simulate(
+      only: [],
+      () => tasks.all(() => send("Ann", "DRAFT 1 Oslo"), () => send("newcomer", "JOIN {owls} Ann")),
+    )
+    expect (seen + send("Ann", "DRAFT 1 Narvik")).has("BYE replaced")
+    sheet = if seen.has("OK") { "DRAFT 1 Ann | Oslo" } else { "DRAFT 1 Ann | Bergen" }
+    expect receive("owl-1").last() == sheet
   })
 }
 
@@ -106,36 +141,70 @@ fn end_connection(phone: Str, ending: Ending) {
 }
 
 type Team = owls | foxes
-type Move = joins(Team) | joins_without_name(Team) | leaves(Team, pick: u8, Ending)
-type Moves = List<Move> where it.size <= 12
 
-// `phones` names the connections that the team has.
-fn try_joining(edit phones: List<Text>, phone: Str, code: Str) {
-  if phones.size < 20 {
-    join(phone, code)
-    phones.push(phone)
-  } else {
-    expect refusal_of("JOIN {code} {phone}") == "team_full"
-  }
+// Names with the same `person` differ only in case.
+table Label   | text: Str | person: Int {
+  ann         | "Ann"     | 0
+  ann_shouted | "ANN"     | 0
+  zoe         | "Zoë"     | 1
+  zoe_shouted | "ZOË"     | 1
+  zoe_plain   | "Zoe"     | 2
+  anna        | "Anna"    | 3
 }
 
-test "however phones come and go, one gets in exactly if its team has under twenty" (moves: Moves) {
+// A phone with no Label has a name that nobody else gives.
+type Move = joins(Team, Label?) | joins_without_name(Team) | leaves(Team, pick: u8, Ending)
+type Moves = List<Move> where it.size <= 12
+
+data Phone { connection: Text, label: Label? }
+
+// `phones` are those that the team has, with the earliest first.
+fn try_joining(edit phones: List<Phone>, phone: Phone, code: Str) {
+  line = "JOIN {code} {phone.label?.text else phone.connection}"
+  namesake = phones.find_where(
+    other => other.label is not none and other.label?.person == phone.label?.person
+  )
+  if phones.size == 20 and namesake is none {
+    expect refusal_of(line) == "team_full"
+    return
+  }
+
+  expect send(phone.connection, line)[0].starts_with("OK ")
+  if phones.size == 20 and namesake is some(at) { expect_replaced(phones.remove(at).connection) }
+  phones.push(phone)
+}
+
+test "however phones come and go, one gets in exactly if its team has room or its namesake" (
+  moves: Moves,
+) {
   with_server(() => {
     codes = Team.all.map(team => register(team.name))
-    var phones = codes.map(_ => List<Text>())
+    var phones = codes.map(_ => List<Phone>())
 
     // The Owls start nearly full and end overfull, which shows any place that was lost or made.
-    for index, move in List.filled(19, Move.joins(:owls))
+    for index, move in [Label.ann, :zoe, :ann_shouted].map(label => Move.joins(:owls, label))
+        + List.filled(16, Move.joins(:owls, none))
         + moves
-        + List.filled(14, Move.joins(:owls)) {
+        + List.filled(14, Move.joins(:owls, none))
+        + Label.all.map(label => Move.joins(:owls, label)) {
       match move {
-        :joins(team) => try_joining(edit phones[Int(team)], "phone-{index}", codes[Int(team)])
+        :joins(team, label) => try_joining(
+          edit phones[Int(team)],
+          Phone { connection: "phone-{index}", label },
+          codes[Int(team)],
+        )
         :joins_without_name(team) => expect refusal_of("JOIN {codes[Int(team)]}") == "bad_name"
         :leaves(team, pick, ending) => {
           edit own = phones[Int(team)]
-          if not own.is_empty() { end_connection(own.remove(pick % own.size), ending) }
+          if not own.is_empty() {
+            end_connection(own.remove(pick % own.size).connection, ending)
+          }
         }
       }
+    }
+
+    for phone in phones.flat_map(own => own) {
+      expect send(phone.connection, "HELLO") == ["ERR unknown_command"]
     }
   })
 }

@@ -1,6 +1,9 @@
 #!/usr/bin/env python3
-"""Fills a team over real sockets, where a connection can be reset, and has its places freed."""
+"""Fills a team over real sockets, which can be reset or stuck, and has its places freed or taken."""
+import contextlib
+import itertools
 import os
+import select
 import socket
 import struct
 import subprocess
@@ -8,6 +11,7 @@ import time
 
 PORT = int(os.environ["PORT"])
 TOKEN = "a-token-for-this-script"
+NEW_NAMES = (f"Owl-{number}" for number in itertools.count())
 
 
 class Client:
@@ -31,6 +35,30 @@ class Client:
                 return line.rstrip("\n")
         raise AssertionError(f"the connection closed before {prefix}")
 
+    def is_connected(self):
+        """This doesn't read, which would free a server that's stuck sending."""
+        poll = select.poll()
+        poll.register(self.socket, select.POLLRDHUP)
+        return not poll.poll(0)
+
+    def send_until_stuck(self):
+        self.socket.setsockopt(socket.SOL_SOCKET, socket.SO_SNDBUF, 4096)
+        self.socket.settimeout(0.2)
+        with contextlib.suppress(TimeoutError):
+            while True:
+                self.send("HELLO\n" * 1000)
+
+    def keep_sending(self, seconds):
+        """Returns True if the server still takes what's sent after that long."""
+        deadline = time.monotonic() + seconds
+        try:
+            while time.monotonic() < deadline:
+                self.send("DRAFT 1 Too late")
+                time.sleep(0.05)
+        except ConnectionError:
+            return False
+        return True
+
     def close(self):
         self.lines.close()
         self.socket.close()
@@ -41,10 +69,11 @@ class Client:
 
 
 def join_at_once(code, count):
-    """Returns the phones that got in."""
+    """Each phone has a name of its own. Returns those that got in."""
     phones = [Client() for _ in range(count)]
     for phone in phones:
-        phone.send(f"JOIN {code} Ann")
+        phone.name = next(NEW_NAMES)
+        phone.send(f"JOIN {code} {phone.name}")
     admitted = []
     for phone in phones:
         reply = phone.read()
@@ -54,6 +83,31 @@ def join_at_once(code, count):
             assert reply.startswith("ERR team_full ") and phone.lines.read() == "", reply
             phone.close()
     return admitted
+
+
+def join_as_ann(code):
+    phone = Client()
+    phone.send(f"JOIN {code} Ann")
+    assert phone.read() == "OK Foxes"
+    return phone
+
+
+def replace_stuck_phones(code):
+    """A phone that loses its place is closed, even if it goes on sending, or isn't reading."""
+    phones = [join_as_ann(code) for _ in range(21)]
+    assert phones[0].read("BYE ") == "BYE replaced"
+    assert not phones[0].keep_sending(5)
+
+    for _ in range(30):
+        phones.append(join_as_ann(code))
+        phones[-1].send_until_stuck()
+    time.sleep(5)
+    assert [phone.is_connected() for phone in phones] == [False] * 31 + [True] * 20
+
+    # A draft would come between the first two counts.
+    latest = join_as_ann(code)
+    latest.read("TIME ")
+    assert latest.read().startswith("TIME ")
 
 
 def play():
@@ -68,10 +122,11 @@ def play():
     writer, polite, broken, wordy = phones[:4]
     for draft in [f"{index:0200}" for index in range(5000)] + ["Lima"]:
         writer.send(f"DRAFT 1 {draft}")
-        writer.read(f"DRAFT 1 Ann | {draft}")
+        writer.read(f"DRAFT 1 {writer.name} | {draft}")
 
+    last_draft = f"DRAFT 1 {writer.name} | Lima"
     broken.reset()
-    polite.read("DRAFT 1 Ann | Lima")
+    polite.read(last_draft)
     polite.close()
     wordy.send("x" * 5000)
     assert wordy.read("BYE ") == "BYE line_too_long"
@@ -81,8 +136,14 @@ def play():
     while len(newcomers) < 3 and time.monotonic() < deadline:
         newcomers += join_at_once(code, 1)
         time.sleep(0.05)
-    assert [phone.read("DRAFT ") for phone in newcomers] == ["DRAFT 1 Ann | Lima"] * 3
+    assert [phone.read("DRAFT ") for phone in newcomers] == [last_draft] * 3
     assert join_at_once(code, 1) == []
+    host.send("TEAM Foxes")
+    replace_stuck_phones(host.read("TEAM ").split()[1])
+
+    # None of that has taken an Owl's place.
+    for phone in newcomers + phones[4:] + [writer]:
+        assert phone.is_connected()
 
 
 server = subprocess.Popen(
