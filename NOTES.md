@@ -12,7 +12,7 @@
 6. Only the host asks, pauses, resumes, closes, rules and corrects, and only my teammates write on my sheet.
 7. No answer scores as a typo by changing a short word or a Roman numeral of the solution. README.md says which words those are.
 8. No answer scores as a typo by changing a number of the solution.
-9. A team never has more than 20 phones signed in. While it has fewer and the server has room, its code gets me in, whatever others have tried.
+9. A team never has more than 20 phones signed in. While it has fewer and the server has room, its code gets me in, whatever others have tried. Only a teammate who gives my name can take my place.
 10. Whatever got `OK`, or was shown to anyone, survives any restart, apart from the countdown. So a question whose solution anyone has seen never opens again.
 11. While a question is paused, no sheet changes, no time runs out, and only the host can close it.
 12. Given the same answers, rulings and corrections, pauses and restarts change no mark or score.
@@ -33,14 +33,15 @@
 - A doubtful or missing answer breaks a streak. Accepting the doubtful one mends it.
 - A team may be registered at any time, and starts on no points. It can't be renamed or removed, or get a new code.
 - A team that was saved with a code in its name keeps that name. Only a new team's name is checked for codes, and not a question's text.
-- Team names have to differ in more than case. A player's name is only a label, which nothing checks.
+- Team names have to differ in more than case. A player's name isn't checked, so any teammate can give mine. Accents count in both.
 - A name, a question, an item or a solution can't contain a bar. No line can contain a control character, even a tab, or a mark that changes the direction of text.
 - Commands and team codes can be typed in either case.
 - A client has a minute to sign in, and may then stay silent between lines for as long as it likes. A line that's too long, or that's left unfinished for a minute, ends its connection.
-- A phone that vanishes without hanging up keeps its place on its team until the server's system gives up on the connection, which takes minutes.
+- A phone that vanishes without hanging up keeps its place on its team until a namesake takes it, or the server's system gives up on the connection, which takes minutes.
+- The earliest namesake is replaced even if it's in use and a later one has vanished. A draft that it got in just before still counts.
 - No address has a limit of its own on connections. When the server is full, a newcomer replaces one that hasn't sent its first line.
 - A folder that has other files in it, and no quiz, is refused.
 - If the disk is full, the countdown goes on, and a `PAUSE` or a `RESUME` gets `ERR not_saved` like any other change.
 - Commands that arrive together are saved together. If that fails, they all get `ERR not_saved`, even one that would have been refused for another reason.
 - The clock stops as soon as the server is told to shut down.
-- While the disk is busy with a save, everyone waits, even to sign in or look. They also wait while a correction is marked, and a running question's clock doesn't stop for that.
+- While the disk is busy with a save, everyone waits, even to sign in, to look, or to be closed after a replacement. They also wait while a correction is marked, and a running question's clock doesn't stop for that.

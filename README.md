@@ -91,7 +91,7 @@ The server sends these lines whenever they change, and all that apply after a si
 | host | `TEAM code name` |
 | everyone | `BYE reason`, when the server hangs up |
 
-A team may have 20 connections signed in at once. A further `JOIN` gets `ERR team_full`, until one of them has ended. The host's devices have no such limit.
+A team may have 20 connections signed in at once. A further `JOIN` takes the place of the earliest of them that gave the same name, ignoring case, and gets `ERR team_full` if none did. The one that's replaced is sent `BYE replaced` if it can be, changes nothing more, and is closed within five seconds, even if it isn't reading. While a team has fewer than 20, nobody is replaced. The host's devices have no such limit.
 
 A code has 16 characters, and wrong tries never hold up a right one. After 30 wrong sign-ins with shorter codes or tokens, a public address gets one such try every 2 seconds, and otherwise `ERR try_later`. So give the host's token at least 16 bytes too.
 
@@ -135,7 +135,7 @@ The rules are these:
 - **Secrets.** Until a question closes, the text that's made for a team is the same whatever the solution is, whatever its rivals write, and whatever the codes are, so long as no name that the host tries contains one. That covers its updates, and the reply to any line that it sends once signed in (src/secrecy.stet). Nothing is proved about how long a reply takes, or whether a failing disk makes it `ERR not_saved`.
 - **Names.** No team is registered under a name that contains its own code or an earlier team's, in either case. A code that's broken up, as by a space, or that's cut short, isn't recognized.
 - **Who may do what.** Only a connection that passed the check of the host's token can register a team, ask, pause, resume, close, rule or correct. A player writes only on the sheet of the team whose code they gave, and is given only that team's view. Each code belongs to the one team that it was made for. The token's check is the library's, and that a fair command gets through is only tested.
-- **Twenty places.** No team ever has more than 20 places taken, and one is given exactly if it has fewer. A phone is served only once it has been given one of its team's. Taking or freeing a place changes no other. That a phone keeps its place until its connection ends, and no longer, is only tested.
+- **Twenty places.** No team ever has more than 20 places taken, and one is given exactly if it has fewer, or if a teammate gave the same name. Only on a full team does anyone lose a place, and then it's the earliest with the newcomer's name. Taking or freeing a place changes no other. A phone is served only once it has been given one of its team's, and its drafts are taken only after a check that it hasn't been replaced. It's only tested that no replacement comes between the check and the draft, that a replaced phone is closed, and that a place is freed when its connection ends.
 - **Saving first.** A change is saved before it gets `OK`, and before anyone is shown it, but only part of that is proved: a command succeeds only once a save has, and a change that a failed save dropped never counts as saved. It's only tested that the save holds the command's change, that `OK` is sent only if the command succeeded, and that people are shown only what's saved. That the log keeps what it's given is the library's promise.
 - **The deadline.** A draft for a running question is taken exactly if the server gets to it before the deadline. So one that's sent just in time can be late if the server is busy. The clock's next tick is never due after the deadline, and the first tick from then on closes the question. That ticks run when they're due is only tested.
 - **Pausing.** A pause or a resume is taken exactly if its question is open and has time left. Neither changes a sheet, a mark or a score, and the clock goes on with just the time that was left. Nothing but `RESUME` or `CLOSE` changes a paused question's sheets or time, or closes it.
@@ -161,7 +161,7 @@ It isn't proved that the server never panics. Indexes and sums are checked as th
 - Which words are identical, and their first marks. The limits on typos in each word are compared with a plain model, on every misspelling of some small solutions. Generated answers have to keep their numbers apart, differ only where what joins their words counts, and be the same answer with punctuation after them. One with no letter or digit has to score exactly if what counts of it is the solution's. Changing a number, in many notations, must never be a typo, and nor must a slip in any of the 3,999 Roman numerals, or changing a flag's tags.
 - The lines that are sent. On generated nights, with all three kinds of question, late teams, rulings, corrections, pauses, restarts and reconnections, each phone's screen and the host's are compared with a plain model, apart from the countdown. A client that skips any number of changes has to show what one that reconnects does.
 - Leaks on the wire. Generated questions are played twice with different secrets, and a team has to be sent the same bytes.
-- Who gets in, as generated phones come and go, when forty join at once, after a real socket is reset, and after wrong sign-ins or silent connections from the same public address.
+- Who gets in and who is replaced, as generated phones come and go, when forty join at once, when real sockets are reset or stuck, and after wrong sign-ins or silent connections from the same public address.
 - Saving. Generated quizzes have to come back the same, however many changes are saved at once. Kills, power cuts and failing disks are simulated during drafts, a closing by the clock, a new team, question, ruling or correction, and a start. The exit codes and the files' privacy are tested too.
 - The clock, races between teammates and with a pause or the closing, corrections that race a ruling, slow phones, and the largest quiz over real sockets, before and after a kill.
 

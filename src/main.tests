@@ -399,11 +399,12 @@ test "an ordering's items are shown as the host listed them, and answered by let
 
 test "a shutdown says goodbye to an idle client, and doesn't wait for it" {
   with_server(() => {
+    join("Ann", register("Owls"))
     since = checkpoint()
     send_sigterm()
     expect since.exit_codes() == [0]
     expect checkpoint().at - since.at < 1000
-    expect receive("host") == ["BYE stopping"]
+    for connection in ["host", "Ann"] { expect receive(connection) == ["BYE stopping"] }
   })
 }
 

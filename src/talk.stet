@@ -1,5 +1,6 @@
 // Handles one connection: signs it in, and then runs its commands and mirrors its View.
 import net
+import tasks
 import server/auth_throttle
 import server/config
 import server/listener
@@ -12,6 +13,9 @@ import ./updates
 import ./teams { Name, TeamId }
 
 const max_line_size = 4_096
+
+// How long a phone that has lost its place has to take its last lines, before it's cut off.
+const time_to_leave = 2s
 
 pub const options: listener.Options = listener.Options {
   request_read_timeout: 60s,
@@ -38,7 +42,7 @@ spec fn Caller.is_shown(self, viewer: Viewer) -> Bool {
 
 pub fn handle_connection(edit connection: listener.Connection, host_token: config.Tokens) {
   // A connection is served as whoever it signed in as.
-  claim before serve(_, served) {
+  claim before serve(_, served, _) {
     any sign_in(_, _, _) returned signed_in { served == signed_in }
   }
 
@@ -47,8 +51,10 @@ pub fn handle_connection(edit connection: listener.Connection, host_token: confi
   }
 
   // A phone is only served once it has been given one of its own team's places.
-  claim before serve(_, served) {
-    if served is :player(team, _) { places.reserve(team) returned some(_) }
+  claim before serve(_, served, place) {
+    if served is :player(team, name) {
+      place is not none and places.reserve(team, name) returned some(_)
+    }
   }
 
   claim never uses room.Room except [serve, room.view, room.team_with_code]
@@ -61,15 +67,28 @@ pub fn handle_connection(edit connection: listener.Connection, host_token: confi
     return connection.send(error_line(refusal))
   }
 
-  // This is held until the connection ends.
-  _place = place_for(caller) catch refusal { return connection.send(error_line(refusal)) }
+  // This is held until the connection ends, or a namesake takes it.
+  place = place_for(caller) catch refusal { return connection.send(error_line(refusal)) }
 
   connection.send(greeting(caller.viewer()))
   connection.idle_timeout = forever  // A phone may only watch. TCP keepalive drops a dead one.
-  serve(edit connection, caller)
+  own = place else return serve(edit connection, caller, place)
+  tasks.cancel_when(
+    () => serve(edit connection, caller, place),
+    () => wait_to_cut_off(caller.viewer(), own),
+  )
 }
 
-fn serve(edit connection: listener.Connection, caller: Caller) {
+// A phone that has been replaced may not be reading, and then `serve` is stuck sending to it.
+fn wait_to_cut_off(viewer: Viewer, place: Place) {
+  if not place.wait_until_lost() { return }
+  room.view_changed(viewer).wake_all()  // This is what `serve` waits on.
+  _ = tasks.sleep(time_to_leave)
+}
+
+fn is_replaced(place: Place?) -> Bool { place is some(own) and own.is_lost() }
+
+fn serve(edit connection: listener.Connection, caller: Caller, place: Place?) {
   // Only the host registers teams, asks, pauses, resumes, closes, rules and corrects.
   claim before room.run_for_host(_) { caller is :host }
   claim before Quiz.add_team(_, _, _) { caller is :host }
@@ -83,6 +102,9 @@ fn serve(edit connection: listener.Connection, caller: Caller) {
   // A player writes only on their own team's sheet, and under their own name.
   claim before Quiz.set_draft(_, team, _, draft, _) { caller == :player(team, draft.author) }
 
+  // A phone that has been replaced changes nothing more.
+  claim before room.run_for_player(_, _, _) { last is_replaced(_) returned false }
+
   // A connection gets only its own View, and reaches the quiz in no other way.
   claim before Quiz.view(_, asked) { caller.is_shown(asked) }
   claim before updates.write(_, _, asked, _) { caller.is_shown(asked) }
@@ -90,7 +112,7 @@ fn serve(edit connection: listener.Connection, caller: Caller) {
 
   viewer = caller.viewer()
   var shown = View.empty()
-  loop {
+  while not is_replaced(place) {
     latest = room.view(viewer)
     updates.write(shown, latest, viewer, lines => connection.send(lines))
     shown = latest
@@ -99,11 +121,19 @@ fn serve(edit connection: listener.Connection, caller: Caller) {
     line = connection.read_line_or(
       max_line_size,
       room.view_changed(viewer),
-      () => room.view(viewer).differs_from(shown),
+      () => room.view(viewer).differs_from(shown) or is_replaced(place),
     ) else continue
-    connection.flush()  // The command may wait for the disk.
+    connection.flush()               // The command may wait for the disk.
+    if is_replaced(place) { break }  // Nothing may wait between this and the command's change.
     connection.send(reply_after(() => run(caller, line)))
   }
+
+  connection.send("BYE replaced\n")
+  connection.flush()
+  connection.mark_idle()
+
+  // After a return, the listener would wait up to 8 s for a phone that goes on sending.
+  fail listener.EndReason.closed
 }
 
 fn sign_in(socket: net.Conn, line: [u8], host_token: config.Tokens) -> Caller {
@@ -138,8 +168,8 @@ fn admit<T>(take outcome: auth_throttle.Outcome<T>) -> T {
 
 // The host's devices need no place.
 fn place_for(caller: Caller) -> Place? {
-  :player(team, _) = caller else return none
-  places.reserve(team) else fail Refusal.team_full
+  :player(team, name) = caller else return none
+  places.reserve(team, name) else fail Refusal.team_full
 }
 
 fn greeting(viewer: Viewer) -> Text {
