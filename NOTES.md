@@ -20,6 +20,7 @@
 14. A correction changes no team's answer, no other question, and nothing of its own question's text, kind, items or points.
 15. A correction that's refused changes nothing, except that one which got `ERR not_saved` may have happened whole.
 16. No team can be registered under a name that gives away a team's code, by containing it in either case.
+17. However my drafts arrive, they take effect in order, none gets `OK` before it's saved, and none is taken after the deadline.
 
 ## Other rules
 - Only one question is open at a time, and a question can't be reopened or withdrawn.
@@ -42,6 +43,6 @@
 - No address has a limit of its own on connections. When the server is full, a newcomer replaces one that hasn't sent its first line.
 - A folder that has other files in it, and no quiz, is refused.
 - If the disk is full, the countdown goes on, and a `PAUSE` or a `RESUME` gets `ERR not_saved` like any other change.
-- Commands that arrive together are saved together. If that fails, they all get `ERR not_saved`, even one that would have been refused for another reason.
+- Commands that arrive together from different connections are saved together, as are one phone's drafts. If that fails, they all get `ERR not_saved`, even one that the quiz would have refused for another reason. A line that can't be read as a command keeps its own error.
 - The clock stops as soon as the server is told to shut down.
 - While the disk is busy with a save, everyone waits, even to sign in, to look, or to be closed after a replacement. They also wait while a correction is marked, and a running question's clock doesn't stop for that.

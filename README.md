@@ -69,6 +69,8 @@ Each command is a line of UTF-8, and gets `OK` or `ERR reason explanation`. The 
 | host | `ACCEPT n answer`, `REJECT n answer` | Rules on an answer that was given, and on all that are identical to it. The latest ruling stands |
 | host | `CORRECT n solution` | Replaces a closed question's solution, and marks its answers afresh |
 
+Drafts that arrive together from one phone, up to 4,096 bytes of them, are saved together, so they take about as long as one. They take effect in order, and each line gets its own reply, but only the last draft is mirrored. The host's commands each wait for a save of their own.
+
 A paused question is still open, but a draft for it gets `ERR paused`. Pausing it again, or resuming one that's running, gets `OK` and changes nothing. Both get `ERR closed` once the question has closed or its deadline has passed.
 
 A correction is written as in `ASK`, with the same limits: `spelling | spelling | …`, `value | margin`, or for an ordering, only the letters. It replaces the old solution whole, so a margin that's left out is 0. It can be made any number of times, even while a later question is open. It gets `ERR still_open` or `ERR no_such_question` as a ruling does, and otherwise `ERR bad_solution` if it's missing or doesn't suit the question's kind.
@@ -152,7 +154,7 @@ The rules are these:
 
 ## What's checked as it runs
 
-It isn't proved that the server never panics. Indexes and sums are checked as they're used. If a check fails in a command, its change is dropped and only that connection ends. If one fails in a tick, the question stays open, though it takes no late drafts, and the tick is tried again each second. If one fails while saving, the server ends, and can be started again. Generated answers are tested not to cause that.
+It isn't proved that the server never panics. Indexes and sums are checked as they're used. If a check fails in a command, its change is dropped, with any drafts that came in the same burst, and only that connection ends. If one fails in a tick, the question stays open, though it takes no late drafts, and the tick is tried again each second. If one fails while saving, the server ends, and can be started again. Generated answers are tested not to cause that.
 
 ## What's only tested
 
@@ -162,7 +164,8 @@ It isn't proved that the server never panics. Indexes and sums are checked as th
 - The lines that are sent. On generated nights, with all three kinds of question, late teams, rulings, corrections, pauses, restarts and reconnections, each phone's screen and the host's are compared with a plain model, apart from the countdown. A client that skips any number of changes has to show what one that reconnects does.
 - Leaks on the wire. Generated questions are played twice with different secrets, and a team has to be sent the same bytes.
 - Who gets in and who is replaced, as generated phones come and go, when forty join at once, when real sockets are reset or stuck, and after wrong sign-ins or silent connections from the same public address.
-- Saving. Generated quizzes have to come back the same, however many changes are saved at once. Kills, power cuts and failing disks are simulated during drafts, a closing by the clock, a new team, question, ruling or correction, and a start. The exit codes and the files' privacy are tested too.
+- Bursts. Generated lines that a phone sends in one write have to take one sync, get the replies that they would one at a time, and leave the last draft on the sheet. A flood mustn't hold up another team.
+- Saving. Generated quizzes have to come back the same, however many changes are saved at once. Kills, power cuts and failing disks are simulated during drafts, a burst of them, a closing by the clock, a new team, question, ruling or correction, and a start. The exit codes and the files' privacy are tested too.
 - The clock, races between teammates and with a pause or the closing, corrections that race a ruling, slow phones, and the largest quiz over real sockets, before and after a kill.
 
 How many connections the machine has room for is the library's decision, and isn't tested here.

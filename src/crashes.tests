@@ -59,6 +59,23 @@ test "whatever fails around a deadline, no confirmed draft or closing that was s
   })
 }
 
+test "whatever fails, a burst never leaves an earlier draft than one that was confirmed" {
+  with_server(() => {
+    owls = register("Owls")
+    join("Ann", owls)
+    run_as_host("ASK word 86400 2 Capital of Norway? | Oslo")
+    answers = ["Bergen", "Narvik", "Oslo", "Stavanger"]
+    expect send("Ann", "DRAFT 1 {answers[0]}").has("OK")
+    burst = answers[1..].map(answer => "DRAFT 1 {answer}").join("\n")
+    confirmed = simulate(() => send("Ann", burst)).count(line => line == "OK")
+
+    stop_server(:power_cut, ["host"])
+    _ = carry_on()
+    sheet = send("Bo", "JOIN {owls} Bo").last()
+    expect answers[confirmed..].any(answer => sheet == "DRAFT 1 Ann | {answer}")
+  })
+}
+
 test "whatever fails, each of the host's commands happens whole, and lasts if it was confirmed" {
   with_server(() => {
     join("Ann", register("Owls"))

@@ -199,14 +199,14 @@ test "a phone that stops reading holds nobody up, and skips to the latest draft"
     _ = seat_teams()
     ask("word 300 1 Who? | nobody")
     padding = "x".repeat(190)
-    for batch in 0..10 {
-      lines = List.filled_by(100, i => "DRAFT 1 {padding}{100 * batch + i}")
-      expect send("Ann", lines.join("\n")).count(line => line == "OK") == 100
-    }
+
+    // Only the last draft of a burst is mirrored, so these are sent singly. About 300 fill Bo's
+    // socket, and the rest take less than the minute after which a stuck phone is dropped.
+    for i in 0..700 { expect send("Ann", "DRAFT 1 {padding}{i}").has("OK") }
 
     seen = receive("Bo")
-    expect seen.size < 1_000
-    expect seen.last() == "DRAFT 1 Ann | {padding}999"
+    expect seen.size < 700
+    expect seen.last() == "DRAFT 1 Ann | {padding}699"
   })
 }
 

@@ -1,10 +1,10 @@
-// The quiz that all connections share. Each command is one change to it, and a change that fails
-// or panics leaves it as it was. Nobody is told of a change until it has been saved.
+// The quiz that all connections share. Each command, or burst of drafts, is one change to it, and
+// a change that fails or panics leaves it as it was. Nobody is told of one until it has been saved.
 import clock
 import shared_state { SharedState, Tx }
 import tasks
 import ./archive { Archive }
-import ./commands { HostCommand, PlayerCommand }
+import ./commands { HostCommand }
 import ./quiz { Draft, Entry, Quiz, View, Viewer }
 import ./refusal { Refusal }
 import ./staging { Staging }
@@ -51,12 +51,48 @@ fn wake_everyone(quiz: Quiz, edit tx: Tx) {
   for team in 0..quiz.board.teams.size { tx.wake_all(view_changed(:team(team))) }
 }
 
-pub fn run_for_player(team: TeamId, author: Name, command: PlayerCommand) {
-  // Apart from the disk, nothing else decides what the player is told.
-  claim if succeeds { apply_for_player returned _ and change returned _ }
-  claim if fails why { why is :not_saved or apply_for_player failed why }
+// What the quiz made of one of a player's lines, before any save.
+pub type Attempt = taken | refused(Refusal) | unreadable(Refusal)
 
-  change(quiz => apply_for_player(edit quiz, team, author, command, Clock.monotonic()))
+// Returns none if the player is to be told OK.
+pub fn Attempt.refusal(self, is_saved: Bool) -> Refusal? {
+  match self {
+    :unreadable(why) => why
+    :refused(why) if is_saved => why
+    :taken if is_saved => none
+    :refused(_) | :taken => :not_saved
+  }
+}
+
+// Runs the lines in order as one change, so that they share a sync. Returns why each was refused,
+// if it was.
+pub fn run_for_player(team: TeamId, author: Name, lines: [List<u8>]) -> List<Refusal?> {
+  claim result.size == lines.size
+  claim if result.has(none) { save_change returned true }
+
+  // Apart from the disk, nothing else decides what the player is told.
+  claim any apply_all(_, _, _, applied) returned attempts {
+    applied == lines and every i, attempt in attempts {
+      result[i] == attempt.refusal(true) or result[i] == :not_saved
+    }
+  }
+
+  var quiz = latest_quiz()
+  attempts = apply_all(edit quiz, team, author, lines)
+  is_saved = if attempts.has(:taken) { save_change(quiz) } else { wait_for_earlier_changes() }
+  attempts.map(attempt => attempt.refusal(is_saved))
+}
+
+fn apply_all(edit quiz: Quiz, team: TeamId, author: Name, lines: [List<u8>]) -> List<Attempt> {
+  claim result.size == lines.size
+  claim every i, attempt in result { apply_for_player(line: lines[i]) returned attempt }
+
+  var attempts = List<Attempt>()
+  for line in lines {
+    attempts.push(apply_for_player(edit quiz, team, author, line, Clock.monotonic()))
+  }
+
+  attempts
 }
 
 // This uses no port, so secrecy.stet can prove that a player learns no secret from it.
@@ -64,12 +100,13 @@ pub fn apply_for_player(
   edit quiz: Quiz,
   team: TeamId,
   author: Name,
-  command: PlayerCommand,
+  line: [u8],
   now: MonotonicTime,
-) {
-  match command {
-    :draft(number, answer) => quiz.set_draft(team, number, Draft { author, answer }, now)
-  }
+) -> Attempt {
+  command = commands.parse_player_command(line) catch why { return :unreadable(why) }
+  :draft(number, answer) = command
+  quiz.set_draft(team, number, Draft { author, answer }, now) catch why { return :refused(why) }
+  :taken
 }
 
 pub fn run_for_host(command: HostCommand) {
@@ -105,30 +142,41 @@ fn unused_code(quiz: Quiz) -> Text {
 
 // Makes a change, and returns once it has been saved.
 fn change(apply: nonblocking fn(edit Quiz) fails Refusal) {
-  claim if succeeds {
-    any Staging.stage(_, _) returned number { Staging.outcome(_, number) returned :saved }
+  claim if succeeds { save_change returned true }
+
+  var quiz = latest_quiz()
+  apply(edit quiz) catch refusal {
+    fail if wait_for_earlier_changes() { refusal } else { Refusal.not_saved }
   }
 
-  // Nothing waits between reading the quiz and staging it, so no other change can come between.
-  var quiz = shared_state.read(Room, room => room.latest)
-  apply(edit quiz) catch refusal {
-    // The reason may be a change that isn't saved yet, as when a team's name has just been taken.
-    if shared_state.read(Room, room => room.last_waiting()) is some(number) {
-      wait_for_save(number)
-    }
+  if not save_change(quiz) { fail Refusal.not_saved }
+}
 
-    fail refusal
+// Nothing may wait between this and `save_change`, or another change could come between.
+fn latest_quiz() -> Quiz { shared_state.read(Room, room => room.latest) }
+
+// Returns true once the quiz has been saved, or false if it couldn't be.
+fn save_change(take changed: Quiz) -> Bool {
+  claim if result {
+    any Staging.stage(_, _) returned number { Staging.outcome(_, number) returned :saved }
   }
 
   wait_for_save(shared_state.change(Room, (room, tx) => {
     tx.wake_all(change_made)
-    room.stage(quiz)
+    room.stage(changed)
   }))
 }
 
-fn wait_for_save(number: Int) {
+// A refusal may be due to a change that isn't saved yet, as when a team's name has just been taken.
+// Returns false if that couldn't be saved.
+fn wait_for_earlier_changes() -> Bool {
+  number = shared_state.read(Room, room => room.last_waiting()) else return true
+  wait_for_save(number)
+}
+
+fn wait_for_save(number: Int) -> Bool {
   _ = save_ended.wait_until(forever, () => outcome_of(number) is not :waiting)
-  if outcome_of(number) is not :saved { fail Refusal.not_saved }
+  outcome_of(number) is :saved
 }
 
 fn outcome_of(number: Int) -> staging.Outcome {

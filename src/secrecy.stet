@@ -1,5 +1,4 @@
 // The proof that nothing a team is sent depends on a secret. The server never runs this.
-import ./commands
 import ./question { Prompt, Question, Solution }
 import ./quiz { Draft, Event, Quiz, Seconds, View }
 import ./room
@@ -85,9 +84,7 @@ fn can_add(quiz: Quiz, name: Name, code: Str) -> Bool {
 }
 
 fn reply(edit quiz: Quiz, team: TeamId, author: Name, line: [u8], now: MonotonicTime) -> Text {
-  talk.reply_after(
-    () => room.apply_for_player(edit quiz, team, author, commands.parse_player_command(line), now)
-  )
+  talk.reply_line(room.apply_for_player(edit quiz, team, author, line, now).refusal(is_saved: true))
 }
 
 fn lines(quiz: Quiz, team: TeamId, shown: View) -> List<Text> {

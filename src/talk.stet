@@ -123,9 +123,17 @@ fn serve(edit connection: listener.Connection, caller: Caller, place: Place?) {
       room.view_changed(viewer),
       () => room.view(viewer).differs_from(shown) or is_replaced(place),
     ) else continue
-    connection.flush()               // The command may wait for the disk.
-    if is_replaced(place) { break }  // Nothing may wait between this and the command's change.
-    connection.send(reply_after(() => run(caller, line)))
+    connection.flush()  // The command may wait for the disk.
+
+    // Nothing may wait between this check and the change, or a namesake could come between.
+    if is_replaced(place) { break }
+    refusals = match caller {
+      :host => [run_for_host(line)]
+      :player(team, name) =>
+        room.run_for_player(team, name, [line] + take_arrived_lines(edit connection))
+    }
+
+    for refusal in refusals { connection.send(reply_line(refusal)) }
   }
 
   connection.send("BYE replaced\n")
@@ -179,16 +187,23 @@ fn greeting(viewer: Viewer) -> Text {
   }
 }
 
-pub fn reply_after(command: fn() fails Refusal) -> Text {
-  command() catch refusal { return error_line(refusal) }
-  "OK\n"
+// Takes the whole lines that have arrived, without waiting. They're limited to the size of one, so
+// none is too long, and a flood can't hold up other phones.
+fn take_arrived_lines(edit connection: listener.Connection) -> List<List<u8>> {
+  arrived = connection.buffered().first_items(max_line_size)
+  end = arrived.find_last('\n') else return []
+  lines = arrived[..end].split('\n').map(line => copy (line.strip_suffix("\r") else line))
+  connection.skip(end + 1)
+  lines
 }
 
-fn run(caller: Caller, line: [u8]) {
-  match caller {
-    :host => room.run_for_host(commands.parse_host_command(line))
-    :player(team, name) => room.run_for_player(team, name, commands.parse_player_command(line))
-  }
+fn run_for_host(line: [u8]) -> Refusal? {
+  room.run_for_host(commands.parse_host_command(line)) catch refusal { return refusal }
+  none
+}
+
+pub fn reply_line(refusal: Refusal?) -> Text {
+  if refusal is some(why) { error_line(why) } else { "OK\n" }
 }
 
 fn error_line(refusal: Refusal) -> Text { "ERR {refusal.name} {refusal.explanation}\n" }

@@ -83,6 +83,18 @@ def answer_in_groups(host, phones, number, answers):
     host.run(f"CLOSE {number}")
 
 
+def send_bursts(phones, number):
+    """Every team sends 4,096 bytes of drafts. They're one change, so only the last is mirrored."""
+    answers = [f"{index:07}" for index in range(LINE_SIZE // 16)]
+    burst = "".join(f"DRAFT {number} {answer}\n" for answer in answers).encode()
+    assert len(burst) == LINE_SIZE
+    for phone in phones:
+        phone.socket.sendall(burst)
+    for phone in phones:
+        lines = phone.read_until(f"DRAFT {number} Captain | {answers[-1]}")
+        assert lines[-len(answers) - 1 : -1] == ["OK"] * len(answers)
+
+
 def play():
     host = Client(f"HOST {TOKEN}")
     codes = register_teams(host)
@@ -90,6 +102,9 @@ def play():
 
     # The first two questions are the slowest there are to mark.
     ask_and_answer(host, phones, 1, [letter * ANSWER_SIZE for letter in "abcdefghij"])
+    timed("a burst from every team", lambda: send_bursts(phones, 1))
+    for team, phone in enumerate(phones):
+        phone.run(f"DRAFT 1 {long_answer(team)}")
     timed("closing on wrong answers", lambda: host.run("CLOSE 1"))
     ask_and_answer(host, phones, 2, [f"{LONG_WORD} z{end}" for end in "bcdefghjkm"], near_miss)
     timed("closing on near misses", lambda: host.run("CLOSE 2"))
