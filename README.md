@@ -46,9 +46,9 @@ Everyone signs in again, the teams with their old codes, and is shown what they 
 
     tmp/main --listen 127.0.0.1:7000 --data data/saturday
 
-A change is saved before it gets `OK`, and before anyone is shown it. Only the account that runs the server can read the files. If saving fails, as on a full disk, the command gets `ERR not_saved`, and has happened whole or not at all. People can still sign in and look, and changes work again once there's room. If the deadline passes meanwhile, no more drafts are taken, and the closing is tried each second until it's saved.
+A change is saved before it gets `OK`, and before anyone is shown it. Only the account that runs the server can read the files. If saving fails, as on a full disk, the command gets `ERR not_saved`, and has happened whole or not at all. People can still sign in and look, and changes work again once there's room. If the deadline passes meanwhile, no more drafts are taken, and the closing is tried each second until it's saved. But a restart before then brings the question back paused, with the time that was last saved, and `RESUME` lets teams write again.
 
-The server exits with 2 without `--data`. It exits with 1, and says why, if it can't use the folder, if another server has it, or if the saved quiz can't be read. Damage to just the end of the saved log looks like a save that a crash cut short, so the server drops that part, says so, and carries on from before it. To move a quiz, stop the server and copy its whole folder.
+The server exits with 2 without `--data`. It exits with 1, and says why, if it can't use the folder, if another server has it, or if the saved quiz can't be read. Damage to just the end of the saved log looks like a save that a crash cut short, so the server drops that part, says so, and carries on from before it. A log that's cut between two records, as by an unfinished copy, looks whole, so the server carries on from there and says nothing. To move a quiz, stop the server and copy its whole folder.
 
 ## The protocol
 
@@ -103,9 +103,11 @@ The other limits are 200 teams, 200 questions, 10 spellings, 26 items, 1,000 poi
 
 An answer scores if its mark is `right`, `typo` or `accepted`, and not if it's `doubtful`, `wrong` or `rejected`. The host can overrule any mark.
 
-- **Words** are identical if they differ only in case, accents, spaces or everyday punctuation, which is `. , : ; ! ? ¡ ¿ « »`, apostrophes and quotation marks, with these finer points:
+- **Words** are identical if they differ only in case, accents, spaces or everyday punctuation, which is `. , : ; ! ? ¡ ¿ « »`, the apostrophes `' ‘ ’` and the quotation marks `" “ ” „`, with these finer points:
+  - Other quotation marks count, such as `‚`, `‹ ›` and `「 」`.
+  - Some phonetic letters are read as plain ones, so `ʃ` is `s`, `ʌ` is `v` and `ə` is `e`, and no ruling can part them.
   - Between two letters, or a letter and a digit in either order, a slash makes no difference, and nor does a hyphen with spaces on both sides. Spaces and everyday punctuation may stand beside either, as in `AC / DC`, `7 - Eleven` and `Wham! - "Freedom"`.
-  - A hyphen directly between them makes no difference either, as in `R2-D2`. It may follow a letter's full stop or apostrophe, as in `U.S.-Mexico`, or come before a quotation mark, as in `anti-"hero"`.
+  - A hyphen directly between them makes no difference either, as in `R2-D2`, even where it's a minus, so `1.6e-19` is `1.6e19`. It may follow a letter's full stop or apostrophe, as in `U.S.-Mexico`, or come before a quotation mark, as in `anti-"hero"`.
   - Any other hyphen or slash counts, as in `minus -40`, `O- blood`, `1 / 2` and `2-1`. So do brackets.
   - `. , : ;` count directly before a digit, as in `3.14`, `.45` and `1,000`, unless they directly follow a letter, as in `No.5` and `Paris,1900`. `…` is read as three full stops.
   - Two numbers are never run together, so `6'2"` is `6 2`, and not `62`.
@@ -114,14 +116,14 @@ An answer scores if its mark is `right`, `typo` or `accepted`, and not if it's `
 - **A word that isn't right or a typo** is doubtful if it's wrong in up to half as many characters as the solution has, or if either contains the other and the shorter has three. With several spellings, the best mark wins.
 - **A typo** is a slip or two, each of which adds, drops or replaces a character, or swaps two neighbors. It has to be within the limits for both the whole solution and each of its words:
   - No slip is forgiven in a solution that has no letter or digit, so `..---` is `doubtful` for `.----`.
-  - In all, one slip is forgiven if the solution has 5 characters, and two if it has 12, but never in a number or in a final run of I, V and X. So Mississippy is `doubtful` for Mississippi, and H₂SO₃ for H₂SO₄. A number includes the signs before it, but not a unit after it.
+  - In all, one slip is forgiven if the solution has 5 characters, and two if it has 12, but never in a number or in a final run of I, V and X. So Mississippy is `doubtful` for Mississippi, and H₂SO₃ for H₂SO₄. A number includes the signs before it, but not a unit after it. One that's written in letters, or in Chinese or Japanese numerals, is an ordinary word, so Eight is a `typo` for Eighty, and 第一次世界大战 for 第二次世界大战.
   - The solution is parted into words by its spaces, and by the hyphens and slashes that are ignored. A word's size leaves out any punctuation that's ignored. How the answer is parted into words doesn't matter.
   - No slip is forgiven in a word of under 5 characters, or in a Roman numeral. One is forgiven in any other word, and two if it has 12 characters or more. So Vitamin D is `doubtful` for Vitamin C, and North America for South America.
-  - A word is a Roman numeral if, without any brackets at its ends, it's made only of I, V, X and L, or it's a standard numeral from I to MMMCMXCIX, alone or with one of the endings `'s`, `s`, `st`, `nd`, `rd` and `th`. Case makes no difference. So `MCMXC`, `(VIII)` and `VIII's` allow no slip at all. Other words keep their typos, such as Civil, Vivid, and `Henry(VIII)` with no space.
+  - A word is a Roman numeral if, without any brackets at its ends, it's made only of I, V, X and L, or it's a standard numeral from I to MMMCMXCIX, alone or with one of the endings `'s`, `s`, `st`, `nd`, `rd` and `th`. Case makes no difference. So `MCMXC`, `(VIII)` and `VIII's` allow no slip at all. Other words keep their typos, such as Civil, Vivid, `XVIIIe`, and `Henry(VIII)` with no space.
   - A character added between two words, or a swap across them, is a slip in both. An answer has the fewest slips that would explain it, and where those can be placed in several ways, it's enough that one way fits.
   - The server has no dictionary, so Ireland is a `typo` for Iceland, and 5000km for 5000m, until the host rejects it.
-- **Numbers** are identical if they're equal, as `1,900` and `1900.0` are. They have up to six decimal places, and go up to about 9 trillion. Anything else, such as `a dozen` or `3,5`, is doubtful.
-- **Orderings** are letters, as in `BCA` or `b, c, a`, and are right only as a whole. Spaces and `, ; . - < >` are skipped. One that has anything else, or doesn't have each letter once, is doubtful.
+- **Numbers** are identical if they're equal, as `1,900` and `1900.0` are. They have up to six decimal places, and go up to about 9 trillion. Anything else, such as `a dozen` or `3,5`, is doubtful. A full stop is always the decimal point, so `8.849` is `wrong` for 8849.
+- **Orderings** are letters, as in `BCA` or `b, c, a`, and are right only as a whole. Plain spaces and `, ; . - < >` are skipped, whichever way they point. One that has anything else, even a no-break or wide space between its letters, or doesn't have each letter once, is doubtful.
 - **A streak** earns 1 extra point for the second right answer in a row, 2 for the third, and 3 for each one after. The total includes that bonus. Teams that are level share a rank.
 
 ## What's proved
@@ -135,7 +137,7 @@ These hold for every input, on the calls that don't panic. The proofs have three
 The rules are these:
 
 - **Secrets.** Until a question closes, the text that's made for a team is the same whatever the solution is, whatever its rivals write, and whatever the codes are, so long as no name that the host tries contains one. That covers its updates, and the reply to any line that it sends once signed in (src/secrecy.stet). Nothing is proved about how long a reply takes, or whether a failing disk makes it `ERR not_saved`.
-- **Names.** No team is registered under a name that contains its own code or an earlier team's, in either case. A code that's broken up, as by a space, or that's cut short, isn't recognized.
+- **Names.** No team is registered under a name that contains its own code or an earlier team's, once its case is folded. That codes are made in lower case is only tested. A code that's broken up, as by a space, or that's cut short, isn't recognized.
 - **Who may do what.** Only a connection that passed the check of the host's token can register a team, ask, pause, resume, close, rule or correct. A player writes only on the sheet of the team whose code they gave, and is given only that team's view. Each code belongs to the one team that it was made for. The token's check is the library's, and that a fair command gets through is only tested.
 - **Twenty places.** No team ever has more than 20 places taken, and one is given exactly if it has fewer, or if a teammate gave the same name. Only on a full team does anyone lose a place, and then it's the earliest with the newcomer's name. Taking or freeing a place changes no other. A phone is served only once it has been given one of its team's, and its drafts are taken only after a check that it hasn't been replaced. It's only tested that no replacement comes between the check and the draft, that a replaced phone is closed, and that a place is freed when its connection ends.
 - **Saving first.** A change is saved before it gets `OK`, and before anyone is shown it, but only part of that is proved: a command succeeds only once a save has, and a change that a failed save dropped never counts as saved. It's only tested that the save holds the command's change, that `OK` is sent only if the command succeeded, and that people are shown only what's saved. That the log keeps what it's given is the library's promise.
