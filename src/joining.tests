@@ -122,6 +122,26 @@ test "on a full team, a newcomer takes the place of the earliest teammate with t
   })
 }
 
+test "a phone that was stuck when it was replaced changes nothing once it's freed" {
+  with_server(() => {
+    owls = register("Owls")
+    run_as_host("ASK word 600 1 Capital of Norway? | Oslo")
+
+    // The replies fill the socket, so the server is left with drafts that it has read and not run.
+    stuck = dial_from_venue()
+    drafts = List.filled_by(2_000, i => "HELLO\nDRAFT 1 {i}\n")
+    stuck.add("JOIN {owls} Ann\n{drafts.join("")}")
+    for i in 1..20 { join("owl-{i}", owls) }
+    shown = send("newcomer", "JOIN {owls} Ann")
+    expect shown[0] == "OK Owls" and shown.last() != "DRAFT 1 Ann | 1999"
+
+    var sent = List<u8>()
+    while stuck.next() is some(bytes) { sent.extend(bytes) }
+    expect sent.ends_with("BYE replaced\n")
+    expect receive("newcomer") == []
+  })
+}
+
 type Ending = hangs_up | hangs_up_mid_line | sends_long_line | leaves_line_unfinished
 
 fn end_connection(phone: Str, ending: Ending) {

@@ -56,6 +56,8 @@ pub type Attempt = taken | refused(Refusal) | unreadable(Refusal)
 
 // Returns none if the player is to be told OK.
 pub fn Attempt.refusal(self, is_saved: Bool) -> Refusal? {
+  claim (result is none) == (self is :taken and is_saved)
+
   match self {
     :unreadable(why) => why
     :refused(why) if is_saved => why
