@@ -141,8 +141,8 @@ def play():
     host.send("TEAM Foxes")
     replace_stuck_phones(host.read("TEAM ").split()[1])
 
-    # None of that has taken an Owl's place.
-    for phone in newcomers + phones[4:] + [writer]:
+    # None of that has closed an Owl. Those that are stuck may have been dropped, after a minute.
+    for phone in newcomers + [writer]:
         assert phone.is_connected()
 
 
