@@ -141,3 +141,38 @@ test "a flood from one team's phones delays another team's draft by no more than
     expect lines.has("OK")
   })
 }
+
+test "the host is shown what each command of a burst did, before the next is answered" {
+  with_server(() => {
+    join("Ann", register("Owls"))
+    join("Cy", register("Foxes"))
+    expect exchange("host", "ASK word 60 2 Where? | Oslo\nPAUSE 1\nDANCE\nCLOSE 2\nCLOSE 1\n") == [
+      "OK",
+      "QUESTION 1 word 2 Where?",
+      "TIME 1 60",
+      "ANSWERED 1 0",
+      "OK",
+      "PAUSED 1 60",
+      "ERR unknown_command",
+      "ERR no_such_question",
+      "OK",
+      "CLOSED 1 Oslo",
+    ]
+  })
+}
+
+test "each line of a burst that's all refused gets its own reason, and the sheet stays" {
+  with_server(() => {
+    join("Ann", register("Owls"))
+    join("Cy", register("Foxes"))
+    run_as_host("ASK word 60 2 Where? | Oslo")
+    expect send("Ann", "DRAFT 1 Bergen").has("OK")
+    run_as_host("PAUSE 1")
+    catch_up(["Ann"])
+    expect exchange("Ann", "DRAFT 1 Oslo\nCLOSE 1\nDRAFT 2 Oslo\nDRAFT 1\n")
+      == ["ERR paused", "ERR unknown_command", "ERR no_such_question", "ERR paused"]
+
+    run_as_host("CLOSE 1")
+    expect starting_with("MARK", receive("Ann")) == ["MARK 1 wrong Bergen"]
+  })
+}

@@ -435,3 +435,70 @@ test "a team is sent the same lines whatever the solution is, and whatever its r
     expect lines == sent_to_foxes("{prompt} | {other}", owls_answer: "")
   })
 }
+
+test "accents count in a team's name, and case doesn't" {
+  with_server(() => {
+    _ = seat_teams()
+    for name in ["Zoe", "Zoë"] { run_as_host("TEAM {name}") }
+    expect send("host", "TEAM ZOË") == ["ERR name_taken"]
+  })
+}
+
+test "a team's name or a player's has up to 100 bytes, and no bar" {
+  with_server(() => {
+    owls = seat_teams()
+    longest = "\u{e9}".repeat(50)
+    run_as_host("TEAM {longest}")
+    join(longest, owls)
+    expect send("host", "TEAM {longest}s") == ["ERR bad_name"]
+    for name in ["{longest}s", "Ann|Bo"] {
+      expect send(name, "JOIN {owls} {name}") == ["ERR bad_name"]
+    }
+  })
+}
+
+test "a player's name isn't checked for codes" {
+  with_server(() => {
+    (owls, foxes) = (register("Owls"), register("Foxes"))
+    expect send("phone", "JOIN {owls} {foxes}")[0] == "OK Owls"
+  })
+}
+
+test "a draft with a tab or a change of direction is refused, and the phone carries on" {
+  with_server(() => {
+    _ = seat_teams()
+    ask("word 60 2 Where? | Oslo")
+    expect send("Ann", "DRAFT 1 Oslo").has("OK")
+    for char in ["\t", "\u{202e}"] {
+      expect send("Ann", "DRAFT 1 Ber{char}gen") == ["ERR bad_text"]
+    }
+
+    run_as_host("CLOSE 1")
+    expect starting_with("MARK", receive("Ann")) == ["MARK 1 right Oslo"]
+  })
+}
+
+test "accepting a spelling doesn't forgive typos of it, but making it a solution does" {
+  with_server(() => {
+    answers = ["Bombay", "bombay!", "Bomby"]
+    for i in 0..answers.size { join("player-{i}", register("Team {i}")) }
+    run_as_host("ASK word 30 2 Which city? | Mumbai")
+    for i, answer in answers { expect send("player-{i}", "DRAFT 1 {answer}").has("OK") }
+    expect starting_with("GROUP", send("host", "CLOSE 1"))
+      == ["GROUP 1 doubtful 2 Bombay", "GROUP 1 wrong 1 Bomby"]
+    expect starting_with("GROUP", send("host", "ACCEPT 1 Bombay")) == ["GROUP 1 accepted 2 Bombay"]
+    expect starting_with("GROUP", send("host", "CORRECT 1 Mumbai | Bombay"))
+      == ["GROUP 1 typo 1 Bomby"]
+  })
+}
+
+test "what follows a bar in a question is read as its solution" {
+  with_server(() => {
+    _ = seat_teams()
+    run_as_host("ASK word 60 1 What's |-3|? | 3")
+    expect receive("Ann") == ["QUESTION 1 word 1 What's"]
+    expect send("Ann", "DRAFT 1 -3").has("OK")
+    run_as_host("CLOSE 1")
+    expect receive("Ann").first_items(2) == ["CLOSED 1 -3 | ? | 3", "MARK 1 right -3"]
+  })
+}

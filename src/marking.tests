@@ -83,6 +83,15 @@ test mark_for {
   "\u{2764}", "\u{2764}\u{fe0f}"                  => :right
   "Paris\u{200b}", "Paris"                        => :right
   "%?", "%"                                       => :right
+  "s", "ʃ"                                        => :right
+  "1.6e19", "1.6e-19"                             => :right
+  "„Help“", "Help"                                => :right
+  "...?", "..."                                   => :right
+  "Eight", "Eighty"                               => :typo
+  "第一次世界大战", "第二次世界大战"              => :typo
+  "Henry(VII)", "Henry(VIII)"                     => :typo
+  "5000km", "5000m"                               => :typo
+  "‹Help›", "Help"                                => :doubtful
 }
 
 test "each spelling has its own words, and the best mark wins" {
@@ -98,6 +107,7 @@ test mark_for_everest {
   "8799"           => :right
   "8899.0"         => :right
   "8899.000001"    => :wrong
+  "8.849"          => :wrong
   "-8849"          => :wrong
   "-9223372036854" => :wrong
   "8849 m"         => :doubtful
@@ -112,4 +122,15 @@ test mark_for_planets {
   "CBA"                => :wrong
   "BC"                 => :doubtful
   "Venus, Earth, Mars" => :doubtful
+}
+
+fn mark_for_abc(answer: Str) -> Mark {
+  mark(meaning_of(:order(["one", "two", "three"]), answer), :order("ABC"))
+}
+
+// An arrow is skipped whichever way it points, but a no-break space isn't.
+test mark_for_abc {
+  "A > B > C"       => :right
+  "C > B > A"       => :wrong
+  "A\u{a0}B\u{a0}C" => :doubtful
 }

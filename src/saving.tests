@@ -251,3 +251,35 @@ test "a quiz that has been overwritten with random bytes is refused, and left as
     expect files.map(file => read_file_bytes(file)) == noise
   })
 }
+
+test "a record that was cut short is dropped, with a word, and the log carries on from before it" {
+  with_server(() => {
+    _ = seat_teams()
+    run_as_host("ASK word 60 2 Where? | Kyiv")
+    expect send("Ann", "DRAFT 1 Kiev").has("OK")
+    run_as_host("CLOSE 1")
+    log = "{folder}/quiz.0"
+    before_ruling = saved_part_of(log).size
+    run_as_host("ACCEPT 1 Kiev")
+    stop_server(:kill, everyone)
+    saved = saved_part_of(log)
+    write_file(log, saved[..(before_ruling + saved.size) / 2])
+
+    since = checkpoint()
+    shown = carry_on()
+    expect since.was_logged("weren't complete lines, so they're being removed")
+    expect shown.has("GROUP 1 doubtful 1 Kiev") and shown.has("STANDING 1 0 0 0 Owls")
+
+    run_as_host("ACCEPT 1 Kiev")
+    stop_server(:kill, ["host"])
+    kept = carry_on()
+    expect kept.has("GROUP 1 accepted 1 Kiev") and kept.has("STANDING 1 2 0 1 Owls")
+  })
+}
+
+// A log's file ends in zeros, which are room for the records to come.
+fn saved_part_of(log: Str) -> List<u8> {
+  saved = read_file_bytes(log) else panic("the log is missing")
+  last = saved.find_last_where(byte => byte != 0) else panic("the log is empty")
+  saved[..last + 1]
+}
