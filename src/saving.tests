@@ -283,3 +283,32 @@ fn saved_part_of(log: Str) -> List<u8> {
   last = saved.find_last_where(byte => byte != 0) else panic("the log is empty")
   saved[..last + 1]
 }
+
+// An earlier build saved this folder, which has every kind of entry. Only the zeros at the end of
+// its log have been left out. Don't make it afresh, since it's what checks that old quizzes open.
+const earlier_folder = embed "saved_earlier/"
+
+test "a folder that an earlier build saved opens as it did then" {
+  with_server(() => {
+    stop_server(:kill, ["host"])
+    for (name, contents) in earlier_folder { write_file("{folder}/{name}", contents) }
+    code = "vbhzygvhmxh8nd2q"
+    expect carry_on() == [
+      "OK",
+      "TEAM {code} Owls",
+      "QUESTION 1 word 2 Where?",
+      "CLOSED 1 Kyiv",
+      "GROUP 1 accepted 1 Kiev",
+      "QUESTION 2 number 1 How many?",
+      "CLOSED 2 5 | 0.5",
+      "GROUP 2 right 1 5",
+      "STANDING 1 4 1 2 Owls",
+      "QUESTION 3 order 3 Which came first?",
+      "ITEM 3 A hen",
+      "ITEM 3 B egg",
+      "PAUSED 3 60",
+      "ANSWERED 3 1",
+    ]
+    expect send("Bo", "JOIN {code} Bo").last() == "DRAFT 3 Ann | b, a"
+  })
+}
