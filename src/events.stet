@@ -1,7 +1,7 @@
 // A night as a list of events, for the proofs and tests that play one. The server never runs this.
 part of quiz
 
-// Each of the calls by which room.stet changes the Quiz.
+// Each of the calls by which runner.stet changes the Quiz.
 pub type Event =
   | add_team(name: Name, code: Text)
   | ask(question: Question, seconds: Seconds, now: MonotonicTime)

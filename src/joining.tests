@@ -9,6 +9,7 @@ import ./archive
 import ./clients { exchange, host_token, join, receive, register, run_as_host, send, with_server }
 import ./places { Places, Seating }
 import ./room { Room }
+import ./saver
 import ./talk
 
 with scenarios
@@ -285,7 +286,7 @@ fn small_server() -> u8 {
         connection => talk.handle_connection(edit connection, token),
         talk.send_goodbye,
       ),
-      room.run_saver,
+      saver.run,
     )
   }
 

@@ -9,16 +9,18 @@ import server/listener
 import ./archive
 import ./places { Places, Seating }
 import ./room { Room }
+import ./saver
 import ./secrecy  // so that a release proves it
 import ./staging
 import ./talk
+import ./ticker
 
 data Options is cli.Cli {
   listen: net.Address,  // where the host and the players connect
   data: cli.File,       // the folder that the quiz is saved in
 }
 
-claim never uses staging.Staging.confirm except [room.save_waiting]
+claim never uses staging.Staging.confirm except [saver.save_waiting]
 
 // The exit code is 2 for a bad setting, and 1 for any other failure.
 fn main() {
@@ -41,7 +43,7 @@ fn main() {
         talk.send_goodbye,
         background: run_clock_until_shutdown,
       ),
-      room.run_saver,
+      saver.run,
     )
     if not has_listened { tasks.quit(1) }
   }
@@ -49,5 +51,5 @@ fn main() {
 
 // A shutdown sends most phones away at once, so no time may run out while it waits for the rest.
 fn run_clock_until_shutdown() {
-  tasks.cancel_when(room.run_clock, () => { _ = Signal.wait_for_term() })
+  tasks.cancel_when(ticker.run, () => { _ = Signal.wait_for_term() })
 }

@@ -9,6 +9,7 @@ import ./places { Place }
 import ./quiz { Quiz, View, Viewer }
 import ./refusal { Refusal }
 import ./room
+import ./runner
 import ./updates
 import ./teams { Name, TeamId }
 
@@ -90,7 +91,7 @@ fn is_replaced(place: Place?) -> Bool { place is some(own) and own.is_lost() }
 
 fn serve(edit connection: listener.Connection, caller: Caller, place: Place?) {
   // Only the host registers teams, asks, pauses, resumes, closes, rules and corrects.
-  claim before room.run_for_host(_) { caller is :host }
+  claim before runner.run_for_host(_) { caller is :host }
   claim before Quiz.add_team(_, _, _) { caller is :host }
   claim before Quiz.ask(_, _, _, _) { caller is :host }
   claim before Quiz.pause(_, _, _) { caller is :host }
@@ -103,12 +104,12 @@ fn serve(edit connection: listener.Connection, caller: Caller, place: Place?) {
   claim before Quiz.set_draft(_, team, _, draft, _) { caller == :player(team, draft.author) }
 
   // A phone that has been replaced changes nothing more.
-  claim before room.run_for_player(_, _, _) { last is_replaced(_) returned false }
+  claim before runner.run_for_player(_, _, _) { last is_replaced(_) returned false }
 
   // A connection gets only its own View, and reaches the quiz in no other way.
   claim before Quiz.view(_, asked) { caller.is_shown(asked) }
   claim before updates.write(_, _, asked, _) { caller.is_shown(asked) }
-  claim never uses room.Room except [room.view, room.run_for_host, room.run_for_player]
+  claim never uses room.Room except [room.view, runner.run_for_host, runner.run_for_player]
 
   viewer = caller.viewer()
   var shown = View.empty()
@@ -130,7 +131,7 @@ fn serve(edit connection: listener.Connection, caller: Caller, place: Place?) {
     refusals = match caller {
       :host => [run_for_host(line)]
       :player(team, name) =>
-        room.run_for_player(team, name, [line] + take_arrived_lines(edit connection))
+        runner.run_for_player(team, name, [line] + take_arrived_lines(edit connection))
     }
 
     for refusal in refusals { connection.send(reply_line(refusal)) }
@@ -198,7 +199,7 @@ fn take_arrived_lines(edit connection: listener.Connection) -> List<List<u8>> {
 }
 
 fn run_for_host(line: [u8]) -> Refusal? {
-  room.run_for_host(commands.parse_host_command(line)) catch refusal { return refusal }
+  runner.run_for_host(commands.parse_host_command(line)) catch refusal { return refusal }
   none
 }
 
