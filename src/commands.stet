@@ -2,11 +2,11 @@
 import unicode
 import ./ordering
 import ./question { Kind, Points, Prompt, Question, Spelling }
-import ./quiz { Seconds }
+import ./quiz { Draft, Seconds }
 import ./refusal { Refusal }
 import ./round { Ruling }
 import ./solutions
-import ./teams { Name }
+import ./teams { Name, TeamId }
 
 pub type SignIn = host(token: Text) | player(code: Text, name: Name)
 
@@ -19,7 +19,22 @@ pub type HostCommand =
   | rule(number: Int, spelling: Text, ruling: Ruling)
   | correct(number: Int, solution: Text)  // It can't be read until the question's kind is known.
 
-pub type PlayerCommand = draft(number: Int, answer: Spelling?)
+// All that runner.stet can be given. A line that can't be read is one too, so that its reply takes
+// its turn among the others.
+pub type Command =
+  | from_host(HostCommand)
+  | draft(team: TeamId, number: Int, draft: Draft)
+  | tick  // Only the clock gives this.
+  | unreadable(Refusal)
+
+pub fn from_host(line: [u8]) -> Command {
+  :from_host(parse_host_command(line) catch why { return :unreadable(why) })
+}
+
+pub fn from_player(team: TeamId, author: Name, line: [u8]) -> Command {
+  (number, answer) = parse_draft(line) catch why { return :unreadable(why) }
+  :draft(team, number, Draft { author, answer })
+}
 
 pub fn parse_sign_in(line: [u8]) -> SignIn {
   (verb, rest) = split_verb(line)
@@ -33,7 +48,7 @@ pub fn parse_sign_in(line: [u8]) -> SignIn {
   }
 }
 
-pub fn parse_host_command(line: [u8]) -> HostCommand {
+fn parse_host_command(line: [u8]) -> HostCommand {
   (verb, rest) = split_verb(line)
   match verb {
     "TEAM" => :add_team(parse_name(rest))
@@ -48,13 +63,14 @@ pub fn parse_host_command(line: [u8]) -> HostCommand {
   }
 }
 
-pub fn parse_player_command(line: [u8]) -> PlayerCommand {
+// Returns the question's number, and the answer unless it's being rubbed out.
+fn parse_draft(line: [u8]) -> (Int, Spelling?) {
   (verb, rest) = split_verb(line)
   if verb != "DRAFT" { fail Refusal.unknown_command }
   (number_word, text) = split_word(rest)
   number = parse_question_number(number_word)
-  if text.is_empty() { return :draft(number, none) }
-  :draft(number, Spelling.of(text) else fail Refusal.too_long)
+  if text.is_empty() { return (number, none) }
+  (number, Spelling.of(text) else fail Refusal.too_long)
 }
 
 fn parse_ask(arguments: Str) -> HostCommand {

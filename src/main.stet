@@ -9,6 +9,7 @@ import server/listener
 import ./archive
 import ./places { Places, Seating }
 import ./room { Room }
+import ./runner
 import ./saver
 import ./secrecy  // so that a release proves it
 import ./staging
@@ -20,6 +21,7 @@ data Options is cli.Cli {
   data: cli.File,       // the folder that the quiz is saved in
 }
 
+claim never uses staging.Staging.stage except [runner.run]
 claim never uses staging.Staging.confirm except [saver.save_waiting]
 
 // The exit code is 2 for a bad setting, and 1 for any other failure.

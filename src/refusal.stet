@@ -1,5 +1,7 @@
-// Why a command is refused. A refused command changes nothing, except that one which wasn't saved
-// may have happened whole.
+// What a client is told of its command. A parser or the quiz fails with a Refusal, and the client
+// is sent it in a Reply.
+
+// A refused command changes nothing, except that one which wasn't saved may have happened whole.
 pub table Refusal    | explanation: Str {
   sign_in_first      | "begin with JOIN code name, or HOST token"
   denied             | "that token or code is wrong"
@@ -22,4 +24,13 @@ pub table Refusal    | explanation: Str {
   too_long           | "an answer has at most 200 bytes"
   no_such_answer     | "no team gave that answer"
   not_saved          | "the server couldn't save that, so try again"
+}
+
+pub type Reply = ok | refused(Refusal)
+
+pub fn Reply.line(self) -> Text {
+  match self {
+    :ok => "OK\n"
+    :refused(why) => "ERR {why.name} {why.explanation}\n"
+  }
 }

@@ -1,96 +1,78 @@
-// Runs commands on the room's quiz. Each command, or burst of drafts, is one change to it, and a
-// change that fails or panics leaves it as it was. Nobody is told of one until it has been saved.
+// Runs commands on the room's quiz. This is the only way in which a connection or the clock changes
+// it. A command that's refused or that panics leaves it as it was.
 import ./codes
-import ./commands { HostCommand }
-import ./quiz { Draft, Quiz }
-import ./refusal { Refusal }
+import ./commands { Command, HostCommand }
+import ./quiz { Quiz }
+import ./refusal { Reply }
 import ./saver
-import ./teams { Name, TeamId }
 
-// What the quiz made of one of a player's lines, before any save.
-pub type Attempt = taken | refused(Refusal) | unreadable(Refusal)
+// Runs the commands in order as one change, so that they share a sync, and returns a reply to each
+// once it's safe to send.
+pub fn run(commands: [Command]) -> List<Reply> {
+  claim result.size == commands.size
+  claim if result.has(:ok) { saver.save returned true }
 
-// Returns none if the player is to be told OK.
-pub fn Attempt.refusal(self, is_saved: Bool) -> Refusal? {
-  claim (result is none) == (self is :taken and is_saved)
-
-  match self {
-    :unreadable(why) => why
-    :refused(why) if is_saved => why
-    :taken if is_saved => none
-    :refused(_) | :taken => :not_saved
-  }
-}
-
-// Runs the lines in order as one change, so that they share a sync. Returns why each was refused,
-// if it was.
-pub fn run_for_player(team: TeamId, author: Name, lines: [List<u8>]) -> List<Refusal?> {
-  claim result.size == lines.size
-  claim if result.has(none) { saver.save returned true }
-
-  // Apart from the disk, nothing else decides what the player is told.
-  claim any apply_all(_, _, _, applied) returned attempts {
-    applied == lines and every i, attempt in attempts {
-      result[i] == attempt.refusal(true) or result[i] == :not_saved
-    }
+  // Apart from the disk, nothing but `apply` decides a reply.
+  claim any apply_all(_, applied) returned replies {
+    applied == commands
+      and (result == replies or saver.save never returned true)
+      and every i, reply in replies { result[i] == reply or result[i] == :refused(:not_saved) }
   }
 
   var quiz = saver.latest_quiz()
-  attempts = apply_all(edit quiz, team, author, lines)
-  is_saved = if attempts.has(:taken) { saver.save(quiz) } else { saver.wait_for_earlier_changes() }
-  attempts.map(attempt => attempt.refusal(is_saved))
-}
-
-fn apply_all(edit quiz: Quiz, team: TeamId, author: Name, lines: [List<u8>]) -> List<Attempt> {
-  claim result.size == lines.size
-  claim every i, attempt in result { apply_for_player(line: lines[i]) returned attempt }
-
-  var attempts = List<Attempt>()
-  for line in lines {
-    attempts.push(apply_for_player(edit quiz, team, author, line, Clock.monotonic()))
+  replies = apply_all(edit quiz, commands)
+  if replies.has(:ok) {
+    if saver.save(quiz) { return replies }
+  } else {
+    // A refusal may be due to a change that isn't saved yet, as when a name has just been taken.
+    is_unreadable = commands.all(command => command is :unreadable(_))
+    if is_unreadable or saver.wait_for_earlier_changes() { return replies }
   }
 
-  attempts
+  commands.map(command => reply_if_not_saved(command))
 }
 
-// This uses no port, so secrecy.stet can prove that a player learns no secret from it.
-pub fn apply_for_player(
-  edit quiz: Quiz,
-  team: TeamId,
-  author: Name,
-  line: [u8],
-  now: MonotonicTime,
-) -> Attempt {
-  command = commands.parse_player_command(line) catch why { return :unreadable(why) }
-  :draft(number, answer) = command
-  quiz.set_draft(team, number, Draft { author, answer }, now) catch why { return :refused(why) }
-  :taken
+// A line that couldn't be read has nothing to do with the disk, so it keeps its own error.
+fn reply_if_not_saved(command: Command) -> Reply {
+  if command is :unreadable(why) { :refused(why) } else { :refused(:not_saved) }
 }
 
-pub fn run_for_host(command: HostCommand) {
-  claim if succeeds { change returned _ }
+fn apply_all(edit quiz: Quiz, commands: [Command]) -> List<Reply> {
+  claim result.size == commands.size
+  claim every i, reply in result { apply(command: commands[i]) returned reply }
+  claim every i, command in commands {
+    if command is :unreadable(why) { result[i] == :refused(why) }
+  }
 
-  change(quiz => {
+  var replies = List<Reply>()
+  for command in commands { replies.push(apply(edit quiz, command, Clock.monotonic())) }
+  replies
+}
+
+// This doesn't touch the room, so secrecy.stet can prove that a player learns no secret from it.
+pub fn apply(edit quiz: Quiz, command: Command, now: MonotonicTime) -> Reply {
+  {
     match command {
-      :add_team(name) => quiz.add_team(name, codes.unused_in(quiz))
-      :ask(question, seconds) => quiz.ask(question, seconds, Clock.monotonic())
-      :pause(number) => quiz.pause(number, Clock.monotonic())
-      :resume(number) => quiz.resume(number, Clock.monotonic())
-      :close(number) => quiz.close_early(number)
-      :rule(number, spelling, ruling) => quiz.rule(number, spelling, ruling)
-      :correct(number, solution) => quiz.correct(number, solution)
+      :from_host(order) => apply_for_host(edit quiz, order, now)
+      :draft(team, number, draft) => quiz.set_draft(team, number, draft, now)
+      :tick => quiz.tick(now)
+      :unreadable(why) => fail why
     }
-  })
-}
-
-// Makes a change, and returns once it has been saved.
-pub fn change(apply: nonblocking fn(edit Quiz) fails Refusal) {
-  claim if succeeds { saver.save returned true }
-
-  var quiz = saver.latest_quiz()
-  apply(edit quiz) catch refusal {
-    fail if saver.wait_for_earlier_changes() { refusal } else { Refusal.not_saved }
+  } catch why {
+    return :refused(why)
   }
 
-  if not saver.save(quiz) { fail Refusal.not_saved }
+  :ok
+}
+
+fn apply_for_host(edit quiz: Quiz, command: HostCommand, now: MonotonicTime) {
+  match command {
+    :add_team(name) => quiz.add_team(name, codes.unused_in(quiz))
+    :ask(question, seconds) => quiz.ask(question, seconds, now)
+    :pause(number) => quiz.pause(number, now)
+    :resume(number) => quiz.resume(number, now)
+    :close(number) => quiz.close_early(number)
+    :rule(number, spelling, ruling) => quiz.rule(number, spelling, ruling)
+    :correct(number, solution) => quiz.correct(number, solution)
+  }
 }

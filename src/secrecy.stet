@@ -1,9 +1,9 @@
 // The proof that nothing a team is sent depends on a secret. The server never runs this.
+import ./commands
 import ./question { Prompt, Question, Solution }
 import ./quiz { Draft, Event, Quiz, Seconds, View }
 import ./round { Ruling }
 import ./runner
-import ./talk
 import ./teams { Name, TeamId }
 import ./updates
 
@@ -84,9 +84,7 @@ fn can_add(quiz: Quiz, name: Name, code: Str) -> Bool {
 }
 
 fn reply(edit quiz: Quiz, team: TeamId, author: Name, line: [u8], now: MonotonicTime) -> Text {
-  talk.reply_line(
-    runner.apply_for_player(edit quiz, team, author, line, now).refusal(is_saved: true)
-  )
+  runner.apply(edit quiz, commands.from_player(team, author, line), now).line()
 }
 
 fn lines(quiz: Quiz, team: TeamId, shown: View) -> List<Text> {

@@ -4,10 +4,10 @@ import tasks
 import server/auth_throttle
 import server/config
 import server/listener
-import ./commands
+import ./commands { Command }
 import ./places { Place }
 import ./quiz { Quiz, View, Viewer }
-import ./refusal { Refusal }
+import ./refusal { Refusal, Reply }
 import ./room
 import ./runner
 import ./updates
@@ -34,6 +34,13 @@ fn Caller.viewer(self) -> Viewer {
   match self {
     :host => :host
     :player(team, _) => :team(team)
+  }
+}
+
+fn Caller.command_in(self, line: [u8]) -> Command {
+  match self {
+    :host => commands.from_host(line)
+    :player(team, name) => commands.from_player(team, name, line)
   }
 }
 
@@ -91,7 +98,7 @@ fn is_replaced(place: Place?) -> Bool { place is some(own) and own.is_lost() }
 
 fn serve(edit connection: listener.Connection, caller: Caller, place: Place?) {
   // Only the host registers teams, asks, pauses, resumes, closes, rules and corrects.
-  claim before runner.run_for_host(_) { caller is :host }
+  claim before runner.apply_for_host(_, _, _) { caller is :host }
   claim before Quiz.add_team(_, _, _) { caller is :host }
   claim before Quiz.ask(_, _, _, _) { caller is :host }
   claim before Quiz.pause(_, _, _) { caller is :host }
@@ -104,12 +111,12 @@ fn serve(edit connection: listener.Connection, caller: Caller, place: Place?) {
   claim before Quiz.set_draft(_, team, _, draft, _) { caller == :player(team, draft.author) }
 
   // A phone that has been replaced changes nothing more.
-  claim before runner.run_for_player(_, _, _) { last is_replaced(_) returned false }
+  claim before runner.run(_) { last is_replaced(_) returned false }
 
   // A connection gets only its own View, and reaches the quiz in no other way.
   claim before Quiz.view(_, asked) { caller.is_shown(asked) }
   claim before updates.write(_, _, asked, _) { caller.is_shown(asked) }
-  claim never uses room.Room except [room.view, runner.run_for_host, runner.run_for_player]
+  claim never uses room.Room except [room.view, runner.run]
 
   viewer = caller.viewer()
   var shown = View.empty()
@@ -128,13 +135,8 @@ fn serve(edit connection: listener.Connection, caller: Caller, place: Place?) {
 
     // Nothing may wait between this check and the change, or a namesake could come between.
     if is_replaced(place) { break }
-    refusals = match caller {
-      :host => [run_for_host(line)]
-      :player(team, name) =>
-        runner.run_for_player(team, name, [line] + take_arrived_lines(edit connection))
-    }
-
-    for refusal in refusals { connection.send(reply_line(refusal)) }
+    lines = if caller is :host { [line] } else { [line] + take_arrived_lines(edit connection) }
+    for reply in run_lines(caller, lines) { connection.send(reply.line()) }
   }
 
   connection.send("BYE replaced\n")
@@ -198,16 +200,16 @@ fn take_arrived_lines(edit connection: listener.Connection) -> List<List<u8>> {
   lines
 }
 
-fn run_for_host(line: [u8]) -> Refusal? {
-  runner.run_for_host(commands.parse_host_command(line)) catch refusal { return refusal }
-  none
+fn run_lines(caller: Caller, lines: [List<u8>]) -> List<Reply> {
+  // Each line is read as its caller's, and nothing but the runner decides its reply.
+  claim any runner.run(given) returned replies {
+    replies == result and given == lines.map(line => caller.command_in(line))
+  }
+
+  runner.run(lines.map(line => caller.command_in(line)))
 }
 
-pub fn reply_line(refusal: Refusal?) -> Text {
-  if refusal is some(why) { error_line(why) } else { "OK\n" }
-}
-
-fn error_line(refusal: Refusal) -> Text { "ERR {refusal.name} {refusal.explanation}\n" }
+fn error_line(refusal: Refusal) -> Text { Reply.refused(refusal).line() }
 
 // The listener calls this whenever a connection ends, unless handle_connection returned normally.
 pub fn send_goodbye(socket: net.Conn, reason: listener.EndReason) {

@@ -20,7 +20,7 @@ pub fn run() {
 }
 
 fn tick() {
-  runner.change(quiz => quiz.tick(Clock.monotonic())) catch _ { count_down_unsaved() }
+  if runner.run([:tick]) != [:ok] { count_down_unsaved() }
 }
 
 // The countdown goes on while the disk is failing, but a closing has to be saved, so that's tried
