@@ -80,17 +80,20 @@ pub fn Seating.has_place(self, team: TeamId, id: Int) -> Bool {
 }
 
 // However a connection ends, even in a panic, its Place is dropped, and that frees it.
-pub unique type Place { team: TeamId, id: Int } cleanup Places.free_place(team, id)
+pub unique type Place { pub readonly team: TeamId, pub readonly name: Name, id: Int }
+  cleanup Places.free_place(team, id)
 
 // Returns none if the team is full, and has nobody of that name.
 pub fn reserve(team: TeamId, name: Name) -> Place? {
   claim if result is some(place) {
-    place.team == team and Places.take_place(team, name) returned some(place.id)
+    place.team == team
+      and place.name == name
+      and Places.take_place(team, name) returned some(place.id)
   } else {
     Places.take_place(team, name) returned none
   }
 
-  place = Place { team, id: try Places.take_place(team, name) }
+  place = Place { team, name, id: try Places.take_place(team, name) }
   place_taken.derive(team).wake_all()
   place
 }

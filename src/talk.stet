@@ -1,17 +1,14 @@
 // Handles one connection: signs it in, and then runs its commands and mirrors its View.
 import net
 import tasks
-import server/auth_throttle
 import server/config
 import server/listener
-import ./commands { Command }
-import ./places { Place }
+import ./callers { Caller }
 import ./quiz { Quiz, View, Viewer }
-import ./refusal { Refusal, Reply }
+import ./refusal { Reply }
 import ./room
 import ./runner
 import ./updates
-import ./teams { Name, TeamId }
 
 const max_line_size = 4_096
 
@@ -28,41 +25,14 @@ pub const options: listener.Options = listener.Options {
   behind_proxy: true,
 }
 
-type Caller = host | player(team: TeamId, name: Name)
-
-fn Caller.viewer(self) -> Viewer {
-  match self {
-    :host => :host
-    :player(team, _) => :team(team)
-  }
-}
-
-fn Caller.command_in(self, line: [u8]) -> Command {
-  match self {
-    :host => commands.from_host(line)
-    :player(team, name) => commands.from_player(team, name, line)
-  }
-}
-
-spec fn Caller.is_shown(self, viewer: Viewer) -> Bool {
-  if self is :player(team, _) { viewer is :team(own) and own == team } else { viewer is :host }
-}
-
 pub fn handle_connection(edit connection: listener.Connection, host_token: config.Tokens) {
-  // A connection is served as whoever it signed in as.
-  claim before serve(_, served, _) {
-    any sign_in(_, _, _) returned signed_in { served == signed_in }
+  // A connection is served as whoever it signed in as, and so a phone only once it has a place.
+  claim before serve(_, served) {
+    any callers.sign_in(_, _, _) returned signed_in { identical(served, signed_in) }
   }
 
   claim before Quiz.view(_, viewer) {
-    any sign_in(_, _, _) returned signed_in { signed_in.is_shown(viewer) }
-  }
-
-  // A phone is only served once it has been given one of its own team's places.
-  claim before serve(_, served, place) {
-    if served is :player(team, name) {
-      place is not none and places.reserve(team, name) returned some(_)
-    }
+    any callers.sign_in(_, _, _) returned signed_in { signed_in.is_shown(viewer) }
   }
 
   claim never uses room.Room except [serve, room.view, room.team_with_code]
@@ -71,32 +41,32 @@ pub fn handle_connection(edit connection: listener.Connection, host_token: confi
   first_line = connection.read_line(max_line_size)
 
   // A stranger gets one try, since it may be guessing, or speaking some other protocol.
-  caller = sign_in(connection.socket, first_line, host_token) catch refusal {
-    return connection.send(error_line(refusal))
+  caller = callers.sign_in(connection.socket, first_line, host_token) catch refusal {
+    return connection.send(Reply.refused(refusal).line())
   }
-
-  // This is held until the connection ends, or a namesake takes it.
-  place = place_for(caller) catch refusal { return connection.send(error_line(refusal)) }
 
   connection.send(greeting(caller.viewer()))
   connection.idle_timeout = forever  // A phone may only watch. TCP keepalive drops a dead one.
-  own = place else return serve(edit connection, caller, place)
   tasks.cancel_when(
-    () => serve(edit connection, caller, place),
-    () => wait_to_cut_off(caller.viewer(), own),
+    () => {
+      serve(edit connection, caller)
+      hang_up_on_replaced(edit connection)
+    },
+    () => wait_to_cut_off(caller),
   )
 }
 
-// A phone that has been replaced may not be reading, and then `serve` is stuck sending to it.
-fn wait_to_cut_off(viewer: Viewer, place: Place) {
-  if not place.wait_until_lost() { return }
-  room.view_changed(viewer).wake_all()  // This is what `serve` waits on.
-  _ = tasks.sleep(time_to_leave)
+fn greeting(viewer: Viewer) -> Text {
+  match viewer {
+    :host => "OK\n"
+    :team(team) => "OK {room.view(viewer).board.teams[team]}\n"
+  }
 }
 
-fn is_replaced(place: Place?) -> Bool { place is some(own) and own.is_lost() }
+// ## Serving
 
-fn serve(edit connection: listener.Connection, caller: Caller, place: Place?) {
+// Returns only if the caller is replaced. However else the connection ends, this fails.
+fn serve(edit connection: listener.Connection, caller: Caller) {
   // Only the host registers teams, asks, pauses, resumes, closes, rules and corrects.
   claim before runner.apply_for_host(_, _, _) { caller is :host }
   claim before Quiz.add_team(_, _, _) { caller is :host }
@@ -108,86 +78,54 @@ fn serve(edit connection: listener.Connection, caller: Caller, place: Place?) {
   claim before Quiz.correct(_, _, _) { caller is :host }
 
   // A player writes only on their own team's sheet, and under their own name.
-  claim before Quiz.set_draft(_, team, _, draft, _) { caller == :player(team, draft.author) }
+  claim before Quiz.set_draft(_, team, _, draft, _) {
+    caller is :player(place) and place.team == team and place.name == draft.author
+  }
 
   // A phone that has been replaced changes nothing more.
-  claim before runner.run(_) { last is_replaced(_) returned false }
+  claim before runner.run(_) { last Caller.is_replaced(_) returned false }
 
   // A connection gets only its own View, and reaches the quiz in no other way.
   claim before Quiz.view(_, asked) { caller.is_shown(asked) }
   claim before updates.write(_, _, asked, _) { caller.is_shown(asked) }
   claim never uses room.Room except [room.view, runner.run]
 
-  viewer = caller.viewer()
   var shown = View.empty()
-  while not is_replaced(place) {
-    latest = room.view(viewer)
-    updates.write(shown, latest, viewer, lines => connection.send(lines))
-    shown = latest
-
-    connection.mark_idle()
-    line = connection.read_line_or(
-      max_line_size,
-      room.view_changed(viewer),
-      () => room.view(viewer).differs_from(shown) or is_replaced(place),
-    ) else continue
-    connection.flush()  // The command may wait for the disk.
+  while not caller.is_replaced() {
+    shown = mirror(edit connection, caller.viewer(), shown)
+    lines = next_lines(edit connection, caller, shown) else continue
 
     // Nothing may wait between this check and the change, or a namesake could come between.
-    if is_replaced(place) { break }
-    lines = if caller is :host { [line] } else { [line] + take_arrived_lines(edit connection) }
+    if caller.is_replaced() { return }
     for reply in run_lines(caller, lines) { connection.send(reply.line()) }
   }
+}
 
-  connection.send("BYE replaced\n")
-  connection.flush()
+// Sends what has changed since the viewer was last shown the quiz, and returns what it now shows.
+fn mirror(edit connection: listener.Connection, viewer: Viewer, shown: View) -> View {
+  latest = room.view(viewer)
+  updates.write(shown, latest, viewer, lines => connection.send(lines))
+  latest
+}
+
+// Waits for the lines that are to be run as one change. Returns none if the caller's View changes
+// first, or the caller is replaced.
+fn next_lines(
+  edit connection: listener.Connection,
+  caller: Caller,
+  shown: View,
+) -> List<List<u8>>? {
+  viewer = caller.viewer()
   connection.mark_idle()
+  line = try connection.read_line_or(
+    max_line_size,
+    room.view_changed(viewer),
+    () => room.view(viewer).differs_from(shown) or caller.is_replaced(),
+  )
+  connection.flush()  // The command may wait for the disk.
 
-  // After a return, the listener would wait up to 8 s for a phone that goes on sending.
-  fail listener.EndReason.closed
-}
-
-fn sign_in(socket: net.Conn, line: [u8], host_token: config.Tokens) -> Caller {
-  // It takes the host's token to be the host, and a team's code to be on that team.
-  claim if succeeds {
-    match result {
-      :host => auth_throttle.verify_token_text(tokens: host_token) returned :valid(_)
-      :player(team, _) => commands.parse_sign_in(line) is :player(code, _)
-        and room.team_with_code(code) returned some(team)
-    }
-  }
-
-  match commands.parse_sign_in(line) {
-    :host(token) => {
-      _ = admit(auth_throttle.verify_token_text(socket, token, host_token))
-      :host
-    }
-    :player(code, name) => {
-      source = auth_throttle.from_conn(socket).unless_long_token_text(code)
-      :player(admit(auth_throttle.attempt(source, () => room.team_with_code(code))), name)
-    }
-  }
-}
-
-fn admit<T>(take outcome: auth_throttle.Outcome<T>) -> T {
-  match take outcome {
-    :valid(found) => found
-    :invalid => fail Refusal.denied
-    :try_later => fail Refusal.try_later
-  }
-}
-
-// The host's devices need no place.
-fn place_for(caller: Caller) -> Place? {
-  :player(team, name) = caller else return none
-  places.reserve(team, name) else fail Refusal.team_full
-}
-
-fn greeting(viewer: Viewer) -> Text {
-  match viewer {
-    :host => "OK\n"
-    :team(team) => "OK {room.view(viewer).board.teams[team]}\n"
-  }
+  // The host's lines run one at a time, so that the host is shown what each of them did.
+  if caller is :host { [line] } else { [line] + take_arrived_lines(edit connection) }
 }
 
 // Takes the whole lines that have arrived, without waiting. They're limited to the size of one, so
@@ -209,7 +147,24 @@ fn run_lines(caller: Caller, lines: [List<u8>]) -> List<Reply> {
   runner.run(lines.map(line => caller.command_in(line)))
 }
 
-fn error_line(refusal: Refusal) -> Text { Reply.refused(refusal).line() }
+// ## Ending
+
+fn hang_up_on_replaced(edit connection: listener.Connection) {
+  connection.send("BYE replaced\n")
+  connection.flush()
+  connection.mark_idle()
+
+  // After a return, the listener would wait up to 8 s for a phone that goes on sending.
+  fail listener.EndReason.closed
+}
+
+// Returns once a phone that has been replaced has had its time to leave. It may not be reading, and
+// then its task is stuck sending to it.
+fn wait_to_cut_off(caller: Caller) {
+  if not caller.wait_until_replaced() { return }
+  room.view_changed(caller.viewer()).wake_all()  // This is what `next_lines` waits on.
+  _ = tasks.sleep(time_to_leave)
+}
 
 // The listener calls this whenever a connection ends, unless handle_connection returned normally.
 pub fn send_goodbye(socket: net.Conn, reason: listener.EndReason) {
