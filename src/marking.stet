@@ -2,7 +2,7 @@
 import ./numbers { Number }
 import ./ordering
 import ./question { Kind, Solution, Spelling }
-import ./spelling
+import ./words/spelling
 
 pub table Mark | is_right: Bool {
   right        | true

@@ -14,14 +14,14 @@ pub fn fits(answer: [Char], words: [Word], slips: Int) -> Bool {
   }
 
   // No word comes before the first, so nothing there limits the slips.
-  start = Placing { spare: slips, spare_before: slips, spare_after: forgiven.get(0) else slips }
-  var pending: List<Placing> = [start], seen = Set<Placing>()
-  while pending.pop() is some(placing) {
-    if not seen.add(placing) { continue }
-    (typed, meant) = (answer[placing.answer_at..], solution[placing.solution_at..])
+  start = Progress { spare: slips, spare_before: slips, spare_after: forgiven.get(0) else slips }
+  var pending: List<Progress> = [start], seen = Set<Progress>()
+  while pending.pop() is some(progress) {
+    if not seen.add(progress) { continue }
+    (typed, meant) = (answer[progress.answer_at..], solution[progress.solution_at..])
     if typed.is_empty() and meant.is_empty() { return true }
     for step in Step.all {
-      if step.applies(typed, meant) and placing.after(step, forgiven) is some(next) {
+      if step.applies(typed, meant) and progress.after(step, forgiven) is some(next) {
         pending.push(next)
       }
     }
@@ -50,7 +50,7 @@ fn Step.applies(self, typed: [Char], meant: [Char]) -> Bool {
 }
 
 // How far some steps have got, which is to a gap between the solution's characters.
-data Placing {
+data Progress {
   answer_at: Size = 0,
   solution_at: Size = 0,
 
@@ -62,9 +62,9 @@ data Placing {
 }
 
 // Returns none if the step is a slip too many.
-fn Placing.after(self, step: Step, forgiven: Map<Int, Int>) -> Placing? {
+fn Progress.after(self, step: Step, forgiven: Map<Int, Int>) -> Progress? {
   if step.slips > @spare { return none }
-  var next = Placing { ..self, answer_at: @answer_at + step.typed, spare: @spare - step.slips }
+  var next = Progress { ..self, answer_at: @answer_at + step.typed, spare: @spare - step.slips }
   next.spare_after -= step.slips
   if step is :added { next.spare_before -= 1 }
   for passed in 1..=step.meant {

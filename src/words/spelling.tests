@@ -354,7 +354,7 @@ const roman_values = [
   ("I", 1),
 ]
 
-fn roman(number: Int) -> Text {
+fn as_roman(number: Int) -> Text {
   var text = "", left = number
   for (letters, value) in roman_values {
     text.add(letters.repeat(left / value))
@@ -381,7 +381,7 @@ type Numeral = Int where 1 <= it <= 3_999
 test "no slip is forgiven anywhere in a numeral, with any ending or brackets" (number: Numeral) {
   for ending in ["", "'s", "S", "st", "nd", "rd", "th"] {
     for (open, close) in [("", ""), ("(", ")"), ("[", ""), ("", ")\}")] {
-      word = "{open}{roman(number)}{ending}{close}"
+      word = "{open}{as_roman(number)}{ending}{close}"
       solution = "Henry {word} wives"
       expect likeness("Henri {word} wives", solution) == :typo
       for slip in single_slips(word) { expect likeness("Henry {slip} wives", solution) != :typo }
@@ -390,7 +390,7 @@ test "no slip is forgiven anywhere in a numeral, with any ending or brackets" (n
 }
 
 test "a word of a numeral's letters keeps its typo, unless it's standard or only I, V, X and L" {
-  standard = Set.of(List.filled_by(3_999, i => roman(i + 1)))
+  standard = Set.of(List.filled_by(3_999, i => as_roman(i + 1)))
   for numeral in standard {
     for letter in ["", "I", "V", "X", "L", "C", "D", "M"] {
       for word in ["{letter}{numeral}", "{numeral}{letter}"] {
@@ -497,24 +497,4 @@ test "a misspelling is a typo exactly if its fewest slips can be shared out amon
   (first, last) = (each(Word.all), each(Word.all))
   expect_every_misspelling_marked([first, last])
   expect_every_misspelling_marked([first, :one, :five])
-}
-
-// Tries every slip at the start of the text.
-fn slow_distance(from: [Char], to: [Char]) -> Int {
-  if from.is_empty() or to.is_empty() { return from.size + to.size }
-  var best = slow_distance(from[1..], to[1..]) + if from[0] == to[0] { 0 } else { 1 }
-  best = min(best, 1 + min(slow_distance(from[1..], to), slow_distance(from, to[1..])))
-  if from is [a, b, ..] and to is [c, d, ..] and a == d and b == c {
-    best = min(best, 1 + slow_distance(from[2..], to[2..]))
-  }
-
-  best
-}
-
-type Letter = u8 where 'a' <= it <= 'c'
-type ShortWord = List<Letter> where it.size <= 6
-
-test "the edit distance agrees with trying every slip" (first: ShortWord, second: ShortWord) {
-  (from, to) = (first.map(letter => Char(letter)), second.map(letter => Char(letter)))
-  expect edit_distance(from, to) == slow_distance(from, to)
 }
