@@ -2,6 +2,7 @@
 import ./numbers { Number }
 import ./ordering
 import ./question { Kind, Solution, Spelling }
+import ./words/normalizing { normalize }
 import ./words/spelling
 
 pub table Mark | is_right: Bool {
@@ -25,7 +26,7 @@ pub fn meaning_of(kind: Kind, answer: Str) -> Meaning {
   } else if kind is :number and numbers.read(answer) is some(value) {
     result == :number(value)
   } else {
-    result == :words(spelling.normalize(answer))
+    result == :words(normalize(answer))
   }
 
   match kind {
@@ -36,7 +37,7 @@ pub fn meaning_of(kind: Kind, answer: Str) -> Meaning {
     }
   }
 
-  :words(spelling.normalize(answer))
+  :words(normalize(answer))
 }
 
 pub fn mark(meaning: Meaning, solution: Solution) -> Mark {

@@ -1,3 +1,6 @@
+import unicode
+import ./normalizing { normalize }
+
 test normalize {
   "  São   PAULO! "   => "saopaulo"
   "Sa\u{303}o Paulo"  => "saopaulo"
