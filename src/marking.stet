@@ -1,7 +1,7 @@
 // Reads what an answer means, and gives that its first mark.
 import ./numbers { Number }
 import ./ordering
-import ./question { Kind, Solution, Spelling }
+import ./question { Kind, Solution }
 import ./words/normalizing { normalize }
 import ./words/spelling
 
@@ -67,7 +67,10 @@ pub fn mark(meaning: Meaning, solution: Solution) -> Mark {
   }
 
   match solution {
-    :word(spellings) => mark_word(meaning, spellings)
+    :word(spellings) => {
+      :words(answer) = meaning else panic("an answer to a word question is read as words")
+      spelling.mark(answer, spellings)
+    }
     :number(value, margin) => {
       :number(guess) = meaning else return :doubtful
       if numbers.is_within(guess, value, margin) { :right } else { :wrong }
@@ -77,12 +80,4 @@ pub fn mark(meaning: Meaning, solution: Solution) -> Mark {
       if guess == letters { :right } else { :wrong }
     }
   }
-}
-
-fn mark_word(meaning: Meaning, spellings: [Spelling]) -> Mark {
-  :words(answer) = meaning else panic("an answer to a word question is read as words")
-  likenesses = spellings.map(known => spelling.compare(answer, known))
-  if likenesses.has(:same) { return :right }
-  if likenesses.has(:typo) { return :typo }
-  if likenesses.has(:similar) { :doubtful } else { :wrong }
 }

@@ -1,3 +1,5 @@
+import ./question { Spelling }
+
 fn mark_for_mumbai(answer: Str) -> Mark {
   mark(meaning_of(:word, answer), :word(["Mumbai", "Bombay"]))
 }

@@ -1,5 +1,6 @@
 // A flag such as Scotland's is a black flag, invisible tags that spell its region, and an end tag.
 import unicode
+import ./characters { is_invisible }
 
 const black_flag: Char = '\u{1f3f4}'
 const end_tag: Char = '\u{e007f}'
@@ -12,7 +13,7 @@ pub fn tagged_char(chars: [Char], at: Size) -> Text {
   var tagged = "{black_flag}"
   for char in chars[at + 1..] {
     if char == end_tag { return tagged }
-    if not unicode.is_default_ignorable(char) { break }
+    if not is_invisible(char) { break }
     if is_tag(char) { tagged.push_char(char) }
   }
 
@@ -21,12 +22,11 @@ pub fn tagged_char(chars: [Char], at: Size) -> Text {
 
 pub fn without_tags(text: Str) -> Text { unicode.split_where(text, char => is_tag(char)).join("") }
 
-// Returns true if both texts have flags, and not the same ones.
-pub fn differ(one: Str, other: Str) -> Bool {
-  (first, second) = (only_flags(one), only_flags(other))
-  not first.is_empty() and not second.is_empty() and first != second
+pub fn only_flags(text: Str) -> List<Char> {
+  text.chars.filter(char => char == black_flag or is_tag(char))
 }
 
-fn only_flags(text: Str) -> List<Char> {
-  text.chars.filter(char => char == black_flag or is_tag(char))
+// Each list is from `only_flags`. Returns true if both have flags, and not the same ones.
+pub fn is_changed(one: [Char], other: [Char]) -> Bool {
+  not one.is_empty() and not other.is_empty() and one != other
 }

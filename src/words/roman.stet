@@ -28,7 +28,8 @@ fn is_bracket(char: Char) -> Bool {
   char is '<' | '>' or unicode.category(char) is :open_punctuation | :close_punctuation
 }
 
-// The run of I, V and X that the text ends in, whether or not that's a word of its own.
+// The run of I, V and X that the text ends in, even where that isn't a word of its own, as in
+// HenryVIII.
 pub fn final_run(text: Str) -> [u8] {
   last_other = text.bytes.find_last_where(byte => byte is not 'i' | 'v' | 'x') else return text
   text.bytes[last_other + 1..]

@@ -184,46 +184,46 @@ test "no two numbers are ever run together, and none is cut in two" (keys: List<
   }
 }
 
-fn likeness(answer: Str, solution: Str) -> Likeness { compare(normalize(answer), solution) }
+fn mark_for(answer: Str, solution: Str) -> Mark { mark(normalize(answer), [solution]) }
 
-test likeness {
-  "new-york", "New York"             => :same
+test mark_for {
+  "new-york", "New York"             => :right
   "Canbera", "Canberra"              => :typo
   "Pairs", "Paris"                   => :typo
   "Shwarzeneger", "Schwarzenegger"   => :typo
-  "Shwarzenager", "Schwarzenegger"   => :similar
+  "Shwarzenager", "Schwarzenegger"   => :doubtful
   "Масква", "Москва"                 => :typo
-  "Iran", "Iraq"                     => :similar
-  "Austria", "Australia"             => :similar
-  "Apollo 13", "Apollo 11"           => :similar
-  "Henry VII", "Henry VIII"          => :similar
-  "Louis XVI", "Louis XIV"           => :similar
+  "Iran", "Iraq"                     => :doubtful
+  "Austria", "Australia"             => :doubtful
+  "Apollo 13", "Apollo 11"           => :doubtful
+  "Henry VII", "Henry VIII"          => :doubtful
+  "Louis XVI", "Louis XIV"           => :doubtful
   "Hnery VIII", "Henry VIII"         => :typo
   "Apolo 11", "Apollo 11"            => :typo
-  "Spider-Men", "Spider-Man"         => :similar
-  "Alpha/Zeta", "Alpha/Beta"         => :similar
-  "Alpha Zeta", "Alpha / Beta"       => :similar
-  "UK-Mexico", "U.S.-Mexico"         => :similar
+  "Spider-Men", "Spider-Man"         => :doubtful
+  "Alpha/Zeta", "Alpha/Beta"         => :doubtful
+  "Alpha Zeta", "Alpha / Beta"       => :doubtful
+  "UK-Mexico", "U.S.-Mexico"         => :doubtful
   "Rone,1900", "Rome,1900"           => :typo
   "St.Pawl", "St.Paul"               => :typo
-  "St.Pawl", "St. Paul"              => :similar
-  "Liam O'Dee", "Liam O'Dea"         => :similar
+  "St.Pawl", "St. Paul"              => :doubtful
+  "Liam O'Dee", "Liam O'Dea"         => :doubtful
   "Liam O'Shee", "Liam O'Shea"       => :typo
   "Mamma e Figli", "Mamma ! Figli"   => :typo
   "Vitaminn C", "Vitamin C"          => :typo
-  "Vitamins C", "Vitamin C"          => :similar
+  "Vitamins C", "Vitamin C"          => :doubtful
   "Cival War", "Civil War"           => :typo
   "Apolo 11 1969", "Apollo 11 1969"  => :typo
-  "Bay1 2nd floor", "Day1 2nd floor" => :similar
+  "Bay1 2nd floor", "Day1 2nd floor" => :doubtful
   "Day1 2nd flor", "Day1 2nd floor"  => :typo
-  "????", "?????"                    => :similar
-  "273 degrees", "-273 degrees"      => :similar
-  "2.62 miles", "26.2 miles"         => :similar
-  "Bach", "Johann Sebastian Bach"    => :similar
-  "Lima or Quito", "Lima"            => :similar
-  "a", "Canberra"                    => :different
-  "Sydney", "Canberra"               => :different
-  "B", "A"                           => :different
+  "????", "?????"                    => :doubtful
+  "273 degrees", "-273 degrees"      => :doubtful
+  "2.62 miles", "26.2 miles"         => :doubtful
+  "Bach", "Johann Sebastian Bach"    => :doubtful
+  "Lima or Quito", "Lima"            => :doubtful
+  "a", "Canberra"                    => :wrong
+  "Sydney", "Canberra"               => :wrong
+  "B", "A"                           => :wrong
 }
 
 // `counted` is what counts of it, in a text that has no letter or digit.
@@ -270,8 +270,8 @@ test "with no letter or digit, an answer scores exactly if what counts of it is 
   }
 
   for answer in answers {
-    found = likeness(typed_as(answer), typed_as(solution))
-    expect (answer, found is :same) == (answer, counted_of(answer) == counted_of(solution))
+    found = mark_for(typed_as(answer), typed_as(solution))
+    expect (answer, found is :right) == (answer, counted_of(answer) == counted_of(solution))
     expect (answer, found) != (answer, :typo)
   }
 }
@@ -290,20 +290,20 @@ test "no flag scores for another, however alike their tags are, and whatever is 
   (before, after) = (each("", "Up ", "Glasgow", "Northumberland ", "🏴"), each("", "!", "forever"))
   for region in regions {
     for other in regions {
-      found = likeness("{before}{flag_of(other)}{after}", "{before}{flag_of(region)}{after}")
+      found = mark_for("{before}{flag_of(other)}{after}", "{before}{flag_of(region)}{after}")
       expect (other, region, found)
-        == (other, region, if other == region { :same } else { :similar })
+        == (other, region, if other == region { :right } else { :doubtful })
     }
   }
 }
 
 test "a flag is one character, so its tags change nothing about the slips beside it" {
   flag = flag_of(each("", "gbsct"))
-  expect likeness("Scotlnd{flag}", "Scotland{flag}") == :typo
-  expect likeness("Scotland", "Scotland{flag}") == :typo
-  expect likeness("Scotland{flag}", "Scotland") == :typo
-  expect likeness("Air{flag}", "Ayr{flag}") == :similar
-  expect likeness("Lima{flag}", "Oslo{flag}") == :different
+  expect mark_for("Scotlnd{flag}", "Scotland{flag}") == :typo
+  expect mark_for("Scotland", "Scotland{flag}") == :typo
+  expect mark_for("Scotland{flag}", "Scotland") == :typo
+  expect mark_for("Air{flag}", "Ayr{flag}") == :doubtful
+  expect mark_for("Lima{flag}", "Oslo{flag}") == :wrong
 }
 
 test "no invisible character makes a difference, unless it's one of a flag's tags" {
@@ -336,7 +336,7 @@ test "changing a short word or a Roman numeral is never a typo, whatever is arou
   after = each("", "{joint}South", "{joint}Massachusetts")
   for word in words {
     for other in words {
-      expect likeness("{before}{other}{after}", "{before}{word}{after}") != :typo
+      expect mark_for("{before}{other}{after}", "{before}{word}{after}") != :typo
     }
   }
 }
@@ -386,8 +386,8 @@ test "no slip is forgiven anywhere in a numeral, with any ending or brackets" (n
     for (open, close) in [("", ""), ("(", ")"), ("[", ""), ("", ")\}")] {
       word = "{open}{as_roman(number)}{ending}{close}"
       solution = "Henry {word} wives"
-      expect likeness("Henri {word} wives", solution) == :typo
-      for slip in single_slips(word) { expect likeness("Henry {slip} wives", solution) != :typo }
+      expect mark_for("Henri {word} wives", solution) == :typo
+      for slip in single_slips(word) { expect mark_for("Henry {slip} wives", solution) != :typo }
     }
   }
 }
@@ -399,7 +399,7 @@ test "a word of a numeral's letters keeps its typo, unless it's standard or only
       for word in ["{letter}{numeral}", "{numeral}{letter}"] {
         is_protected =
           word.size < 5 or standard.has(word) or word.bytes.all(byte => "IVXL".has(byte))
-        expect (word, likeness("Z{word[1..]} Z", "{word} Z") == :typo) == (word, not is_protected)
+        expect (word, mark_for("Z{word[1..]} Z", "{word} Z") == :typo) == (word, not is_protected)
       }
     }
   }
@@ -414,11 +414,11 @@ test "changing a number is never a typo, however it's written, but a slip beside
   seconds = unsigned[..] + [""]
   numbers = "{each(firsts)}x{each(seconds)}"
   solution = "{numbers}centimeters"
-  expect likeness("{numbers}centimetres", solution) == :typo
+  expect mark_for("{numbers}centimetres", solution) == :typo
   for first in firsts {
     for second in seconds {
       answer = "{first}x{second}centimeters"
-      expect likeness(answer, solution) != :typo
+      expect mark_for(answer, solution) != :typo
     }
   }
 }
@@ -490,8 +490,8 @@ fn expect_every_misspelling_marked(words: [Word]) {
         )
     })
 
-    expected: Likeness = if fewest == 0 { :same } else if fits { :typo } else { :similar }
-    expect (answer, likeness(answer, solution)) == (answer, expected)
+    expected: Mark = if fewest == 0 { :right } else if fits { :typo } else { :doubtful }
+    expect (answer, mark_for(answer, solution)) == (answer, expected)
   }
 }
 
