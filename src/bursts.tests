@@ -1,6 +1,7 @@
 // Lines that a phone sends in one write. These run the server in scenes, as main.tests does.
 import tasks
 import server/scenarios { checkpoint, set_disk_fault, wait, write_bytes_until }
+import ./cast { seat }
 import ./clients {
   carry_on, catch_up, exchange, join, receive, register, run_as_host, send, starting_with,
   stop_server, wait_until, with_server,
@@ -144,8 +145,7 @@ test "a flood from one team's phones delays another team's draft by no more than
 
 test "the host is shown what each command of a burst did, before the next is answered" {
   with_server(() => {
-    join("Ann", register("Owls"))
-    join("Cy", register("Foxes"))
+    _ = seat(["Ann", "Cy"])
     expect exchange("host", "ASK word 60 2 Where? | Oslo\nPAUSE 1\nDANCE\nCLOSE 2\nCLOSE 1\n") == [
       "OK",
       "QUESTION 1 word 2 Where?",
@@ -163,8 +163,7 @@ test "the host is shown what each command of a burst did, before the next is ans
 
 test "each line of a burst that's all refused gets its own reason, and the sheet stays" {
   with_server(() => {
-    join("Ann", register("Owls"))
-    join("Cy", register("Foxes"))
+    _ = seat(["Ann", "Cy"])
     run_as_host("ASK word 60 2 Where? | Oslo")
     expect send("Ann", "DRAFT 1 Bergen").has("OK")
     run_as_host("PAUSE 1")

@@ -1,6 +1,7 @@
 // Correcting a solution. These run the server in scenes, as main.tests does.
 import tasks
 import server/scenarios { checkpoint, set_disk_fault }
+import ./cast { seat }
 import ./clients {
   Stop, carry_on, catch_up, host_token, join, receive, register, run_as_host, send, starting_with,
   stop_server, wait_until, with_server,
@@ -9,26 +10,7 @@ import ./screens { Screen, show, shown_lines }
 
 with scenarios
 
-const phones = ["Ann", "Cy", "Di"]
-const everyone = ["host", "Ann", "Cy", "Di"]
-
-// Ann plays for the Owls, Cy for the Foxes and Di for the Bats. Returns the Owls' code.
-fn seat_teams() -> Text {
-  codes = ["Owls", "Foxes", "Bats"].map(team => register(team))
-  for team, phone in phones { join(phone, codes[team]) }
-  codes[0]
-}
-
-// Asks a question, has the first teams give these answers, and closes it.
-fn play(number: Int, question: Str, answers: [Str]) {
-  run_as_host("ASK {question}")
-  for team, answer in answers {
-    expect send(phones[team], "DRAFT {number} {answer}").has("OK")
-  }
-
-  run_as_host("CLOSE {number}")
-  catch_up(everyone)
-}
+const phones: List<Text> = ["Ann", "Cy", "Di"]
 
 fn expect_on_every_phone(lines: List<Text>) {
   for phone in phones { expect receive(phone) == lines }
@@ -36,8 +18,10 @@ fn expect_on_every_phone(lines: List<Text>) {
 
 test "a corrected word is shown to everyone, and its answers are marked afresh" {
   with_server(() => {
-    _ = seat_teams()
-    play(1, "word 60 2 Capital of Australia? | Sydney", ["Canberra", "Sydney", "Canbera"])
+    cast = seat(phones)
+    cast.answer_and_close(1, "word 60 2 Capital of Australia? | Sydney", [
+      "Canberra", "Sydney", "Canbera",
+    ])
     closed = "CLOSED 1 Canberra"
     groups: List<Text> = [
       "GROUP 1 right 1 Canberra",
@@ -61,10 +45,10 @@ test "a corrected word is shown to everyone, and its answers are marked afresh" 
 
 test "an old correction mends and breaks streaks, and leaves the running question alone" {
   with_server(() => {
-    owls = seat_teams()
-    play(1, "word 60 2 Capital of Peru? | Lima", ["Lima", "Lima"])
-    play(2, "word 60 2 Capital of Australia? | Sydney", ["Canberra", "Sydney"])
-    play(3, "word 60 2 Capital of Norway? | Oslo", ["Oslo", "Oslo"])
+    cast = seat(phones)
+    cast.answer_and_close(1, "word 60 2 Capital of Peru? | Lima", ["Lima", "Lima"])
+    cast.answer_and_close(2, "word 60 2 Capital of Australia? | Sydney", ["Canberra", "Sydney"])
+    cast.answer_and_close(3, "word 60 2 Capital of Norway? | Oslo", ["Oslo", "Oslo"])
     asked = checkpoint()
     run_as_host("ASK word 60 2 Capital of Fiji? | Suva")
     expect send("Ann", "DRAFT 4 Suva").has("OK")
@@ -76,7 +60,7 @@ test "an old correction mends and breaks streaks, and leaves the running questio
       expect starting_with("STANDING", receive(phone)) == standings
     }
 
-    expect send("Bo", "JOIN {owls} Bo").last() == "DRAFT 4 Ann | Suva"
+    expect send("Bo", "JOIN {cast.codes["Owls"]} Bo").last() == "DRAFT 4 Ann | Suva"
 
     wait_until(asked, 59.7s)
     expect receive("Ann") == []
@@ -86,8 +70,10 @@ test "an old correction mends and breaks streaks, and leaves the running questio
 
 test "a corrected number has the margin that's given, or none" {
   with_server(() => {
-    _ = seat_teams()
-    play(1, "number 60 2 Everest, in metres? | 8489 | 50", ["8,848", "8500", "very high"])
+    cast = seat(phones)
+    cast.answer_and_close(1, "number 60 2 Everest, in metres? | 8489 | 50", [
+      "8,848", "8500", "very high",
+    ])
     closed = "CLOSED 1 8849 | 50"
     standings: List<Text> = ["STANDING 1 2 0 1 Owls", "STANDING 2 0 0 0 Foxes"]
     expect send("host", "CORRECT 1 8,849 | 50")
@@ -104,15 +90,17 @@ test "a corrected number has the margin that's given, or none" {
 
 test "an ordering is corrected by its letters alone" {
   with_server(() => {
-    owls = seat_teams()
-    play(1, "order 60 3 Oldest first | Jazz | Baroque | Punk | ABC", ["b, a, c", "ABC"])
+    cast = seat(phones)
+    cast.answer_and_close(1, "order 60 3 Oldest first | Jazz | Baroque | Punk | ABC", [
+      "b, a, c", "ABC",
+    ])
     for solution in ["BA", "Jazz | Baroque | Punk | BAC", "B | A | C", "BAC |", "BACD", ""] {
       expect send("host", "CORRECT 1 {solution}") == ["ERR bad_solution"]
     }
 
     expect send("host", "CORRECT 1 bac").first_items(2) == ["OK", "CLOSED 1 BAC"]
     for phone in phones { expect receive(phone)[0] == "CLOSED 1 BAC" }
-    expect send("Bo", "JOIN {owls} Bo") == [
+    expect send("Bo", "JOIN {cast.codes["Owls"]} Bo") == [
       "OK Owls",
       "QUESTION 1 order 3 Oldest first",
       "ITEM 1 A Jazz",
@@ -130,25 +118,26 @@ test "an ordering is corrected by its letters alone" {
 test "a correction that changes no mark is still shown and saved" {
   how = each(Stop.all)
   with_server(() => {
-    owls = seat_teams()
-    play(1, "word 60 2 Capital of Ukraine? | Kyiv", ["Kyiv"])
+    cast = seat(phones)
+    cast.answer_and_close(1, "word 60 2 Capital of Ukraine? | Kyiv", ["Kyiv"])
     expect send("host", "CORRECT 1 Kyiv | Kiev") == ["OK", "CLOSED 1 Kyiv | Kiev"]
     expect_on_every_phone(["CLOSED 1 Kyiv | Kiev"])
 
-    stop_server(how, everyone)
+    stop_server(how, cast.everyone())
     expect carry_on().has("CLOSED 1 Kyiv | Kiev")
-    expect starting_with("CLOSED", send("Ann", "JOIN {owls} Ann")) == ["CLOSED 1 Kyiv | Kiev"]
+    expect starting_with("CLOSED", send("Ann", "JOIN {cast.codes["Owls"]} Ann"))
+      == ["CLOSED 1 Kyiv | Kiev"]
   })
 }
 
 test "only the host corrects, only a closed question, and only to a solution of its kind" {
   with_server(() => {
-    _ = seat_teams()
-    play(1, "number 60 2 How many? | 4", ["5"])
+    cast = seat(phones)
+    cast.answer_and_close(1, "number 60 2 How many? | 4", ["5"])
     run_as_host("ASK word 60 2 Capital of Norway? | Bergen")
     for verb in ["RESUME", "PAUSE"] {
       run_as_host("{verb} 2")
-      catch_up(everyone)
+      catch_up(cast.everyone())
       for (line, reason) in [
         ("CORRECT 2 Oslo", "still_open"),
         ("CORRECT 2", "still_open"),
@@ -173,7 +162,7 @@ test "only the host corrects, only a closed question, and only to a solution of 
 
 test "a corrected word has the limits of one that's asked" {
   with_server(() => {
-    play(1, "word 60 2 Which letter? | z", [])
+    seat([]).answer_and_close(1, "word 60 2 Which letter? | z", [])
     (ten, longest) = ("a | b | c | d | e | f | g | h | i | j", "x".repeat(200))
     for solution in ["", "|", "a |", "| a", "{ten} | k", "{longest}x"] {
       expect send("host", "CORRECT 1 {solution}") == ["ERR bad_solution"]
@@ -189,11 +178,13 @@ test "a ruling scores the same whether it's made before a correction or after it
   (rulings, correction) = ("ACCEPT 1 Kanbra\nREJECT 1 Canbera", "CORRECT 1 Canberra")
   commands = each("{rulings}\n{correction}", "{correction}\n{rulings}")
   with_server(() => {
-    _ = seat_teams()
-    play(1, "word 60 2 Capital of Australia? | Sydney", ["Kanbra", "Canbera", "Canberra"])
+    cast = seat(phones)
+    cast.answer_and_close(1, "word 60 2 Capital of Australia? | Sydney", [
+      "Kanbra", "Canbera", "Canberra",
+    ])
     expect send("host", commands).count(line => line == "OK") == 3
 
-    stop_server(:kill, everyone)
+    stop_server(:kill, cast.everyone())
     expect carry_on().last_items(7) == [
       "CLOSED 1 Canberra",
       "GROUP 1 accepted 1 Kanbra",
@@ -208,10 +199,10 @@ test "a ruling scores the same whether it's made before a correction or after it
 
 test "a ruling outlasts a restart and any correction, until the host rules again" {
   with_server(() => {
-    _ = seat_teams()
-    play(1, "word 60 2 Capital of Australia? | Sydney", ["Canberra"])
+    cast = seat(phones)
+    cast.answer_and_close(1, "word 60 2 Capital of Australia? | Sydney", ["Canberra"])
     run_as_host("REJECT 1 Canberra")
-    stop_server(:kill, everyone)
+    stop_server(:kill, cast.everyone())
     _ = carry_on()
     expect send("host", "CORRECT 1 Canberra") == ["OK", "CLOSED 1 Canberra"]
     expect send("host", "ACCEPT 1 Canberra").has("STANDING 1 2 0 1 Owls")
@@ -221,8 +212,8 @@ test "a ruling outlasts a restart and any correction, until the host rules again
 
 test "a correction that can't be saved isn't shown, and can be made once there's room" {
   with_server(() => {
-    _ = seat_teams()
-    play(1, "word 60 2 Capital of Australia? | Sydney", ["Canberra"])
+    cast = seat(phones)
+    cast.answer_and_close(1, "word 60 2 Capital of Australia? | Sydney", ["Canberra"])
     set_disk_fault(each(:full, :error))
     expect send("host", "CORRECT 1 Canberra") == ["ERR not_saved"]
     expect send("laptop", "HOST {host_token}").has("CLOSED 1 Sydney")
@@ -236,8 +227,10 @@ test "a correction that can't be saved isn't shown, and can be made once there's
 
 test "when two corrections race a ruling, one solution stands, and so does the ruling" {
   with_server(() => {
-    _ = seat_teams()
-    play(1, "word 60 2 Capital of Australia? | Sydney", ["Canberra", "Perth", "Hobart"])
+    cast = seat(phones)
+    cast.answer_and_close(1, "word 60 2 Capital of Australia? | Sydney", [
+      "Canberra", "Perth", "Hobart",
+    ])
     commands = ["CORRECT 1 Canberra", "CORRECT 1 Perth", "ACCEPT 1 Hobart"]
     for command in commands { _ = send(command, "HOST {host_token}") }
     replies = simulate(only: [], () => tasks.map(commands, command => send(command, command)))
@@ -254,7 +247,7 @@ test "when two corrections race a ruling, one solution stands, and so does the r
     expect shown[0].has("MARK 1 right Canberra") == (solution == "Canberra")
     expect shown[1].has("MARK 1 right Perth") == (solution == "Perth")
     expect shown[2].has("MARK 1 accepted Hobart")
-    stop_server(:power_cut, everyone)
+    stop_server(:power_cut, cast.everyone())
     expect carry_on().has("CLOSED 1 {solution}")
   })
 }

@@ -2,6 +2,7 @@
 // race can be repeated.
 import tasks
 import server/scenarios { checkpoint, close, send_sigterm, wait, write_bytes }
+import ./cast { seat }
 import ./clients {
   begin_another_quiz, carry_on, catch_up, exchange, host_token, join, receive, register,
   run_as_host, send, starting_with, stop_server, with_server,
@@ -130,29 +131,15 @@ test "a phone that only watches stays connected" {
   })
 }
 
-// Ann and Bo play for the Owls, and Cy for the Foxes. Returns the Owls' code.
-fn seat_teams() -> Text {
-  (owls, foxes) = (register("Owls"), register("Foxes"))
-  join("Ann", owls)
-  join("Bo", owls)
-  join("Cy", foxes)
-  owls
-}
-
-fn ask(question: Str) {
-  run_as_host("ASK {question}")
-  catch_up(["Ann", "Bo", "Cy"])
-}
-
 test "a draft is mirrored to teammates, and a rival is sent nothing" {
   with_server(() => {
-    owls = seat_teams()
-    ask("word 30 1 Capital of Peru? | Lima")
+    cast = seat(["Ann", "Bo", "Cy"])
+    cast.ask("word 30 1 Capital of Peru? | Lima")
     expect send("Ann", "DRAFT 1 Cusco") == ["OK", "DRAFT 1 Ann | Cusco"]
     expect receive("Bo") == ["DRAFT 1 Ann | Cusco"]
     expect receive("Cy") == []
     expect receive("host") == ["ANSWERED 1 1"]
-    expect send("Di", "JOIN {owls} Di").last() == "DRAFT 1 Ann | Cusco"
+    expect send("Ed", "JOIN {cast.codes["Owls"]} Ed").last() == "DRAFT 1 Ann | Cusco"
 
     expect send("Bo", "DRAFT 1") == ["OK", "DRAFT 1 Bo | "]
     expect receive("Ann") == ["DRAFT 1 Bo | "]
@@ -162,16 +149,16 @@ test "a draft is mirrored to teammates, and a rival is sent nothing" {
 
 test "a draft is only for the open question, and only from a player" {
   with_server(() => {
-    _ = seat_teams()
+    cast = seat(["Ann", "Bo", "Cy"])
     expect send("Ann", "DRAFT 1 early") == ["ERR no_such_question"]
     expect send("Ann", "ASK word 30 1 Who wins? | Owls") == ["ERR unknown_command"]
-    ask("word 5 1 First? | one")
+    cast.ask("word 5 1 First? | one")
     expect send("Ann", "DRAFT 1 {"x".repeat(201)}") == ["ERR too_long"]
     expect send("Ann", "CLOSE 1") == ["ERR unknown_command"]
     expect send("host", "DRAFT 1 one") == ["ERR unknown_command"]
 
     wait(5s)
-    ask("word 30 1 Second? | two")
+    cast.ask("word 30 1 Second? | two")
     expect send("Ann", "DRAFT 1 one") == ["ERR closed"]
     expect send("Ann", "DRAFT 2 {"x".repeat(5_000)}") == ["BYE line_too_long"]
   })
@@ -179,8 +166,8 @@ test "a draft is only for the open question, and only from a player" {
 
 test "teammates who write at once end up seeing the same draft" {
   with_server(() => {
-    _ = seat_teams()
-    ask("word 30 1 Who? | nobody")
+    cast = seat(["Ann", "Bo", "Cy"])
+    cast.ask("word 30 1 Who? | nobody")
     seen = simulate(only: [], () => {
       tasks.map(["Ann", "Bo", "Cy"], player => send(player, "DRAFT 1 {player}") + receive(player))
     })
@@ -196,8 +183,8 @@ test "teammates who write at once end up seeing the same draft" {
 
 test "a phone that stops reading holds nobody up, and skips to the latest draft" {
   with_server(() => {
-    _ = seat_teams()
-    ask("word 300 1 Who? | nobody")
+    cast = seat(["Ann", "Bo", "Cy"])
+    cast.ask("word 300 1 Who? | nobody")
     padding = "x".repeat(190)
 
     // Only the last draft of a burst is mirrored, so these are sent singly. About 300 fill Bo's
@@ -234,8 +221,8 @@ test "closing marks each team's last draft, and groups the answers for the host"
 
 test "a draft that races the closing is marked exactly if it was confirmed" {
   with_server(() => {
-    _ = seat_teams()
-    ask("word 30 1 Capital of Peru? | Lima")
+    cast = seat(["Ann", "Bo", "Cy"])
+    cast.ask("word 30 1 Capital of Peru? | Lima")
     _ = send("Ann", "DRAFT 1 Cusco")
     (reply, _) = simulate(
       only: [],
@@ -247,14 +234,6 @@ test "a draft that races the closing is marked exactly if it was confirmed" {
   })
 }
 
-// Asks a question, has the Owls and the Foxes answer, and lets 30 seconds pass.
-fn play(number: Int, question: Str, owls: Str, foxes: Str) {
-  ask(question)
-  expect send("Ann", "DRAFT {number} {owls}").has("OK")
-  expect send("Cy", "DRAFT {number} {foxes}").has("OK")
-  wait(30s)
-}
-
 fn expect_standings(lines: List<Text>) {
   for connection in ["Ann", "Bo", "Cy", "host"] {
     expect starting_with("STANDING", receive(connection)) == lines
@@ -263,23 +242,23 @@ fn expect_standings(lines: List<Text>) {
 
 test "closing sends everyone the standings that changed, with the leader first" {
   with_server(() => {
-    _ = seat_teams()
-    play(1, "word 30 2 Capital of Peru? | Lima", owls: "Lima", foxes: "Lima")
+    cast = seat(["Ann", "Bo", "Cy"])
+    cast.answer_until_deadline(1, "word 30 2 Capital of Peru? | Lima", ["Lima", "Lima"])
     expect_standings(["STANDING 1 2 0 1 Owls", "STANDING 1 2 0 1 Foxes"])
-    play(2, "word 30 2 Capital of Mali? | Bamako", owls: "", foxes: "Bamaco")
+    cast.answer_until_deadline(2, "word 30 2 Capital of Mali? | Bamako", ["", "Bamaco"])
     expect_standings(["STANDING 1 5 1 2 Foxes", "STANDING 2 2 0 0 Owls"])
-    play(3, "word 30 2 Capital of Fiji? | Suva", owls: "Apia", foxes: "Suva")
+    cast.answer_until_deadline(3, "word 30 2 Capital of Fiji? | Suva", ["Apia", "Suva"])
     expect_standings(["STANDING 1 9 3 3 Foxes"])
   })
 }
 
 test "a late ruling mends a broken streak on every phone, and can be reversed" {
   with_server(() => {
-    _ = seat_teams()
-    play(1, "word 30 2 Capital of Peru? | Lima", owls: "Lima", foxes: "Lima")
-    play(2, "word 30 2 Capital of Ukraine? | Kyiv", owls: "Kiev", foxes: "Kyiv")
-    play(3, "word 30 2 Capital of Fiji? | Suva", owls: "Suva", foxes: "Apia")
-    ask("word 30 2 Capital of Mali? | Bamako")
+    cast = seat(["Ann", "Bo", "Cy"])
+    cast.answer_until_deadline(1, "word 30 2 Capital of Peru? | Lima", ["Lima", "Lima"])
+    cast.answer_until_deadline(2, "word 30 2 Capital of Ukraine? | Kyiv", ["Kiev", "Kyiv"])
+    cast.answer_until_deadline(3, "word 30 2 Capital of Fiji? | Suva", ["Suva", "Apia"])
+    cast.ask("word 30 2 Capital of Mali? | Bamako")
     _ = send("judge", "HOST {host_token}")
 
     rescored: List<Text> = ["STANDING 1 9 3 3 Owls", "STANDING 2 5 1 0 Foxes"]
@@ -296,9 +275,9 @@ test "a late ruling mends a broken streak on every phone, and can be reversed" {
 
 test "a ruling has to name an answer that was given to a closed question" {
   with_server(() => {
-    _ = seat_teams()
-    play(1, "word 30 2 Capital of Peru? | Lima", owls: "Cusco", foxes: "")
-    ask("word 30 2 Capital of Mali? | Bamako")
+    cast = seat(["Ann", "Bo", "Cy"])
+    cast.answer_until_deadline(1, "word 30 2 Capital of Peru? | Lima", ["Cusco", ""])
+    cast.ask("word 30 2 Capital of Mali? | Bamako")
     expect send("host", "ACCEPT 1 Quito") == ["ERR no_such_answer"]
     expect send("host", "ACCEPT 1") == ["ERR no_such_answer"]
     expect send("host", "ACCEPT 2 Timbuktu") == ["ERR still_open"]
@@ -312,8 +291,10 @@ test "a ruling has to name an answer that was given to a closed question" {
 
 test "a ruling on a number covers every way of writing it" {
   with_server(() => {
-    _ = seat_teams()
-    play(1, "number 30 1 Height of Everest? | 8849 | 10", owls: "29,032", foxes: "29032.0")
+    cast = seat(["Ann", "Bo", "Cy"])
+    cast.answer_until_deadline(1, "number 30 1 Height of Everest? | 8849 | 10", [
+      "29,032", "29032.0",
+    ])
     expect receive("host").last_items(2) == ["CLOSED 1 8849 | 10", "GROUP 1 wrong 2 29,032"]
     run_as_host("ACCEPT 1 29032")
     expect receive("Bo").has("MARK 1 accepted 29,032")
@@ -323,8 +304,8 @@ test "a ruling on a number covers every way of writing it" {
 
 test "a slip in a short word scores nothing until the host accepts it" {
   with_server(() => {
-    _ = seat_teams()
-    play(1, "word 30 2 Which vitamin? | Vitamin C", owls: "Vitamin D", foxes: "Vitamn C")
+    cast = seat(["Ann", "Bo", "Cy"])
+    cast.answer_until_deadline(1, "word 30 2 Which vitamin? | Vitamin C", ["Vitamin D", "Vitamn C"])
     standings: List<Text> = ["STANDING 1 2 0 1 Foxes", "STANDING 2 0 0 0 Owls"]
     expect receive("Ann") == ["CLOSED 1 Vitamin C", "MARK 1 doubtful Vitamin D"] + standings
     expect starting_with("GROUP", receive("host"))
@@ -337,9 +318,9 @@ test "a slip in a short word scores nothing until the host accepts it" {
 
 test "a typo is the same typo however a team spaces it" {
   with_server(() => {
-    _ = seat_teams()
+    cast = seat(["Ann", "Bo", "Cy"])
     question = "word 30 2 Who? | Arnold Schwarzenegger"
-    play(1, question, owls: "Arnold Shwarzeneger", foxes: "arnoldshwarzeneger")
+    cast.answer_until_deadline(1, question, ["Arnold Shwarzeneger", "arnoldshwarzeneger"])
     expect starting_with("GROUP", receive("host")) == ["GROUP 1 typo 2 Arnold Shwarzeneger"]
   })
 }
@@ -374,8 +355,8 @@ test "spaces around a slash or a hyphen don't part a group" {
 
 test "a minus before a full stop still parts two answers" {
   with_server(() => {
-    _ = seat_teams()
-    play(1, "word 30 2 Which blood group suits everyone? | O-", owls: "O-.", foxes: "O")
+    cast = seat(["Ann", "Bo", "Cy"])
+    cast.answer_until_deadline(1, "word 30 2 Which blood group suits everyone? | O-", ["O-.", "O"])
     expect starting_with("GROUP", receive("host"))
       == ["GROUP 1 doubtful 1 O", "GROUP 1 right 1 O-."]
   })
@@ -438,7 +419,7 @@ test "a team is sent the same lines whatever the solution is, and whatever its r
 
 test "accents count in a team's name, and case doesn't" {
   with_server(() => {
-    _ = seat_teams()
+    _ = seat(["Ann", "Bo", "Cy"])
     for name in ["Zoe", "Zoë"] { run_as_host("TEAM {name}") }
     expect send("host", "TEAM ZOË") == ["ERR name_taken"]
   })
@@ -446,13 +427,13 @@ test "accents count in a team's name, and case doesn't" {
 
 test "a team's name or a player's has up to 100 bytes, and no bar" {
   with_server(() => {
-    owls = seat_teams()
+    cast = seat(["Ann", "Bo", "Cy"])
     longest = "\u{e9}".repeat(50)
     run_as_host("TEAM {longest}")
-    join(longest, owls)
+    join(longest, cast.codes["Owls"])
     expect send("host", "TEAM {longest}s") == ["ERR bad_name"]
     for name in ["{longest}s", "Ann|Bo"] {
-      expect send(name, "JOIN {owls} {name}") == ["ERR bad_name"]
+      expect send(name, "JOIN {cast.codes["Owls"]} {name}") == ["ERR bad_name"]
     }
   })
 }
@@ -466,8 +447,8 @@ test "a player's name isn't checked for codes" {
 
 test "a draft with a tab or a change of direction is refused, and the phone carries on" {
   with_server(() => {
-    _ = seat_teams()
-    ask("word 60 2 Where? | Oslo")
+    cast = seat(["Ann", "Bo", "Cy"])
+    cast.ask("word 60 2 Where? | Oslo")
     expect send("Ann", "DRAFT 1 Oslo").has("OK")
     for char in ["\t", "\u{202e}"] {
       expect send("Ann", "DRAFT 1 Ber{char}gen") == ["ERR bad_text"]
@@ -494,7 +475,7 @@ test "accepting a spelling doesn't forgive typos of it, but making it a solution
 
 test "what follows a bar in a question is read as its solution" {
   with_server(() => {
-    _ = seat_teams()
+    _ = seat(["Ann", "Bo", "Cy"])
     run_as_host("ASK word 60 1 What's |-3|? | 3")
     expect receive("Ann") == ["QUESTION 1 word 1 What's"]
     expect send("Ann", "DRAFT 1 -3").has("OK")

@@ -300,7 +300,7 @@ fn Night.look_at(edit self, connection: Str) -> List<Text> {
     .map(line => if line.starts_with("PAUSED ") { "{line.cut_last(' ').0}" } else { line })
 }
 
-fn play(first: Topic, steps: [Step]) {
+fn expect_as_modeled(first: Topic, steps: [Step]) {
   with_server(() => {
     var night = Night {}
     for _ in 0..2 { night.add_team() }
@@ -316,12 +316,12 @@ fn play(first: Topic, steps: [Step]) {
 }
 
 test "after every step, each screen shows what a plain model says" (first: Topic, steps: Steps) {
-  play(first, steps)
+  expect_as_modeled(first, steps)
 }
 
 // A generated night is seldom this long or this lucky.
 test "a team that joins mid-question builds a streak, which a late ruling completes" {
-  play(:word, [
+  expect_as_modeled(:word, [
     :all_answer_and_move_on([0, 6, 0, 0], :number),
     :add_team,
     :all_answer_and_move_on([3, 0, 1, 0], :order),
@@ -344,7 +344,7 @@ test "a streak goes on through pauses and restarts, and a late ruling completes 
     steps += [:restart(how), :let_time_run_out(:word)]
   }
 
-  play(:word, steps + [:pause, :rule(1, 5, true), :restart(:power_cut)])
+  expect_as_modeled(:word, steps + [:pause, :rule(1, 5, true), :restart(:power_cut)])
 }
 
 test "each kind of question is corrected and put back, around rulings, a pause and a restart" {
@@ -358,5 +358,5 @@ test "each kind of question is corrected and put back, around rulings, a pause a
     steps += [:restart(:kill), :correct(question, 0), :resume, :reconnect(:ann)]
   }
 
-  play(:word, steps)
+  expect_as_modeled(:word, steps)
 }

@@ -3,6 +3,7 @@ import tasks
 import server/scenarios {
   checkpoint, read_file_bytes, run_command, set_disk_fault, start, wait, write_file,
 }
+import ./cast { seat }
 import ./clients {
   Stop, carry_on, exchange, folder, host_token, join, receive, register, run_as_host, send,
   starting_with, stop_server, wait_until, with_server,
@@ -11,19 +12,11 @@ import ./clients {
 with scenarios
 
 const norway = "ASK word 60 2 Capital of Norway? | Oslo"
-const everyone = ["host", "Ann", "Cy"]
-
-// Ann plays for the Owls, and Cy for the Foxes. Returns the teams' codes.
-fn seat_teams() -> (Text, Text) {
-  (owls, foxes) = (register("Owls"), register("Foxes"))
-  join("Ann", owls)
-  join("Cy", foxes)
-  (owls, foxes)
-}
 
 test "the teams, the scores and a ruling come back, but the host's token doesn't" {
   with_server(() => {
-    (owls, foxes) = seat_teams()
+    cast = seat(["Ann", "Cy"])
+    (owls, foxes) = (cast.codes["Owls"], cast.codes["Foxes"])
     for (number, solution, by_owls) in [(1, "Kyiv", "Kiev"), (2, "Lima", "Lima")] {
       run_as_host("ASK word 30 2 Where? | {solution}")
       expect send("Ann", "DRAFT {number} {by_owls}").has("OK")
@@ -31,7 +24,7 @@ test "the teams, the scores and a ruling come back, but the host's token doesn't
       run_as_host("CLOSE {number}")
     }
 
-    stop_server(:kill, everyone)
+    stop_server(:kill, cast.everyone())
     token = "another-token-for-this-test"
     start(["HOST_TOKEN={token}"])
     expect send("old host", "HOST {host_token}") == ["ERR denied"]
@@ -41,7 +34,7 @@ test "the teams, the scores and a ruling come back, but the host's token doesn't
     run_as_host("HOST {token}")
     run_as_host("ACCEPT 1 Kiev")
 
-    stop_server(:power_cut, everyone)
+    stop_server(:power_cut, cast.everyone())
     start([])
     lines = send("Ann", "JOIN {owls} Ann")
     expect lines.has("MARK 1 accepted Kiev") and lines.has("STANDING 1 5 1 2 Owls")
@@ -56,13 +49,14 @@ test "the teams, the scores and a ruling come back, but the host's token doesn't
 test "a question that was running comes back paused, with its drafts and its secrets" {
   how = each(Stop.all)
   with_server(() => {
-    (owls, foxes) = seat_teams()
+    cast = seat(["Ann", "Cy"])
+    (owls, foxes) = (cast.codes["Owls"], cast.codes["Foxes"])
     for i in 1..20 { join("before-{i}", owls) }
     asked = checkpoint()
     run_as_host(norway)
     expect send("Ann", "DRAFT 1 Bergen").has("OK")
     wait_until(asked, 20.5s)
-    stop_server(how, everyone)
+    stop_server(how, cast.everyone())
     wait(1h)
 
     question: List<Text> = ["QUESTION 1 word 2 Capital of Norway?", "PAUSED 1 40"]
@@ -82,7 +76,8 @@ test "a question that was running comes back paused, with its drafts and its sec
 
 test "a paused question keeps just the time that it had, through any number of restarts" {
   with_server(() => {
-    (owls, _) = seat_teams()
+    cast = seat(["Ann", "Cy"])
+    owls = cast.codes["Owls"]
     asked = checkpoint()
     run_as_host(norway)
     expect send("Ann", "DRAFT 1 Oslo").has("OK")
@@ -109,7 +104,8 @@ test "a paused question keeps just the time that it had, through any number of r
 
 test "while saves fail, people can look and the clock runs, but the closing waits for the disk" {
   with_server(() => {
-    (owls, _) = seat_teams()
+    cast = seat(["Ann", "Cy"])
+    owls = cast.codes["Owls"]
     asked = checkpoint()
     run_as_host(norway)
     expect send("Ann", "DRAFT 1 Bergen").has("OK")
@@ -137,7 +133,7 @@ test "while saves fail, people can look and the clock runs, but the closing wait
     expect receive("Ann").first_items(2) == ["CLOSED 1 Oslo", "MARK 1 wrong Bergen"]
     run_as_host("TEAM Bats")
     before = send("laptop", "HOST {host_token}")
-    stop_server(:power_cut, everyone)
+    stop_server(:power_cut, cast.everyone())
     expect carry_on() == before
   })
 }
@@ -172,7 +168,7 @@ test "a server that restarts on a full disk shows the quiz, and takes changes on
 
 test "a disk that's slower than the countdown delays a draft, but doesn't shut it out" {
   with_server(() => {
-    _ = seat_teams()
+    _ = seat(["Ann", "Cy"])
     run_as_host(norway)
     set_disk_fault(:slow(2s))
     wait(5s)
@@ -209,10 +205,10 @@ test "drafts that arrive together don't each wait for a sync of their own" {
 
 test "a question doesn't run out while a shutdown waits for a stuck phone" {
   with_server(() => {
-    _ = seat_teams()
+    cast = seat(["Ann", "Cy"])
     run_as_host("ASK word 2 2 Capital of Norway? | Oslo")
     _ = exchange("Ann", "DRAFT 1 Os")
-    stop_server(:sigterm, everyone)
+    stop_server(:sigterm, cast.everyone())
     expect carry_on().has("PAUSED 1 2")
   })
 }
@@ -254,14 +250,14 @@ test "a quiz that has been overwritten with random bytes is refused, and left as
 
 test "a record that was cut short is dropped, with a word, and the log carries on from before it" {
   with_server(() => {
-    _ = seat_teams()
+    cast = seat(["Ann", "Cy"])
     run_as_host("ASK word 60 2 Where? | Kyiv")
     expect send("Ann", "DRAFT 1 Kiev").has("OK")
     run_as_host("CLOSE 1")
     log = "{folder}/quiz.0"
     before_ruling = saved_part_of(log).size
     run_as_host("ACCEPT 1 Kiev")
-    stop_server(:kill, everyone)
+    stop_server(:kill, cast.everyone())
     saved = saved_part_of(log)
     write_file(log, saved[..(before_ruling + saved.size) / 2])
 
