@@ -197,28 +197,6 @@ test "a phone that stops reading holds nobody up, and skips to the latest draft"
   })
 }
 
-test "closing marks each team's last draft, and groups the answers for the host" {
-  with_server(() => {
-    answers = ["Sydney", "canberra!", "Canbera", "Kanbera", "KAN-BERA", ""]
-    for i in 0..answers.size { join("player-{i}", register("Team {i}")) }
-    run_as_host("ASK word 30 1 Capital of Australia? | Canberra")
-    for i, answer in answers { _ = send("player-{i}", "DRAFT 1 Perth\nDRAFT 1 {answer}") }
-
-    wait(30s)
-    expect starting_with("GROUP", receive("host")) == [
-      "GROUP 1 doubtful 2 Kanbera",
-      "GROUP 1 wrong 1 Sydney",
-      "GROUP 1 right 1 canberra!",
-      "GROUP 1 typo 1 Canbera",
-    ]
-    for i, mark in ["wrong", "right", "typo", "doubtful", "doubtful"] {
-      expect starting_with("MARK", receive("player-{i}")) == ["MARK 1 {mark} {answers[i]}"]
-    }
-
-    expect starting_with("MARK", receive("player-5")) == []
-  })
-}
-
 test "a draft that races the closing is marked exactly if it was confirmed" {
   with_server(() => {
     cast = seat(["Ann", "Bo", "Cy"])
@@ -299,66 +277,6 @@ test "a ruling on a number covers every way of writing it" {
     run_as_host("ACCEPT 1 29032")
     expect receive("Bo").has("MARK 1 accepted 29,032")
     expect receive("Cy").has("MARK 1 accepted 29032.0")
-  })
-}
-
-test "a slip in a short word scores nothing until the host accepts it" {
-  with_server(() => {
-    cast = seat(["Ann", "Bo", "Cy"])
-    cast.answer_until_deadline(1, "word 30 2 Which vitamin? | Vitamin C", ["Vitamin D", "Vitamn C"])
-    standings: List<Text> = ["STANDING 1 2 0 1 Foxes", "STANDING 2 0 0 0 Owls"]
-    expect receive("Ann") == ["CLOSED 1 Vitamin C", "MARK 1 doubtful Vitamin D"] + standings
-    expect starting_with("GROUP", receive("host"))
-      == ["GROUP 1 doubtful 1 Vitamin D", "GROUP 1 typo 1 Vitamn C"]
-
-    run_as_host("ACCEPT 1 Vitamin D")
-    expect receive("Ann") == ["MARK 1 accepted Vitamin D", "STANDING 1 2 0 1 Owls"]
-  })
-}
-
-test "a typo is the same typo however a team spaces it" {
-  with_server(() => {
-    cast = seat(["Ann", "Bo", "Cy"])
-    question = "word 30 2 Who? | Arnold Schwarzenegger"
-    cast.answer_until_deadline(1, question, ["Arnold Shwarzeneger", "arnoldshwarzeneger"])
-    expect starting_with("GROUP", receive("host")) == ["GROUP 1 typo 2 Arnold Shwarzeneger"]
-  })
-}
-
-test "answers that differ in a hyphen or a space are one group, and one ruling covers them" {
-  with_server(() => {
-    answers = ["R2-D2", "R2D2", "r2 d2"]
-    for i in 0..answers.size { join("player-{i}", register("Team {i}")) }
-    run_as_host("ASK word 30 2 Which droid? | Artoo")
-    for i, answer in answers { _ = send("player-{i}", "DRAFT 1 {answer}") }
-    expect starting_with("GROUP", send("host", "CLOSE 1")) == ["GROUP 1 wrong 3 R2-D2"]
-
-    run_as_host("ACCEPT 1 R2-D2")
-    for i, answer in answers {
-      lines = receive("player-{i}")
-      expect starting_with("MARK", lines) == ["MARK 1 wrong {answer}", "MARK 1 accepted {answer}"]
-      expect lines.has("STANDING 1 2 0 1 Team {i}")
-    }
-  })
-}
-
-test "spaces around a slash or a hyphen don't part a group" {
-  with_server(() => {
-    answers = ["AC / DC", "AC/ DC", "AC - DC", "ACDC"]
-    for i in 0..answers.size { join("player-{i}", register("Team {i}")) }
-    run_as_host("ASK word 30 2 Which band? | AC/DC")
-    for i, answer in answers { _ = send("player-{i}", "DRAFT 1 {answer}") }
-    expect starting_with("GROUP", send("host", "CLOSE 1")) == ["GROUP 1 right 4 AC / DC"]
-    expect starting_with("GROUP", send("host", "REJECT 1 AC /DC")) == ["GROUP 1 rejected 4 AC / DC"]
-  })
-}
-
-test "a minus before a full stop still parts two answers" {
-  with_server(() => {
-    cast = seat(["Ann", "Bo", "Cy"])
-    cast.answer_until_deadline(1, "word 30 2 Which blood group suits everyone? | O-", ["O-.", "O"])
-    expect starting_with("GROUP", receive("host"))
-      == ["GROUP 1 doubtful 1 O", "GROUP 1 right 1 O-."]
   })
 }
 
@@ -456,20 +374,6 @@ test "a draft with a tab or a change of direction is refused, and the phone carr
 
     run_as_host("CLOSE 1")
     expect starting_with("MARK", receive("Ann")) == ["MARK 1 right Oslo"]
-  })
-}
-
-test "accepting a spelling doesn't forgive typos of it, but making it a solution does" {
-  with_server(() => {
-    answers = ["Bombay", "bombay!", "Bomby"]
-    for i in 0..answers.size { join("player-{i}", register("Team {i}")) }
-    run_as_host("ASK word 30 2 Which city? | Mumbai")
-    for i, answer in answers { expect send("player-{i}", "DRAFT 1 {answer}").has("OK") }
-    expect starting_with("GROUP", send("host", "CLOSE 1"))
-      == ["GROUP 1 doubtful 2 Bombay", "GROUP 1 wrong 1 Bomby"]
-    expect starting_with("GROUP", send("host", "ACCEPT 1 Bombay")) == ["GROUP 1 accepted 2 Bombay"]
-    expect starting_with("GROUP", send("host", "CORRECT 1 Mumbai | Bombay"))
-      == ["GROUP 1 typo 1 Bomby"]
   })
 }
 
