@@ -5,17 +5,14 @@ import ./main
 pub const host_token = "a-token-for-these-tests"
 pub const folder = "night"
 const address = "127.0.0.1:8090"
+pub const settings: List<Text> = ["--listen", address, "--data", folder, "HOST_TOKEN={host_token}"]
 
 // Starts the server, and signs in the connection that's named "host".
 pub fn with_server(scene: fn()) {
-  scenarios.run(
-    main.main,
-    settings: ["--listen", address, "--data", folder, "HOST_TOKEN={host_token}"],
-    () => {
-      expect send("host", "HOST {host_token}") == ["OK"]
-      scene()
-    },
-  )
+  scenarios.run(main.main, settings: settings, () => {
+    expect send("host", "HOST {host_token}") == ["OK"]
+    scene()
+  })
 }
 
 pub fn start_on_new_folder() { start(["--listen", address, "--data", "another-night"]) }

@@ -2,14 +2,10 @@
 import fake_net
 import net
 import tasks
-import server/config
 import server/listener
 import server/scenarios { close, wait, write_bytes }
-import ./archive
 import ./clients { exchange, host_token, join, receive, register, run_as_host, send, with_server }
-import ./places { Places, Seating }
-import ./room { Room }
-import ./saver
+import ./main
 import ./talk
 
 with scenarios
@@ -273,29 +269,13 @@ test "being turned away from a full team isn't a wrong try" {
 
 // This is main with only 64 connections, where a scene would allow it tens of thousands.
 fn small_server() -> u8 {
-  token = config.token_from_env("HOST_TOKEN", "host") catch _ { return 2 }
-  var (store, quiz) = archive.open("night") catch _ { return 1 }
-  with Room = room.new(quiz), Places = Seating() {
-    _ = tasks.cancel_when_with(
-      edit store,
-      () => listener.serve(
-        "127.0.0.1",
-        scenarios.port,
-        listener.Options { ..talk.options, max_connections: 64 },
-        _ => {},
-        connection => talk.handle_connection(edit connection, token),
-        talk.send_goodbye,
-      ),
-      saver.run,
-    )
-  }
-
+  main.run(listener.Options { ..talk.options, max_connections: 64 }) catch _ { return 1 }
   0
 }
 
 test "a right code gets in, however many connections from its address never sign in" {
   unfinished_line = each("", "JOIN")
-  scenarios.run(small_server, settings: ["HOST_TOKEN={host_token}"], () => {
+  scenarios.run(small_server, settings: clients.settings, () => {
     run_as_host("HOST {host_token}")
     owls = register("Owls")
     var loiterers = List<net.Conn>()

@@ -25,7 +25,10 @@ claim never uses staging.Staging.stage except [runner.run]
 claim never uses staging.Staging.confirm except [saver.save_waiting]
 
 // The exit code is 2 for a bad setting, and 1 for any other failure.
-fn main() {
+fn main() { run(talk.options) }
+
+// A test calls this to run the same server with room for fewer connections.
+pub fn run(limits: listener.Options) {
   Options { listen: address, data: folder } = cli.read<Options>("quiz")
   host_token = config.token_from_env("HOST_TOKEN", "host")
   var (store, quiz) = archive.open(folder.path()) catch why {
@@ -39,7 +42,7 @@ fn main() {
       () => listener.serve(
         address.host,
         address.port,
-        talk.options,
+        limits,
         port => Console.line("listening on {address.line_with_port(port)}"),
         connection => talk.handle_connection(edit connection, host_token),
         talk.send_goodbye,
