@@ -1,14 +1,11 @@
 #!/usr/bin/env python3
 """Runs the largest quiz that the limits allow over real sockets, and then kills the server."""
-import contextlib
 import os
 import socket
-import subprocess
 import time
 
-PORT = int(os.environ["PORT"])
-TOKEN = "a-token-for-this-script"
-FOLDER = "night"
+from harness import FOLDER, TOKEN, Client, running_server
+
 TEAMS = 200
 QUESTIONS = 200
 ANSWER_SIZE = 200
@@ -16,26 +13,10 @@ LINE_SIZE = 4096
 LONG_WORD = "a" * (ANSWER_SIZE - 3)
 
 
-class Client:
-    def __init__(self, sign_in):
-        self.socket = socket.create_connection(("127.0.0.1", PORT), timeout=60)
-        self.socket.setsockopt(socket.IPPROTO_TCP, socket.TCP_NODELAY, 1)
-        self.lines = self.socket.makefile(encoding="utf-8")
-        self.run(sign_in)
-
-    def read_until(self, prefix):
-        """Returns the lines up to and including the first that begins with the prefix."""
-        lines = []
-        while not lines or not lines[-1].startswith(prefix):
-            line = self.lines.readline()
-            assert line, f"the connection closed before {prefix}"
-            lines.append(line.rstrip("\n"))
-        return lines
-
-    def run(self, command, expected="OK"):
-        self.socket.sendall(f"{command}\n".encode())
-        reply = self.read_until(("OK", "ERR"))[-1]
-        assert reply.startswith(expected), f"{command[:40]} got {reply}"
+def sign_in(line):
+    client = Client([(socket.IPPROTO_TCP, socket.TCP_NODELAY, 1)])
+    client.run(line)
+    return client
 
 
 def team_name(team):
@@ -63,7 +44,7 @@ def register_teams(host):
     codes = []
     for team in range(TEAMS):
         host.run(f"TEAM {team_name(team)}")
-        codes.append(host.read_until("TEAM ")[-1].split()[1])
+        codes.append(host.read("TEAM ").split()[1])
     host.run("TEAM One too many", "ERR too_many_teams")
     return codes
 
@@ -95,10 +76,10 @@ def send_bursts(phones, number):
         assert lines[-len(answers) - 1 : -1] == ["OK"] * len(answers)
 
 
-def play():
-    host = Client(f"HOST {TOKEN}")
+def run_largest_quiz():
+    host = sign_in(f"HOST {TOKEN}")
     codes = register_teams(host)
-    phones = [Client(f"JOIN {code} Captain") for code in codes]
+    phones = [sign_in(f"JOIN {code} Captain") for code in codes]
 
     # The first two questions are the slowest there are to mark.
     ask_and_answer(host, phones, 1, [letter * ANSWER_SIZE for letter in "abcdefghij"])
@@ -135,7 +116,7 @@ def play():
         solution = " | ".join(spellings)
         host.run(f"CORRECT {number} {solution}")
         for phone in phones:
-            assert phone.read_until(f"CLOSED {number} ")[-1] == f"CLOSED {number} {solution}"
+            assert phone.read(f"CLOSED {number} ") == f"CLOSED {number} {solution}"
 
     # The first two are as slow to mark as their closings were, and change no mark.
     far = [letter * ANSWER_SIZE for letter in "klmnopqrtw"]
@@ -145,28 +126,28 @@ def play():
     given = [long_answer(team) for team in range(10)]
     timed("correcting to ten teams' answers", lambda: correct(5, given))
 
-    history = timed("the host catching up", lambda: Client(f"HOST {TOKEN}").read_until("STANDING "))
+    history = timed("the host catching up", lambda: sign_in(f"HOST {TOKEN}").read_until("STANDING "))
     assert sum(line.startswith("GROUP ") for line in history) == TEAMS * (QUESTIONS - 3) + 3 + 3
     assert sum(line.startswith("GROUP 2 doubtful 1 ") for line in history) == TEAMS
     assert sum(line.startswith("GROUP 5 right 1 ") for line in history) == 10
     assert f"GROUP 1 accepted 1 {long_answer(7)}" in history
 
     # Every team's second phone connects before any of them reads the whole night's history.
-    latecomers = timed("200 phones joining", lambda: [Client(f"JOIN {code} Late") for code in codes])
+    latecomers = timed("200 phones joining", lambda: [sign_in(f"JOIN {code} Late") for code in codes])
     for phone in latecomers:
         marks = [line for line in phone.read_until("STANDING ") if line.startswith("MARK ")]
         assert len(marks) == QUESTIONS - 1
     return codes
 
 
-def sign_in_lines(sign_in):
-    client = Client(sign_in)
+def sign_in_lines(first_line):
+    client = sign_in(first_line)
     return [line for _ in range(TEAMS) for line in client.read_until("STANDING ")]
 
 
 def all_sign_in_lines(codes):
     sign_ins = [f"HOST {TOKEN}"] + [f"JOIN {code} Again" for code in codes]
-    return [sign_in_lines(sign_in) for sign_in in sign_ins]
+    return [sign_in_lines(line) for line in sign_ins]
 
 
 def saved_files():
@@ -177,26 +158,8 @@ def is_private(path):
     return os.stat(path).st_mode & 0o077 == 0
 
 
-@contextlib.contextmanager
-def running_server():
-    """Starts the server, and kills it at the end of the block."""
-    server = subprocess.Popen(
-        [os.environ["PROGRAM"], "--listen", f"127.0.0.1:{PORT}", "--data", FOLDER],
-        env={**os.environ, "HOST_TOKEN": TOKEN},
-        stdout=subprocess.PIPE,
-        umask=0,
-    )
-    try:
-        first_line = timed("starting", server.stdout.readline)
-        assert first_line.startswith(b"listening on"), "the server didn't start"
-        yield server
-    finally:
-        server.kill()
-        server.wait()
-
-
 with running_server():
-    team_codes = play()
+    team_codes = run_largest_quiz()
     before = all_sign_in_lines(team_codes)
 assert all(is_private(path) for path in [FOLDER] + saved_files())
 
@@ -204,7 +167,9 @@ assert all(is_private(path) for path in [FOLDER] + saved_files())
 for path in saved_files():
     os.chmod(path, 0o644)
 
+restart_began = time.monotonic()
 with running_server() as restarted:
+    print(f"restarting: {time.monotonic() - restart_began:.3f} s")
     assert all(is_private(path) for path in saved_files())
     assert all_sign_in_lines(team_codes) == before, "the restart changed what someone is sent"
     restarted.terminate()

@@ -2,38 +2,27 @@
 """Fills a team over real sockets, which can be reset or stuck, and has its places freed or taken."""
 import contextlib
 import itertools
-import os
 import select
 import socket
 import struct
-import subprocess
 import time
 
-PORT = int(os.environ["PORT"])
-TOKEN = "a-token-for-this-script"
+from harness import TOKEN, Client, running_server
+
 NEW_NAMES = (f"Owl-{number}" for number in itertools.count())
 
+# With little room in a socket, the server soon has to wait for a phone that isn't reading.
+LITTLE_ROOM = [
+    (socket.SOL_SOCKET, socket.SO_RCVBUF, 4096),
+    (socket.IPPROTO_TCP, socket.TCP_MAXSEG, 536),
+]
 
-class Client:
+
+class Phone(Client):
+    """A client that can be stuck or reset."""
+
     def __init__(self):
-        self.socket = socket.socket()
-        self.socket.settimeout(60)
-
-        # With little room here, the server soon has to wait for a phone that isn't reading.
-        self.socket.setsockopt(socket.SOL_SOCKET, socket.SO_RCVBUF, 4096)
-        self.socket.setsockopt(socket.IPPROTO_TCP, socket.TCP_MAXSEG, 536)
-        self.socket.connect(("127.0.0.1", PORT))
-        self.lines = self.socket.makefile(encoding="utf-8")
-
-    def send(self, line):
-        self.socket.sendall(f"{line}\n".encode())
-
-    def read(self, prefix=""):
-        """Returns the next line that begins with the prefix."""
-        for line in self.lines:
-            if line.startswith(prefix):
-                return line.rstrip("\n")
-        raise AssertionError(f"the connection closed before {prefix}")
+        super().__init__(LITTLE_ROOM)
 
     def is_connected(self):
         """This doesn't read, which would free a server that's stuck sending."""
@@ -59,10 +48,6 @@ class Client:
             return False
         return True
 
-    def close(self):
-        self.lines.close()
-        self.socket.close()
-
     def reset(self):
         self.socket.setsockopt(socket.SOL_SOCKET, socket.SO_LINGER, struct.pack("ii", 1, 0))
         self.close()
@@ -70,7 +55,7 @@ class Client:
 
 def join_at_once(code, count):
     """Each phone has a name of its own. Returns those that got in."""
-    phones = [Client() for _ in range(count)]
+    phones = [Phone() for _ in range(count)]
     for phone in phones:
         phone.name = next(NEW_NAMES)
         phone.send(f"JOIN {code} {phone.name}")
@@ -86,7 +71,7 @@ def join_at_once(code, count):
 
 
 def join_as_ann(code):
-    phone = Client()
+    phone = Phone()
     phone.send(f"JOIN {code} Ann")
     assert phone.read() == "OK Foxes"
     return phone
@@ -110,8 +95,8 @@ def replace_stuck_phones(code):
     assert latest.read().startswith("TIME ")
 
 
-def play():
-    host = Client()
+def fill_teams():
+    host = Client(LITTLE_ROOM)
     host.send(f"HOST {TOKEN}\nTEAM Owls\nASK word 600 1 Capital of Peru? | Lima")
     code = host.read("TEAM ").split()[1]
     host.read("QUESTION ")
@@ -146,13 +131,5 @@ def play():
         assert phone.is_connected()
 
 
-server = subprocess.Popen(
-    [os.environ["PROGRAM"], "--listen", f"127.0.0.1:{PORT}", "--data", "night"],
-    env={**os.environ, "HOST_TOKEN": TOKEN},
-    stdout=subprocess.PIPE,
-)
-try:
-    assert server.stdout.readline().startswith(b"listening on"), "the server didn't start"
-    play()
-finally:
-    server.kill()
+with running_server():
+    fill_teams()
