@@ -1,5 +1,5 @@
 import system { FakeDisk }
-import ./histories { Steps, history }
+import ./helpers/histories { Steps, history }
 
 with Fs, Disk, FileInfo, FileControl = FakeDisk.new()
 

@@ -1,4 +1,4 @@
-import ./histories { Steps, history }
+import ./helpers/histories { Steps, history }
 import ./updates
 
 test "the deadline decides whether a draft or a pause is in time, though the clock hasn't ticked" {

@@ -1,8 +1,8 @@
 // A socket has to fill up before a client skips a View, so these tests skip them without one.
-import ./histories { Steps, history }
+import ./helpers/histories { Steps, history }
 import ./question { Question }
 import ./quiz { Quiz }
-import ./screens { Screen, show, shown_lines }
+import ./helpers/screens { Screen, show, shown_lines }
 
 // As talk.stet does, this sends nothing unless the Views differ.
 fn catch_up(edit screen: Screen, before: View, after: View, viewer: Viewer) {

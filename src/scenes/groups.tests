@@ -1,6 +1,6 @@
 // How the answers to a word question are grouped for the host, and what a ruling on a group covers.
 import server/scenarios { wait }
-import ./clients {
+import ../helpers/clients {
   carry_on, catch_up, join, receive, register, run_as_host, send, starting_with, stop_server,
   with_server,
 }

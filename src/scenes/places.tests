@@ -1,12 +1,9 @@
-// Who gets in with a team's code. These run the server in scenes, as main.tests does.
-import fake_net
-import net
+// A team's twenty places, and who loses one to a namesake.
 import tasks
-import server/listener
 import server/scenarios { close, wait, write_bytes }
-import ./clients { exchange, host_token, join, receive, register, run_as_host, send, with_server }
-import ./main
-import ./talk
+import ../helpers/clients {
+  dial_from_venue, exchange, host_token, join, receive, register, run_as_host, send, with_server,
+}
 
 with scenarios
 
@@ -222,68 +219,6 @@ test "however phones come and go, one gets in exactly if its team has room or it
 
     for phone in phones.flat_map(own => own) {
       expect send(phone.connection, "HELLO") == ["ERR unknown_command"]
-    }
-  })
-}
-
-// The library only limits a public address, and a scene's named connections are all local.
-fn dial_from_venue() -> net.Conn {
-  fake_net.at(fake_net.nth_address(1))
-  net.connect("127.0.0.1", scenarios.port)
-}
-
-// Returns the first two words of the reply, and hangs up.
-fn sign_in_from_venue(line: Str) -> Text {
-  connection = dial_from_venue()
-  connection.add("{line}\n")
-  reply = connection.next() else panic("there was no reply")
-  reply.utf8_lossy().lines()[0].words().list().first_items(2).join(" ")
-}
-
-test "a right code gets in straight after forty wrong ones from its address" {
-  with_server(() => {
-    owls = register("Owls")
-    for i in 0..40 {
-      // After thirty short guesses, the address is out of tries.
-      guess = if i < 35 { "guess{i}" } else { "a".repeat(16) }
-      expected = if 30 <= i < 35 { "ERR try_later" } else { "ERR denied" }
-      expect sign_in_from_venue("JOIN {guess} Eve") == expected
-      expect sign_in_from_venue("JOIN {owls.upper_ascii()} Ann") == "OK Owls"
-    }
-
-    expect sign_in_from_venue("HOST {host_token}") == "OK"
-  })
-}
-
-test "being turned away from a full team isn't a wrong try" {
-  with_server(() => {
-    owls = register("Owls")
-    for i in 0..20 { join("owl-{i}", owls) }
-    for _ in 0..40 {
-      expect sign_in_from_venue("JOIN {owls} Eve") == "ERR team_full"
-    }
-
-    expect sign_in_from_venue("JOIN guess Eve") == "ERR denied"
-  })
-}
-
-// This is main with only 64 connections, where a scene would allow it tens of thousands.
-fn small_server() -> u8 {
-  main.run(listener.Options { ..talk.options, max_connections: 64 }) catch _ { return 1 }
-  0
-}
-
-test "a right code gets in, however many connections from its address never sign in" {
-  unfinished_line = each("", "JOIN")
-  scenarios.run(small_server, settings: clients.settings, () => {
-    run_as_host("HOST {host_token}")
-    owls = register("Owls")
-    var loiterers = List<net.Conn>()
-    for count in 1..=80 {
-      loiterer = dial_from_venue()
-      loiterer.add(unfinished_line)
-      loiterers.push(loiterer)
-      expect (count, sign_in_from_venue("JOIN {owls} Ann")) == (count, "OK Owls")
     }
   })
 }

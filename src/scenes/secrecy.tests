@@ -1,7 +1,7 @@
-// Plays each generated question twice on the real server, with different secrets, and compares
-// every byte that the Foxes are sent. That covers the code between the proof and the socket.
+// Plays each question twice on the real server, with different secrets, and compares all that the
+// Foxes are sent. That covers the code between the proof and the socket.
 import server/scenarios { checkpoint, close, wait, write_bytes }
-import ./clients { begin_another_quiz, join, register, run_as_host, send, with_server }
+import ../helpers/clients { begin_another_quiz, join, register, run_as_host, send, with_server }
 
 with scenarios
 
@@ -106,4 +106,32 @@ test "a team can't test a guess against the solution or a rival's draft by any c
   (topic, verb) = (each(Topic.all), each(Verb.all))
   probes = List.filled_by(5, pick => Move.foxes_probe(verb, 2, pick))
   expect_no_leak(topic, [Move.owls_write([2, none])] + probes + [:fox_reconnects])
+}
+
+// Returns every line that the Foxes are sent while a question is open, as they probe it.
+fn sent_to_foxes(question: Str, owls_answer: Str) -> List<Text> {
+  (owls, foxes) = (register("Owls"), register("Foxes"))
+  join("Ann", owls)
+  join("Cy", foxes)
+  run_as_host("ASK {question}")
+  expect send("Ann", "DRAFT 1 {owls_answer}").has("OK")
+
+  probes = ["DRAFT 1 Lima", "DRAFT 1 12", "DRAFT 1 BA", "DRAFT 1", "ACCEPT 1 Lima", "JOIN x Cy"]
+  probes.flat_map(probe => send("Cy", probe)) + send("Ed", "JOIN {foxes} Ed")
+}
+
+test "a team is sent the same lines whatever the solution is, and whatever its rival writes" {
+  (prompt, one, other) = each(
+    ("word 30 1 Where?", "Lima", "Quito"),
+    ("number 30 1 How many?", "12", "13"),
+    ("order 30 1 Which came first? | hen | egg", "BA", "AB"),
+  )
+  with_server(() => {
+    lines = sent_to_foxes("{prompt} | {one}", owls_answer: one)
+    expect lines.has("DRAFT 1 Cy | Lima")
+
+    for connection in ["host", "Ann", "Cy", "Ed"] { close(connection) }
+    begin_another_quiz()
+    expect lines == sent_to_foxes("{prompt} | {other}", owls_answer: "")
+  })
 }

@@ -1,12 +1,12 @@
-// Correcting a solution. These run the server in scenes, as main.tests does.
+// Correcting a solution.
 import tasks
 import server/scenarios { checkpoint, set_disk_fault }
-import ./cast { seat }
-import ./clients {
+import ../helpers/cast { seat }
+import ../helpers/clients {
   Stop, carry_on, catch_up, host_token, join, receive, register, run_as_host, send, starting_with,
   stop_server, wait_until, with_server,
 }
-import ./screens { Screen, show, shown_lines }
+import ../helpers/screens { Screen, show, shown_lines }
 
 with scenarios
 

@@ -1,7 +1,7 @@
 // Plays generated steps on a Quiz, for the tests that compare one of its states with a later one.
-import ./question { Prompt, Question, Spelling }
-import ./quiz { Draft, Event, Quiz }
-import ./round { Ruling }
+import ../question { Prompt, Question, Spelling }
+import ../quiz { Draft, Event, Quiz }
+import ../round { Ruling }
 
 pub table Guess | text: Spelling {
   right         | "Kyiv"

@@ -1,8 +1,8 @@
-// Lines that a phone sends in one write. These run the server in scenes, as main.tests does.
+// Lines that a phone sends in one write.
 import tasks
 import server/scenarios { checkpoint, set_disk_fault, wait, write_bytes_until }
-import ./cast { seat }
-import ./clients {
+import ../helpers/cast { seat }
+import ../helpers/clients {
   carry_on, catch_up, exchange, join, receive, register, run_as_host, send, starting_with,
   stop_server, wait_until, with_server,
 }

@@ -1,7 +1,7 @@
 // Has the simulator kill the server, cut its power and break its disk at each step of a save.
 import tasks
 import server/scenarios { checkpoint, wait }
-import ./clients {
+import ../helpers/clients {
   carry_on, host_token, join, receive, register, run_as_host, send, starting_with, stop_server,
   wait_until, with_server,
 }

@@ -1,10 +1,10 @@
-// Restarts and bad disks. These run the server in scenes, as main.tests does.
+// Restarts and bad disks.
 import tasks
 import server/scenarios {
   checkpoint, read_file_bytes, run_command, set_disk_fault, start, wait, write_file,
 }
-import ./cast { seat }
-import ./clients {
+import ../helpers/cast { seat }
+import ../helpers/clients {
   Stop, carry_on, exchange, folder, host_token, join, receive, register, run_as_host, send,
   starting_with, stop_server, wait_until, with_server,
 }

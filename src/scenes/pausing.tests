@@ -1,7 +1,7 @@
-// Pausing a question. These run the server in scenes, as main.tests does.
+// Pausing a question.
 import tasks
 import server/scenarios { checkpoint, wait }
-import ./clients {
+import ../helpers/clients {
   catch_up, exchange, join, receive, register, run_as_host, send, starting_with, wait_until,
   with_server,
 }

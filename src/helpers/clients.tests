@@ -1,6 +1,8 @@
 // Helpers that play the host and the phones against the real main.
+import fake_net
+import net
 import server/scenarios { Checkpoint, checkpoint, kill, start, wait, write_bytes }
-import ./main
+import ../main
 
 pub const host_token = "a-token-for-these-tests"
 pub const folder = "night"
@@ -44,6 +46,12 @@ pub fn exchange(connection: Str, bytes: [u8], timeout: Duration = 200ms) -> List
   text = write_bytes(connection, bytes, timeout).bytes().utf8_lossy()
   text.lines()
     .map(line => if line.words().list() is ["ERR", reason, ..] { "ERR {reason}" } else { "{line}" })
+}
+
+// The library only limits a public address, and a scene's named connections are all local.
+pub fn dial_from_venue() -> net.Conn {
+  fake_net.at(fake_net.nth_address(1))
+  net.connect("127.0.0.1", scenarios.port)
 }
 
 // Registers a team, and returns its code.

@@ -1,7 +1,7 @@
 // Plays generated quiz nights on the server and on a plain model, and compares every screen.
 import server/scenarios { close, start, wait }
-import ./clients { Stop, exchange, host_token, stop_server, with_server }
-import ./screens { Screen, show, shown_lines }
+import ../helpers/clients { Stop, exchange, host_token, stop_server, with_server }
+import ../helpers/screens { Screen, show, shown_lines }
 
 with scenarios
 
