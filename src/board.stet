@@ -48,12 +48,13 @@ pub fn Board.restored(take teams: List<Name>, take rounds: List<Frozen<Round>>) 
   Board { teams, rounds, standings, revision: 1 }
 }
 
-pub spec fn Board.has_room_for(self, name: Name) -> Bool {
+// There's room for another team, and no team has that name.
+pub spec fn Board.can_register(self, name: Name) -> Bool {
   @teams.size < 200 and every other in @teams { unicode.name_key(other) != unicode.name_key(name) }
 }
 
 pub fn Board.add_team(edit self, name: Name) {
-  claim succeeds == (old self).has_room_for(name)
+  claim succeeds == (old self).can_register(name)
   claim if succeeds {
     @teams == old @teams + [name] and identical(@rounds, old @rounds)
   }

@@ -8,9 +8,10 @@ pub type Entry =
   | clock(left: TimeLeft)
   | draft(team: TeamId, draft: Draft)
   | closed(round: SavedRound)
-  | ruled(index: Size, round: SavedRound)  // after a ruling or a correction
+  | revised(index: Size, round: SavedRound)  // after a ruling or a correction
 
-pub Entry is Bytes
+// Saved logs know `revised` by its old name.
+pub Entry is Bytes { revised as "ruled" }
 
 // Any number of changes may have been made since `earlier`.
 pub fn Quiz.entries_since(self, earlier: Quiz) -> List<Entry> {
@@ -25,7 +26,7 @@ pub fn Quiz.entries_since(self, earlier: Quiz) -> List<Entry> {
         none => entries.push(:closed(round.saved()))
         some(was) => if was.marks != round.marks
             or was.question.solution != round.question.solution {
-          entries.push(:ruled(index, round.saved()))
+          entries.push(:revised(index, round.saved()))
         }
       }
     }
@@ -98,7 +99,7 @@ pub fn Replay.add(edit self, entry: Entry) -> Bool {
       @rounds.push(round)
       @open = none
     }
-    :ruled(index, round) => {
+    :revised(index, round) => {
       if index >= @rounds.size { return false }
       @rounds[index] = round
     }

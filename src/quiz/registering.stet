@@ -17,7 +17,7 @@ pub fn Quiz.gives_away_code(self, name: Name, new_code: Str) -> Bool {
 pub fn Quiz.add_team(edit self, name: Name, code: Str) {
   proved require @team_with_code(code) is none
 
-  claim succeeds == ((old @board).has_room_for(name) and not (old self).gives_away_code(name, code))
+  claim succeeds == ((old @board).can_register(name) and not (old self).gives_away_code(name, code))
 
   // The new code admits its holder to the new team, and every other code works as it did.
   claim if succeeds {
